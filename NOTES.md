@@ -1,0 +1,65 @@
+# Notes
+
+## Open questions about the spec
+
+1. **Is today's weather known when you choose?** We say no, since nobody would ever walk on a dry
+   day otherwise. Everyone who is awake chooses in secret, and then the day's weather is shown.
+2. **Does waking take up the day?** We say yes. Someone who chooses a sleep of 3 on day 5 sleeps
+   through days 5, 6 and 7, wakes on day 8, and next chooses on day 9. So each choice is a bet on
+   one day, from today to four days on.
+3. **How does a race end?** The spec doesn't say. We gave the course a finish line and the season a
+   last day (see below).
+4. **Do the secrets last after the race?** We show its racers the whole season's weather, and who
+   had seen which days. The length of a sleep that never ended stays secret.
+
+## Rules that must always hold
+
+Who may see and do what:
+
+- A visitor sees only the welcome page and how to play.
+- Anyone who is signed in can host a race. Anyone who has its code can see who is in it and join
+  it, until it starts.
+- Only its racers can see a race once it has started, or read or write its chatter. Staff and admins
+  look after accounts, and see no more of a race than anyone else.
+- Only the host can start a race, call it off, add a wild tardigrade or remove someone else, and
+  only before it starts.
+- Nobody is put in a race by someone else, and nobody says anything in someone else's name.
+- A race has two to six racers. Nobody is in it twice, and its line-up is fixed once it starts.
+
+The race:
+
+- The weather is settled when the host starts the race, and never changes.
+- Until the race is over, nobody, even the host, is told a coming day's weather unless it's one of
+  their own glimpses. No two racers glimpse the same day.
+- Whenever I'm awake, I walk or I sleep for one to four days. While I'm asleep, I can't choose.
+- A choice is final, so a sleep can't be shortened.
+- My rivals aren't told what I chose until the day has passed, or how long my sleep is until I wake.
+- Walking on a wet day moves me one step, and waking on one moves me twice the days that I slept.
+- Walking or waking on a dry day moves me back one step, but never behind the start.
+- A day doesn't pass until everyone who is awake has chosen. When everyone is asleep, the race skips
+  ahead to the next day on which someone has a choice.
+- Nobody chooses for me, unless my time has run out or I've left the race.
+- A race that's over never changes.
+
+## Other rules that a racer would notice
+
+- Every week of a season has exactly three wet days, in a random order.
+- Each racer glimpses two days of every week, or one if there are more than three racers.
+- The Pebble is 14 steps and 3 weeks, the Log is 20 steps and 4 weeks, and the Old Wall is 30 steps
+  and 6 weeks.
+- The race ends on the first day that someone reaches the finish, or else after the season's last
+  day. Whoever is furthest wins, counting steps past the finish, and racers who are level share a
+  place.
+- A sleep has to end within the season.
+- A choice that was made for a day that has since passed is refused.
+- Each day on which a person has a choice has a clock, of 1 minute, 10 minutes or 24 hours. When it
+  runs out, instinct chooses for whoever hasn't.
+- Instinct also plays the wild tardigrades, and anyone who leaves a race that has started. It knows
+  only what that racer would know.
+- Someone who has left can still watch and chat, but can't come back, and the race isn't a win in
+  their record.
+- Someone whom the host removes before the start can join again with the code.
+- Nobody hosts more than 10 unfinished races at once.
+- A race keeps its latest 100 remarks, of up to 200 characters each.
+- Any racer can ask for a rematch, and hosts it. It has the same course, clock and wild tardigrades,
+  and the others choose whether to join.
