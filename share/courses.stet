@@ -1,0 +1,18 @@
+// What a host chooses when they open a race.
+
+// `finish` is how many steps it takes to win, and `weeks` is how long the season lasts.
+pub table Course | title: Str     | finish: Int | weeks: Int {
+  pebble         | "The Pebble"   | 14          | 3
+  log            | "The Log"      | 20          | 4
+  old_wall       | "The Old Wall" | 30          | 6
+}
+
+// `limit` is how long people have for each choice.
+pub table Pace | title: Str   | suits: Str         | limit: Duration {
+  brisk        | "1 minute"   | "Playing together" | 1m
+  unhurried    | "10 minutes" | "Dipping in"       | 10m
+  by_post      | "24 hours"   | "Over some days"   | 24h
+}
+
+pub const min_racers = 2
+pub const max_racers = 6

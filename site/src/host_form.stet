@@ -1,0 +1,42 @@
+// The form that opens a new race.
+import ../../share/courses { Course, Pace }
+import ../../src/lobby
+
+pub view HostForm() {
+  <form class="card" on.submit={_ = await Server.lobby.host(form)}>
+    <h2>"Host a race"</h2>
+    <fieldset>
+      <legend>"Course"</legend>
+      for course in Course.all {
+        <Option
+          title={course.title}
+          detail="{course.finish} steps in {course.weeks} weeks"
+          name="course"
+          value={course.name}
+          checked={course is :log}
+        />
+      }
+    </fieldset>
+    <fieldset>
+      <legend>"Time for each choice"</legend>
+      for pace in Pace.all {
+        <Option
+          title={pace.title}
+          detail={pace.suits}
+          name="pace"
+          value={pace.name}
+          checked={pace is :unhurried}
+        />
+      }
+    </fieldset>
+    <button class="primary">"Open the race"</button>
+  </form>
+}
+
+view Option(title: Str, detail: Str, ...input) {
+  <label>
+    <input type="radio" aria-label={title} .../>
+    <strong>{title}</strong>
+    <small>{detail}</small>
+  </label>
+}

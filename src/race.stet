@@ -1,0 +1,29 @@
+// A race as it's saved: who is in it, and how far along it is. Nothing here is a secret from its
+// racers.
+import ../share/courses { Course, Pace, max_racers }
+
+// `left` is a person who has handed their tardigrade over to instinct, partway through a race.
+pub type Player = person(id: Text) | left(id: Text) | wild(name: Text)
+
+pub fn Player.user_id(self) -> Str? {
+  match self {
+    :person(id) | :left(id) => id
+    :wild(_) => none
+  }
+}
+
+pub type Stage = gathering | running(deadline: Moment) | finished
+
+// A racer's seat is their position in `players`.
+pub data Race {
+  host_id: Text,
+  course: Course,
+  pace: Pace,
+  opened_at: Moment,
+  players: List<Player>,
+  stage: Stage = :gathering,
+} where players.size <= max_racers
+
+pub fn Race.seat_of(self, user_id: Str) -> Int? {
+  @players.find_where(player => player.user_id() == user_id)
+}
