@@ -1,10 +1,46 @@
 // Who may see and do what. Queries and mutations get their rows from these functions, and don't
 // test the user themselves.
+import calls
 import server/backend { User }
 import ./race { Race }
 import ./state { State }
 
+pub type Standing = host | racer | outsider
+
+pub fn standing_in(saved: Race, user: User) -> Standing {
+  if saved.seat_of(user.id) is none { return :outsider }
+  if saved.host_id == user.id { :host } else { :racer }
+}
+
 // The races that the user is in, by code.
 pub fn own_races(db: State, user: User) -> List<(Text, Race)> {
   db.races.all_with_key(it => it.racer, user.id).to_list()
+}
+
+// A race's code lets anyone see it until it starts. After that, an outsider can't tell it exists.
+pub fn race_to_see(db: State, user: User, code: Str) -> Race {
+  claim if succeeds {
+    result.stage is :gathering or result.seat_of(user.id) is not none
+  }
+
+  if db.races.get(code) is some(saved) {
+    if saved.stage is :gathering or standing_in(saved, user) is not :outsider { return saved }
+  }
+
+  fail calls.not_found("That race has started without you, was called off, or never existed.")
+}
+
+// Returns a race whose line-up can still change.
+pub fn race_to_join(db: State, user: User, code: Str) -> Race {
+  saved = race_to_see(db, user, code)
+  if saved.stage is not :gathering { fail calls.invalid("That race has already started.") }
+  saved
+}
+
+pub fn race_to_arrange(db: State, user: User, code: Str) -> Race {
+  claim if succeeds { result.host_id == user.id and result.stage is :gathering }
+
+  saved = race_to_join(db, user, code)
+  if standing_in(saved, user) is not :host { fail calls.forbidden("Only the host can do that.") }
+  saved
 }

@@ -1,9 +1,10 @@
 import server/access_test { Customer }
-import server/scenarios { anonymous }
+import server/scenarios { TestClient, anonymous }
 import server/two_worlds
 import ./account { joined, signed_in }
 import ./main { play }
 import ./people { invited }
+import ./lobby
 
 // This fails if a user can see or change what's another's, or use what's only for staff. It finds
 // each export by itself. What the app is meant to share is listed here.
@@ -12,6 +13,10 @@ test "each route keeps users apart" with scenarios {
   access_test.run(play, set_up_users, [
     :shared("/_calls/account/join"),
     :shared("/_calls/reset/*"),
+    // A race's code is its invitation.
+    :shared_input("/_calls/races/look", "code"),
+    :shared_input("/_calls/lobby/join", "code"),
+    :shared_input("/_calls/lobby/leave", "code"),
   ])
 }
 
@@ -44,11 +49,21 @@ fn set_up_users(name: Str) -> Customer {
   expect signed_out.post("/_calls/sign_out", "").status() == 204
   ((clerk, _), (leaver, leaver_id)) =
     (invited("clerk-{name}", :staff), invited("left-{name}", :staff))
+  friend = joined("friend-{name}")
+  set_up_races(user, friend, leaver)
   Customer {
-    people: [user],
+    people: [user, friend],
     staff: [copy admin, copy clerk],  // They may see every user's data.
     staff_only: ["/_calls/people/*"],
     refused: [(signed_out, "/_calls/account/my_name"), (clerk, only_for_admins)],
     leavers: [(leaver, admin.new_call(Server.people.set_disabled(leaver_id, true)))],
   }
+}
+
+fn set_up_races(host: TestClient, friend: TestClient, leaver: TestClient) {
+  gathering = host.send(Server.lobby.host(:log, :unhurried))
+  friend.send(Server.lobby.join(gathering))
+  friend.send(Server.lobby.leave(gathering))
+  for guest in [copy friend, copy leaver] { guest.send(Server.lobby.join(gathering)) }
+  _ = host.send(Server.lobby.host(:pebble, :by_post))
 }

@@ -1,14 +1,15 @@
 // Opening a race, and gathering its racers.
-import calls
+import calls { CallError }
 import clock
 import server/backend { After, Tx, User }
-import ../share/courses { Course, Pace }
+import ../share/courses { Course, Pace, max_racers }
 import ../share/race_code
 import ./access
-import ./race { Race }
+import ./race { Player, Race }
 import ./state { State }
 
 const max_hosted = 10
+const wild_names: List<Text> = ["Sphagnum", "Lichen", "Sorrel", "Bracken", "Liverwort"]
 
 fn new_code() -> Text {
   var code = ""
@@ -49,4 +50,54 @@ Opening is backend.Change {
     db.races.insert(@code, opened)
     @code
   }
+}
+
+fn no_room() -> CallError {
+  calls.invalid("That race is full. There's only room for {max_racers}.")
+}
+
+fn add_player(edit gathering: Race, take player: Player) {
+  if gathering.players.size >= max_racers { fail no_room() }
+
+  gathering.players.push(player)
+}
+
+fn remove_player(edit gathering: Race, id: Str) {
+  if id == gathering.host_id {
+    fail calls.invalid("A race needs its host. You can call it off instead.")
+  }
+
+  gathering.players.retain(player => player.id() != id)
+}
+
+// Joining a second time changes nothing.
+export mutation join(user: User, edit db: State, code: Text) {
+  var gathering = access.race_to_join(db, user, code)
+  if access.standing_in(gathering, user) is not :outsider { return }
+  add_player(edit gathering, :person(user.id))
+  db.races.put(code, gathering)
+}
+
+export mutation leave(user: User, edit db: State, code: Text) {
+  var gathering = access.race_to_join(db, user, code)
+  remove_player(edit gathering, user.id)
+  db.races.put(code, gathering)
+}
+
+export mutation add_wild(user: User, edit db: State, code: Text) {
+  var gathering = access.race_to_arrange(db, user, code)
+  name = wild_names.first_where(it => not gathering.players.has(:wild(it))) else fail no_room()
+  add_player(edit gathering, :wild(name))
+  db.races.put(code, gathering)
+}
+
+export mutation remove(user: User, edit db: State, code: Text, racer_id: Text) {
+  var gathering = access.race_to_arrange(db, user, code)
+  remove_player(edit gathering, racer_id)
+  db.races.put(code, gathering)
+}
+
+export mutation call_off(user: User, edit db: State, code: Text) {
+  _ = access.race_to_arrange(db, user, code)
+  db.races.remove(code)
 }

@@ -1,10 +1,16 @@
+import tasks
 import test_tabs { css }
-import server/scenarios { anonymous, kill, start }
+import server/scenarios { TestClient, anonymous, kill, start }
 import ./account { joined }
 import ./main { play }
 import ./home
+import ./races
 
 with scenarios
+
+fn names_in(client: TestClient, code: Str) -> List<Text> {
+  client.send(Server.races.look(code)).racers.map(it => it.name)
+}
 
 test "a race is opened once, even if the call is sent again after the server is killed" {
   play(() => {
@@ -25,6 +31,60 @@ test "nobody hosts more than ten unfinished races" {
     for _ in 0..10 { _ = ann.send(Server.lobby.host(:log, :brisk)) }
     expect ann.send(Server.lobby.host(:log, :brisk)) fails e
       and e.message == "You're hosting 10 races already. Finish one, or call one off."
+  })
+}
+
+test "people join and leave, and the host adds and removes racers" {
+  play(() => {
+    (ann, bo, cy) = (joined("ann"), joined("bo"), joined("cy"))
+    code = ann.send(Server.lobby.host(:log, :brisk))
+    for guest in [copy bo, copy cy, copy bo] { guest.send(Server.lobby.join(code)) }
+    for _ in 0..2 { ann.send(Server.lobby.add_wild(code)) }
+    expect names_in(bo, code) == ["ann", "bo", "cy", "Sphagnum", "Lichen"]
+
+    bo.send(Server.lobby.leave(code))
+    ann.send(Server.lobby.remove(code, "Sphagnum"))
+    ann.send(Server.lobby.remove(code, cy.send(Server.races.look(code)).racers[1].id))
+    expect names_in(ann, code) == ["ann", "Lichen"]
+    expect bo.send(Server.home.races()).is_empty() and cy.send(Server.home.races()).is_empty()
+
+    ann.send(Server.lobby.call_off(code))
+    expect bo.send(Server.lobby.join(code)) fails e and e.kind is :not_found
+  })
+}
+
+test "only the host arranges a race, and the host can't leave it" {
+  play(() => {
+    (ann, bo, outsider) = (joined("ann"), joined("bo"), joined("cy"))
+    code = ann.send(Server.lobby.host(:log, :brisk))
+    bo.send(Server.lobby.join(code))
+    host_id = copy bo.send(Server.races.look(code)).racers[0].id
+    for other in [bo, outsider] {
+      for call in [
+        Server.lobby.add_wild(code),
+        Server.lobby.remove(code, host_id),
+        Server.lobby.call_off(code),
+      ] {
+        expect other.send(call) fails e and e.message == "Only the host can do that."
+      }
+    }
+
+    for call in [Server.lobby.leave(code), Server.lobby.remove(code, host_id)] {
+      expect ann.send(call) fails e and e.message.contains("A race needs its host.")
+    }
+  })
+}
+
+test "of three people who reach for the last seat at once, one gets it" {
+  play(() => {
+    ann = joined("ann")
+    guests = ["bo", "cy", "di"].map(name => joined(name))
+    code = ann.send(Server.lobby.host(:log, :brisk))
+    for _ in 0..4 { ann.send(Server.lobby.add_wild(code)) }
+    replies = tasks.map_index(guests.size, i => guests[i].post_call(Server.lobby.join(code)))
+    expect replies.count(it => it.status() == 200) == 1
+    expect replies.count(it => it.contains("That race is full.")) == 2
+    expect ann.send(Server.lobby.add_wild(code)) fails e and e.message.contains("is full")
   })
 }
 

@@ -12,6 +12,13 @@ pub fn Player.user_id(self) -> Str? {
   }
 }
 
+// Tells a race's players apart.
+pub fn Player.id(self) -> Str {
+  match self {
+    :person(id) | :left(id) | :wild(id) => id
+  }
+}
+
 pub type Stage = gathering | running(deadline: Moment) | finished
 
 // A racer's seat is their position in `players`.
@@ -26,4 +33,20 @@ pub data Race {
 
 pub fn Race.seat_of(self, user_id: Str) -> Int? {
   @players.find_where(player => player.user_id() == user_id)
+}
+
+// ## How a race may change
+// `State.rules` asks these about every change, whichever mutation made it.
+
+pub fn Race.has_nobody_twice(self) -> Bool {
+  @players.all(player => @players.count(other => other.id() == player.id()) == 1)
+}
+
+// People join and leave by themselves. The host can also add wild racers, and remove anyone.
+pub fn may_change_line_up(user_id: Str, host_id: Str, was: [Player], now: [Player]) -> Bool {
+  is_host = user_id == host_id
+  added = now.filter(player => not was.has(player))
+  removed = was.filter(player => not now.has(player))
+  added.all(player => player.user_id() == user_id or (is_host and player is :wild(_)))
+    and removed.all(player => player.user_id() == user_id or is_host)
 }

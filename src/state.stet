@@ -63,5 +63,16 @@ pub State is saved_state.Stored {
     })
 
     tx.guard_rule("a race's host is whoever opened it", keeps_host)
+
+    is_own_choice = races.all_changes(before.races, (_, was, now) => {
+      host_id = was?.host_id else tx.user_id
+      race.may_change_line_up(tx.user_id, host_id, was?.players else [], now?.players else [])
+    })
+
+    tx.guard_rule("people join by themselves, and only the host removes others", is_own_choice)
+
+    has_nobody_twice =
+      races.all_changes(before.races, (_, _, now) => { now?.has_nobody_twice() else true })
+    tx.guard_rule("nobody is in a race twice", has_nobody_twice)
   }
 }

@@ -32,3 +32,26 @@ test "a race's host is whoever opened it" {
   expect not is_allowed(State {}, "bo", db => db.races.put("R", race_of([:person("bo")])))
   expect not is_allowed(gathering(), "bo", db => _ = db.races.update("R", it => it.host_id = "bo"))
 }
+
+fn may_seat(before: State, user_id: Str, players: List<Player>) -> Bool {
+  is_allowed(before, user_id, db => _ = db.races.update("R", it => it.players = players))
+}
+
+test "people join by themselves, and only the host removes others" {
+  (ann, bo, cy) = (Player.person("ann"), Player.person("bo"), Player.person("cy"))
+  expect may_seat(gathering(), "cy", [ann, bo, cy])
+  expect not may_seat(gathering(), each("ann", "bo"), [ann, bo, cy])
+
+  expect may_seat(gathering(), each("ann", "bo"), [ann])
+  expect not may_seat(gathering(), "cy", [ann])
+
+  expect may_seat(gathering(), "ann", [ann, bo, :wild("Lichen")])
+  expect not may_seat(gathering(), "bo", [ann, bo, :wild("Lichen")])
+
+  expect is_allowed(gathering(), "ann", db => db.races.remove("R"))
+  expect not is_allowed(gathering(), "bo", db => db.races.remove("R"))
+}
+
+test "nobody is in a race twice" {
+  expect not may_seat(gathering(), "bo", [:person("ann"), :person("bo"), :person("bo")])
+}

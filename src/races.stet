@@ -1,0 +1,51 @@
+// A race as it's shown to one person.
+import server/backend { User }
+import ../share/courses { Course, Pace }
+import ./access
+import ./account
+import ./race { Player, Race, Stage }
+import ./state { State }
+
+pub type Kind = person | left | wild
+pub data Racer { key id: Text, seat: Int, name: Text, kind: Kind, is_host: Bool, is_me: Bool }
+
+pub data RaceView {
+  code: Text,
+  course: Course,
+  pace: Pace,
+  stage: Stage,
+  standing: access.Standing,
+  racers: List<Racer>,
+}
+
+pub fn racers_of(db: State, user: User, saved: Race) -> List<Racer> {
+  List.filled_by(saved.players.size, seat => {
+    player = saved.players[seat]
+    Racer {
+      id: player.id(),
+      seat,
+      name: if player is :wild(name) { name } else { account.name_of(db, player.id()) },
+      kind: kind_of(player),
+      is_host: player.user_id() == saved.host_id,
+      is_me: player.user_id() == user.id,
+    }
+  })
+}
+
+table kind_of(player: Player) -> Kind {
+  :person(_) => :person
+  :left(_)   => :left
+  :wild(_)   => :wild
+}
+
+export query look(user: User, db: State, code: Text) -> RaceView {
+  saved = access.race_to_see(db, user, code)
+  RaceView {
+    code,
+    course: saved.course,
+    pace: saved.pace,
+    stage: saved.stage,
+    standing: access.standing_in(saved, user),
+    racers: racers_of(db, user, saved),
+  }
+}
