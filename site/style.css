@@ -3,6 +3,22 @@
 /* Moss green. The build works out the light and dark colors from this one. */
 @palette { color: #3f7d3a }
 
+:root {
+  --radius: 0.7rem;
+  --font-heading: "Iowan Old Style", "Palatino Linotype", Palatino, Georgia, serif;
+  --background: light-dark(#f6f7ee, #111710);
+}
+
+/* Each seat's tardigrade has a color, which also marks whatever else is theirs. */
+.seat-0 { --skin: #ffb3a0; --outline: #9c4a38 }
+.seat-1 { --skin: #a5d3ff; --outline: #35648f }
+.seat-2 { --skin: #ffe083; --outline: #8a6a12 }
+.seat-3 { --skin: #d5b8ff; --outline: #65459c }
+.seat-4 { --skin: #9ff0d8; --outline: #24735c }
+.seat-5 { --skin: #ffb8e0; --outline: #9a3d70 }
+
+.brand { font-family: var(--font-heading); font-size: 1.1rem; white-space: nowrap }
+
 .sign-in { width: 100%; max-width: 24rem; margin-inline: auto }
 .signed-out { visibility: hidden }
 .sign-in-again { width: 26rem; border: 0; background: none; box-shadow: none }

@@ -1,6 +1,6 @@
 import tasks
 import test_tabs { css }
-import server/scenarios { TestClient, anonymous, kill, start }
+import server/scenarios { TestClient, anonymous, becomes_true, kill, start, wait }
 import ./account { joined }
 import ./main { play }
 import ./home
@@ -88,12 +88,43 @@ test "of three people who reach for the last seat at once, one gets it" {
   })
 }
 
-test "a host's new race is listed" with test_tabs {
+// ## Through the page
+
+test "a host opens a race, and a friend finds it by its code and joins" with test_tabs {
   play(() => {
-    tab = joined("ann").open_tab("/")
-    expect tab.is_visible("You aren't in any races yet.")
-    tab.click("The Pebble")
-    tab.click("Open the race")
-    expect tab.texts(css(".races strong")) == ["The Pebble"]
+    (ann, bo) = (joined("ann").open_tab("/"), joined("bo").open_tab("/"))
+    expect ann.is_visible("You aren't in any races yet.")
+    ann.click("The Pebble")
+    ann.click("24 hours")
+    ann.click("Open the race")
+    expect ann.is_visible("14 steps in 3 weeks, with 24 hours for each choice")
+    ann.click("Copy the link")
+    expect ann.copied()?.ends_with(ann.address()) == true
+
+    bo.type("Race code", "moss")
+    bo.click("Find it")
+    expect bo.is_visible("A code has eight letters and digits, like WH9J-22Z8.")
+    bo.type("Race code", ann.texts(css(".code"))[0].lower_ascii())
+    bo.click("Find it")
+    expect bo.is_visible("ann's race over The Pebble")
+    bo.click("Join the race")
+    ann.click("Add a wild one")
+    expect becomes_true(2s, () => bo.texts(css(".seats strong")) == ["ann", "bo", "Sphagnum"])
+    expect bo.texts(css(".seats small")) == ["Host", "You", "Wild"]
+    expect bo.count(css(".free")) == 3 and not bo.is_visible("Remove Sphagnum")
+  })
+}
+
+test "a friend who is waiting is told when the host calls the race off" with test_tabs {
+  play(() => {
+    host = joined("ann")
+    address = "/races/{host.send(Server.lobby.host(:log, :brisk))}"
+    (ann, bo) = (host.open_tab(address), joined("bo").open_tab(address))
+    bo.click("Join the race")
+    wait(1s)
+    ann.click("Call off")
+    ann.click("Call it off")
+    expect ann.is_visible("You aren't in any races yet.")
+    expect becomes_true(2s, () => bo.has_text(css("h1"), "was called off"))
   })
 }

@@ -1,9 +1,16 @@
 // The form that opens a new race.
+import router
 import ../../share/courses { Course, Pace }
 import ../../src/lobby
 
 pub view HostForm() {
-  <form class="card" on.submit={_ = await Server.lobby.host(form)}>
+  <form
+    class="card"
+    on.submit={
+      code = await Server.lobby.host(form)
+      router.push("/races/{code}")
+    }
+  >
     <h2>"Host a race"</h2>
     <fieldset>
       <legend>"Course"</legend>

@@ -1,0 +1,11 @@
+// A race's address is its invitation, then its lobby, and then the race itself.
+import ../../src/races
+import ./layout { Shell }
+import ./lobby_view { Lobby }
+
+view RaceScreen(code: Text) at "/races/{code}" in Shell {
+  live race = await Server.races.look(code)
+
+  <title>"{@race.course.title} · Wake Me When It Rains"</title>
+  <Lobby race={@race}/>
+}
