@@ -16,3 +16,11 @@ pub table Pace | title: Str   | suits: Str         | limit: Duration {
 
 pub const min_racers = 2
 pub const max_racers = 6
+
+pub const days_per_week = 7
+pub const wet_days_per_week = 3
+
+// How many days of each week every racer sees in advance.
+pub fn glimpses_per_week(racer_count: Int) -> Int {
+  if racer_count <= 3 { 2 } else { 1 }
+}
