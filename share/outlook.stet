@@ -1,0 +1,49 @@
+// What one racer knows about a game, and what can be worked out from that. Days are counted from 0.
+import ./moves { Choice, Deed, Weather }
+
+// Each field is none unless this racer knows it.
+pub data KnownDay { weather: Weather?, glimpsed_by: Int? }
+
+// `deeds` has one for each day that has passed. `is_committed` says that today is spoken for,
+// whether by a choice that has just been made or by a sleep that's going on.
+pub data Lane { deeds: List<Deed>, is_committed: Bool }
+
+// `plan` is what this racer has committed to, from today on.
+pub data Outlook {
+  seat: Int,
+  finish: Int,
+  today: Size,
+  is_over: Bool,
+  days: List<KnownDay>,
+  lanes: List<Lane>,
+  plan: List<Deed>,
+}
+
+pub fn Outlook.weather_on(self, day: Int) -> Weather {
+  @days[day].weather else panic("everyone knows the weather of a day that has passed")
+}
+
+// Where a racer stood once this many days had passed.
+pub fn Outlook.position_after(self, seat: Int, day_count: Size) -> Size {
+  weather = List.filled_by(day_count, day => @weather_on(day))
+  moves.position_after(@lanes[seat].deeds[..day_count], weather)
+}
+
+pub fn Outlook.position(self, seat: Int) -> Size { @position_after(seat, @today) }
+
+// Racers who are level share a place, so two firsts are followed by a third.
+pub fn Outlook.place(self, seat: Int) -> Int {
+  var ahead = 0
+  for other in 0..@lanes.size {
+    if @position(other) > @position(seat) { ahead += 1 }
+  }
+
+  ahead + 1
+}
+
+pub fn Outlook.is_my_turn(self) -> Bool { not @is_over and @plan.is_empty() }
+
+// The day whose weather would settle this choice, if it were made today.
+pub fn Outlook.day_of(self, choice: Choice) -> Int { @today + choice.days_asleep() }
+
+pub fn Outlook.has_time_for(self, choice: Choice) -> Bool { @day_of(choice) < @days.size }
