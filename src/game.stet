@@ -4,7 +4,7 @@
 // diary runs ahead of today, and that part of it is the racer's secret. Diaries only grow, which is
 // why a sleep can't be shortened. Positions aren't saved, but follow from the diaries and the
 // weather.
-import ../share/moves { Choice, Deed }
+import ../share/moves { Choice, Deed, Weather }
 import ../share/outlook { KnownDay, Lane, Outlook }
 import ./season { Day }
 
@@ -21,10 +21,15 @@ pub fn Game.new(finish: Int, take days: List<Day>, racer_count: Size) -> Game {
 
 pub fn Game.racer_count(self) -> Size { @diaries.size }
 
+fn Game.weather_so_far(self) -> List<Weather> { @days[..@today].map(day => day.weather) }
+fn Game.deeds_so_far(self) -> List<List<Deed>> { @diaries.map(diary => copy diary[..@today]) }
+
+fn has_anyone_finished(diaries: [List<Deed>], weather: [Weather], finish: Int) -> Bool {
+  diaries.any(deeds => moves.position_after(deeds, weather) >= finish)
+}
+
 pub fn Game.is_over(self) -> Bool {
-  weather = @days[..@today].map(day => day.weather)
-  @today == @days.size
-    or @diaries.any(diary => moves.position_after(diary[..@today], weather) >= @finish)
+  @today == @days.size or has_anyone_finished(@deeds_so_far(), @weather_so_far(), @finish)
 }
 
 // Whether today can't pass until this racer has chosen.
@@ -34,12 +39,36 @@ pub fn Game.is_waiting_for(self, seat: Int) -> Bool {
 
 // Commits a racer to their choice. Days then pass until someone has a choice to make.
 pub fn Game.choose(edit self, seat: Int, choice: Choice) {
+  // Whoever is awake can make any choice that fits in the season, and nobody else can make one.
+  claim succeeds
+    == (old @is_waiting_for(seat) and old @today + choice.days_asleep() < old @days.size)
+  claim if fails { identical(self, old self) }
+
+  // It adds just that choice to that racer's diary.
+  claim if succeeds { @diaries[seat] == old @diaries[seat] + choice.deeds() }
+  claim every other in 0..@diaries.size { other == seat or @diaries[other] == old @diaries[other] }
+  claim @follows(old self)
+
+  // The race never stops on a day when everyone is asleep.
+  claim if succeeds { @is_over() or @diaries.any(diary => diary.size == @today) }
+
   if @is_over() { fail Refusal.race_is_over }
   if @diaries[seat].size > @today { fail Refusal.already_committed }
   if @today + choice.days_asleep() >= @days.size { fail Refusal.outlasts_season }
 
   @diaries[seat].append(choice.deeds())
   while not @is_over() and @diaries.all(diary => diary.size > @today) { @today += 1 }
+}
+
+// Whether this game could have come from an earlier one. The weather and the glimpses are the same,
+// nothing has been taken back, and if the race was over then nothing has changed at all.
+pub fn Game.follows(self, earlier: Game) -> Bool {
+  if earlier.is_over() { return self == earlier }
+  if @finish != earlier.finish or @days != earlier.days or @today < earlier.today { return false }
+  if @diaries.size != earlier.diaries.size { return false }
+  every seat, was in earlier.diaries {
+    was.size <= @diaries[seat].size and @diaries[seat][..was.size] == was
+  }
 }
 
 // This is the only way to see the weather or the diaries.
@@ -64,4 +93,36 @@ pub fn Game.outlook(self, seat: Int) -> Outlook {
     }),
     plan: @diaries[seat][@today..],
   }
+}
+
+// ## Secrets
+
+// Whether two games differ only in what's secret from this racer. That's the coming days that they
+// haven't glimpsed, who has glimpsed the others, and what their rivals have committed to.
+spec fn differ_only_in_secrets(one: Game, other: Game, seat: Int) -> Bool {
+  one.finish == other.finish
+    and one.today == other.today
+    and one.days.size == other.days.size
+    and one.diaries.size == other.diaries.size
+    and one.diaries[seat] == other.diaries[seat]
+    and every number, day in one.days {
+      twin = other.days[number]
+      (day.glimpsed_by == seat) == (twin.glimpsed_by == seat)
+        and (day.weather == twin.weather or (number >= one.today and day.glimpsed_by != seat))
+    }
+    and every rival, diary in one.diaries {
+      twin = other.diaries[rival]
+      diary[..one.today] == twin[..one.today]
+        and (diary.size > one.today) == (twin.size > one.today)
+    }
+}
+
+// While a race is on, a racer is shown the same whatever those secrets are.
+pub proof fn keeps_secrets(one: Game, other: Game, seat: Int) {
+  require 0 <= seat < one.diaries.size
+  require not one.is_over() and differ_only_in_secrets(one, other, seat)
+  claim if one.outlook(seat) returns seen and other.outlook(seat) returns twin { seen == twin }
+
+  prove one.weather_so_far() == other.weather_so_far()
+  prove one.deeds_so_far() == other.deeds_so_far()
 }
