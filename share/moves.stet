@@ -68,6 +68,18 @@ pub fn position_after(deeds: [Deed], weather: [Weather]) -> Size {
   position
 }
 
+// Ranks racers by their positions. Those who are level share a place, so two firsts are followed by
+// a third.
+pub fn places(positions: [Int]) -> List<Int> {
+  claim result.size == positions.size
+  claim every seat, position in positions {
+    (result[seat] == 1) == positions.all(other => other <= position)
+  }
+
+  positions.map(position => 1 + positions.count(other => other > position))
+}
+
+expect places([4, 9, 0, 9]) == [3, 1, 4, 1]
 expect Choice.sleep(2).deeds() == [:sleep, :sleep, :wake(2)]
 expect position_after([], []) == 0
 expect position_after([:walk, :walk, :walk], [:dry, :wet, :wet]) == 2

@@ -31,16 +31,6 @@ pub fn Outlook.position_after(self, seat: Int, day_count: Size) -> Size {
 
 pub fn Outlook.position(self, seat: Int) -> Size { @position_after(seat, @today) }
 
-// Racers who are level share a place, so two firsts are followed by a third.
-pub fn Outlook.place(self, seat: Int) -> Int {
-  var ahead = 0
-  for other in 0..@lanes.size {
-    if @position(other) > @position(seat) { ahead += 1 }
-  }
-
-  ahead + 1
-}
-
 pub fn Outlook.is_my_turn(self) -> Bool { not @is_over and @plan.is_empty() }
 
 // The day whose weather would settle this choice, if it were made today.

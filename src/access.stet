@@ -2,6 +2,9 @@
 // test the user themselves.
 import calls
 import server/backend { User }
+import server/private_rows
+import ../share/outlook { Outlook }
+import ./game { Game }
 import ./race { Race }
 import ./state { State }
 
@@ -43,4 +46,36 @@ pub fn race_to_arrange(db: State, user: User, code: Str) -> Race {
   saved = race_to_join(db, user, code)
   if standing_in(saved, user) is not :host { fail calls.forbidden("Only the host can do that.") }
   saved
+}
+
+// ## Games
+
+// Someone's place in a race that has started.
+pub data Place { race: Race, seat: Int, game: Game }
+
+// Returns none unless the race has started with this user in it.
+pub fn place_in(db: State, user: User, code: Str) -> Place? {
+  claim if result is some(place) {
+    db.races.row(code) is some(row) and row.players[place.seat].user_id() == user.id
+  }
+
+  saved = try db.races.get(code)
+  seat = try saved.seat_of(user.id)
+  stored = try db.games.get(code)
+  Place { race: saved, seat, game: try stored.read(private_rows.read_as(code)) }
+}
+
+// What the user knows of a race that they're in.
+pub fn own_outlook(db: State, user: User, code: Str) -> Outlook? {
+  place = try place_in(db, user, code)
+  place.game.outlook(place.seat)
+}
+
+// Returns the user's place if they still have a tardigrade to play there.
+pub fn place_to_play(db: State, user: User, code: Str) -> Place {
+  _ = race_to_see(db, user, code)
+  place = place_in(db, user, code) else fail calls.invalid("That race hasn't started yet.")
+  if place.race.stage is not :running(_) { fail calls.invalid("That race is over.") }
+  if place.race.players[place.seat] is :left(_) { fail calls.forbidden("You've left that race.") }
+  place
 }

@@ -4,6 +4,7 @@ import server/two_worlds
 import ./account { joined, signed_in }
 import ./main { play }
 import ./people { invited }
+import ./turns { choose_today, started }
 import ./lobby
 
 // This fails if a user can see or change what's another's, or use what's only for staff. It finds
@@ -65,5 +66,6 @@ fn set_up_races(host: TestClient, friend: TestClient, leaver: TestClient) {
   friend.send(Server.lobby.join(gathering))
   friend.send(Server.lobby.leave(gathering))
   for guest in [copy friend, copy leaver] { guest.send(Server.lobby.join(gathering)) }
-  _ = host.send(Server.lobby.host(:pebble, :by_post))
+  running = started([copy host, copy friend], pace: :by_post)
+  choose_today(friend, running, :sleep(2))
 }

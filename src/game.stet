@@ -4,6 +4,7 @@
 // diary runs ahead of today, and that part of it is the racer's secret. Diaries only grow, which is
 // why a sleep can't be shortened. Positions aren't saved, but follow from the diaries and the
 // weather.
+import server/store
 import ../share/moves { Choice, Deed, Weather }
 import ../share/outlook { KnownDay, Lane, Outlook }
 import ./season { Day }
@@ -12,6 +13,8 @@ pub type Game { finish: Int, days: List<Day>, diaries: List<List<Deed>>, pub rea
   claim @today <= @days.size
   // No day has passed without everyone's deed, and nobody has plans beyond the season.
   claim every diary in @diaries { @today <= diary.size <= @days.size }
+
+pub Game is store.Row
 
 pub type Refusal = race_is_over | already_committed | outlasts_season
 
@@ -30,6 +33,12 @@ fn has_anyone_finished(diaries: [List<Deed>], weather: [Weather], finish: Int) -
 
 pub fn Game.is_over(self) -> Bool {
   @today == @days.size or has_anyone_finished(@deeds_so_far(), @weather_so_far(), @finish)
+}
+
+// Each seat's place. It goes only by the days that have passed.
+pub fn Game.places(self) -> List<Int> {
+  weather = @weather_so_far()
+  moves.places(@deeds_so_far().map(deeds => Int(moves.position_after(deeds, weather))))
 }
 
 // Whether today can't pass until this racer has chosen.
@@ -69,6 +78,11 @@ pub fn Game.follows(self, earlier: Game) -> Bool {
   every seat, was in earlier.diaries {
     was.size <= @diaries[seat].size and @diaries[seat][..was.size] == was
   }
+}
+
+// Whether this racer has made a choice since the earlier game.
+pub fn Game.has_chosen_since(self, earlier: Game, seat: Int) -> Bool {
+  @diaries.get(seat) != earlier.diaries.get(seat)
 }
 
 // This is the only way to see the weather or the diaries.

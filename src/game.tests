@@ -53,7 +53,7 @@ test "a sleep has to end within the season, whose last day ends the race" {
   played.choose(0, :sleep(2))
   played.choose(1, :sleep(2))
   expect played.is_over() and positions(played) == [4, 4]
-  expect played.outlook(0).place(each(0, 1)) == 1
+  expect played.places() == [1, 1]
   expect played.choose(0, :walk) fails :race_is_over
 }
 
@@ -64,7 +64,7 @@ test "a skip stops on the day that someone reaches the finish, and the furthest 
   played.choose(2, :walk)
   played.choose(2, :sleep(1))
   expect played.is_over() and played.today == 3 and positions(played) == [0, 4, 3]
-  expect [0, 1, 2].map(seat => played.outlook(0).place(seat)) == [3, 1, 2]
+  expect played.places() == [3, 1, 2]
 }
 
 fn forecast_in(seen: Outlook) -> Text {

@@ -3,9 +3,24 @@
 import ../share/moves { Choice, choices }
 import ../share/odds
 import ../share/outlook { Outlook }
+import ./game { Game }
+
+// Makes one racer's choice.
+pub fn choose_for(edit played: Game, seat: Int) {
+  played.choose(seat, choice_for(played.outlook(seat))) catch _ {
+    panic("instinct is only asked for a racer who is awake, and chooses what fits")
+  }
+}
+
+// Chooses for these seats until the game is waiting only for others, or is over.
+pub fn play(edit played: Game, seats: [Int]) {
+  while seats.first_where(it => played.is_waiting_for(it)) is some(seat) {
+    choose_for(edit played, seat)
+  }
+}
 
 // Takes the choice that should gain the most steps a day, or the shortest if several would.
-pub fn choice_for(seen: Outlook) -> Choice {
+fn choice_for(seen: Outlook) -> Choice {
   claim result is :walk or seen.has_time_for(result)
 
   var best = Choice.walk

@@ -1,6 +1,5 @@
 import ../share/courses { Course }
 import ../share/odds { known_days }
-import ./game { Game }
 import ./season { FairLuck, Luck }
 
 fn first_choice(forecast: Str, finish: Int = 20) -> Choice {
@@ -30,12 +29,8 @@ test "instinct plays any race to its end, and most races reach the finish" with 
   for _ in 0..40 {
     var played =
       Game(course.finish, season.deal(season.draw_lots(), course, racer_count), racer_count)
-    while not played.is_over() {
-      for seat in 0..racer_count {
-        if played.is_waiting_for(seat) { played.choose(seat, choice_for(played.outlook(seat))) }
-      }
-    }
-
+    play(edit played, List.filled_by(racer_count, seat => Int(seat)))
+    expect played.is_over()
     seen = played.outlook(0)
     if (any seat in 0..racer_count { seen.position(seat) >= course.finish }) { finishes += 1 }
   }

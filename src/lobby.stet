@@ -30,7 +30,7 @@ data Opening { code: Text, course: Course, pace: Pace }
 Opening is backend.Change {
   fn save(self, user: User, edit db: State, edit tx: Tx) -> Text {
     hosted = access.own_races(db, user)
-      .count(((_, it)) => it.host_id == user.id and it.stage is not :finished)
+      .count(((_, it)) => it.host_id == user.id and it.stage is not :finished(_, _))
     if hosted >= max_hosted {
       fail calls.invalid("You're hosting {max_hosted} races already. Finish one, or call one off.")
     }

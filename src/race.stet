@@ -19,7 +19,8 @@ pub fn Player.id(self) -> Str {
   }
 }
 
-pub type Stage = gathering | running(deadline: Moment) | finished
+// `deadline` is when today's choices are due, and `places` has one for each seat.
+pub type Stage = gathering | running(deadline: Moment) | finished(at: Moment, places: List<Int>)
 
 // A racer's seat is their position in `players`.
 pub data Race {
@@ -33,6 +34,10 @@ pub data Race {
 
 pub fn Race.seat_of(self, user_id: Str) -> Int? {
   @players.find_where(player => player.user_id() == user_id)
+}
+
+pub fn Race.seats_without_people(self) -> List<Int> {
+  List.filled_by(@players.size, seat => Int(seat)).filter(seat => @players[seat] is not :person(_))
 }
 
 // ## How a race may change

@@ -1,6 +1,7 @@
 // A race as it's shown to one person.
 import server/backend { User }
 import ../share/courses { Course, Pace }
+import ../share/outlook { Outlook }
 import ./access
 import ./account
 import ./race { Player, Race, Stage }
@@ -16,6 +17,7 @@ pub data RaceView {
   stage: Stage,
   standing: access.Standing,
   racers: List<Racer>,
+  outlook: Outlook?,  // This is none until the race starts.
 }
 
 pub fn racers_of(db: State, user: User, saved: Race) -> List<Racer> {
@@ -47,5 +49,6 @@ export query look(user: User, db: State, code: Text) -> RaceView {
     stage: saved.stage,
     standing: access.standing_in(saved, user),
     racers: racers_of(db, user, saved),
+    outlook: access.own_outlook(db, user, code),
   }
 }

@@ -1,0 +1,83 @@
+// Starting a race, and playing it.
+import calls { Seen }
+import server/backend { After, Tx, User }
+import server/private_rows { Private }
+import ../share/courses { min_racers }
+import ../share/moves { Choice }
+import ./access
+import ./game { Game, Refusal }
+import ./instinct
+import ./race { Race }
+import ./season { Lot }
+import ./state { State }
+
+// `line_up` has the ids of the racers that the host was looking at.
+export mutation start(_user: User, code: Text, line_up: Seen<List<Text>>) -> After<Start, ()> {
+  After(Start { code, line_up, lots: season.draw_lots() })
+}
+
+data Start { code: Text, line_up: Seen<List<Text>>, lots: List<Lot> }
+
+Start is backend.Change {
+  fn save(self, user: User, edit db: State, edit tx: Tx) {
+    gathered = access.race_to_arrange(db, user, @code)
+    @line_up.check_unchanged(
+      gathered.players.map(it => Text(it.id())),
+      message: "Someone has just joined or left. Check the line-up, and start again.",
+    )
+
+    racer_count = gathered.players.size
+    if racer_count < min_racers {
+      fail calls.invalid("You need a rival. Invite a friend, or add a wild one.")
+    }
+
+    days = season.deal(@lots, gathered.course, racer_count)
+    play_on(edit db, tx.now, @code, gathered, Game(gathered.course.finish, days, racer_count), none)
+  }
+}
+
+// `day` is the one that the racer was looking at, so a late call can't choose for a later day.
+export mutation choose(
+  user: User,
+  edit db: State,
+  edit tx: Tx,
+  code: Text,
+  day: Int,
+  choice: Choice,
+) {
+  place = access.place_to_play(db, user, code)
+  if day != place.game.today {
+    fail calls.invalid("The race has moved on since you chose, so that wasn't counted.")
+  }
+
+  var played = copy place.game
+  played.choose(place.seat, choice) catch refusal { fail calls.invalid(explain(refusal)) }
+  play_on(edit db, tx.now, code, place.race, played, day)
+}
+
+table explain(refusal: Refusal) -> Str {
+  :race_is_over      => "That race is over."
+  :already_committed => "You've already chosen, and a choice is final."
+  :outlasts_season   => "The season would end before you woke. Choose a shorter sleep."
+}
+
+// Plays until a person has a choice to make or the race is over, and saves the result. The clock
+// starts again unless it's still `clock_day`, which is the day that it was running for.
+fn play_on(
+  edit db: State,
+  now: Moment,
+  code: Str,
+  take saved: Race,
+  take played: Game,
+  clock_day: Int?,
+) {
+  instinct.play(edit played, saved.seats_without_people())
+  if played.is_over() {
+    saved.stage = :finished(at: now, places: played.places())
+  } else if clock_day != played.today {
+    saved.stage = :running(deadline: now + saved.pace.limit)
+  }
+
+  db.races.put(code, saved)
+  db.games.put(code, Private(code, played))
+}

@@ -1,0 +1,146 @@
+// main.tests has the weather that these scenes are played in.
+import tasks
+import server/scenarios { TestClient, anonymous, kill, start }
+import ../share/courses { Course, Pace }
+import ../share/outlook { Outlook }
+import ./account { joined }
+import ./lobby
+import ./main { play }
+import ./races
+
+with scenarios
+
+pub fn line_up(client: TestClient, code: Str) -> Seen<List<Text>> {
+  Seen.of(client.send(Server.races.look(code)).racers.map(it => it.id))
+}
+
+// Starts a race over the Pebble, which the first of these people hosts, and returns its code.
+pub fn started(people: [TestClient], wild_count: Int = 0, pace: Pace = :unhurried) -> Text {
+  host = people[0]
+  code = host.send(Server.lobby.host(:pebble, pace))
+  for guest in people[1..] { guest.send(Server.lobby.join(code)) }
+  for _ in 0..wild_count { host.send(Server.lobby.add_wild(code)) }
+  host.send(Server.turns.start(code, line_up(host, code)))
+  code
+}
+
+pub fn outlook_of(client: TestClient, code: Str) -> Outlook {
+  client.send(Server.races.look(code)).outlook else panic("the race hasn't started")
+}
+
+pub fn choose_today(client: TestClient, code: Str, choice: Choice) {
+  client.send(Server.turns.choose(code, outlook_of(client, code).today, choice))
+}
+
+// Ann sleeps to the wet days 5 and 10, and wins with 16. Bo has 4 after day 3, 3 after day 4 and 9
+// after day 8, and is asleep again at the end.
+pub fn play_to_the_finish(ann: TestClient, bo: TestClient, code: Str) {
+  choose_today(ann, code, :sleep(4))
+  for choice in [Choice.sleep(2), :walk, :sleep(3)] { choose_today(bo, code, choice) }
+  choose_today(ann, code, :sleep(4))
+  choose_today(bo, code, :sleep(3))
+}
+
+test "two friends race to the finish, after which nobody can choose" {
+  play(() => {
+    (ann, bo) = (joined("ann"), joined("bo"))
+    code = started([ann, bo])
+    play_to_the_finish(ann, bo, code)
+    seen = outlook_of(bo, code)
+    expect seen.is_over and seen.today == 10 and seen.position(0) == 16 and seen.position(1) == 9
+    expect bo.send(Server.races.look(code)).stage is :finished(_, [1, 2])
+    expect choose_today(ann, code, :walk) fails e and e.message == "That race is over."
+  })
+}
+
+test "only the host starts a race, once, with the rivals that they saw" {
+  play(() => {
+    (ann, bo) = (joined("ann"), joined("bo"))
+    code = ann.send(Server.lobby.host(:log, :brisk))
+    alone = Server.turns.start(code, line_up(ann, code))
+    expect ann.send(alone) fails e and e.message.contains("You need a rival.")
+    bo.send(Server.lobby.join(code))
+    expect ann.send(alone) fails e and e.message.contains("Someone has just joined or left.")
+    expect bo.send(Server.turns.choose(code, 0, :walk)) fails e
+      and e.message == "That race hasn't started yet."
+
+    together = Server.turns.start(code, line_up(ann, code))
+    expect bo.send(together) fails e and e.message == "Only the host can do that."
+    ann.send(together)
+    for call in [
+      together,
+      Server.lobby.add_wild(code),
+      Server.lobby.remove(code, racer_id(ann, code, 1)),
+      Server.lobby.call_off(code),
+      Server.lobby.leave(code),
+    ] {
+      expect ann.send(call) fails e and e.message == "That race has already started."
+    }
+  })
+}
+
+fn racer_id(client: TestClient, code: Str, seat: Int) -> Text {
+  copy client.send(Server.races.look(code)).racers[seat].id
+}
+
+test "a stranger can't see, join or play a race that has started" {
+  play(() => {
+    (ann, stranger) = (joined("ann"), joined("mal"))
+    code = started([ann], wild_count: 1)
+    expect stranger.send(Server.races.look(code)) fails e and e.kind is :not_found
+    expect stranger.send(Server.lobby.join(code)) fails e and e.kind is :not_found
+    expect stranger.send(Server.turns.choose(code, 0, :walk)) fails e and e.kind is :not_found
+    expect anonymous().send(Server.races.look(code)) fails e and e.kind is :signed_out
+  })
+}
+
+test "a sleep can't be changed or shortened, even after a restart" {
+  play(() => {
+    (ann, bo) = (joined("ann"), joined("bo"))
+    code = started([ann, bo])
+    choose_today(ann, code, :sleep(4))
+    expect choose_today(ann, code, :sleep(1)) fails e and e.message.contains("a choice is final")
+    choose_today(bo, code, :walk)
+    kill()
+    start([])
+    expect choose_today(ann, code, :walk) fails e and e.message.contains("a choice is final")
+    expect outlook_of(ann, code).plan == [:sleep, :sleep, :sleep, :wake(4)]
+  })
+}
+
+test "a choice that was made for another day isn't counted" {
+  play(() => {
+    (ann, bo) = (joined("ann"), joined("bo"))
+    code = started([ann, bo])
+    for racer in [copy ann, bo] { choose_today(racer, code, :walk) }
+    expect ann.send(Server.turns.choose(code, each(0, 2, -1), :walk)) fails e
+      and e.message.contains("The race has moved on")
+    expect outlook_of(ann, code).is_my_turn()
+  })
+}
+
+test "when everyone chooses at once, and twice over, each choice counts once" {
+  play(() => {
+    simulate(only: [], () => {
+      people = ["ann", "bo", "cy"].map(name => joined(name))
+      code = started(people)
+      walking = Server.turns.choose(code, 0, :walk)
+      replies = tasks.map_index(6, i => people[i % 3].post_call(walking))
+      expect replies.count(it => it.status() == 200) == 3
+      seen = outlook_of(people[0], code)
+      expect seen.today == 1 and seen.lanes.all(it => it.deeds == [:walk] and not it.is_committed)
+    })
+  })
+}
+
+test "a wild tardigrade plays while its rival sleeps" {
+  play(() => {
+    ann = joined("ann")
+    code = started([ann], wild_count: 1)
+    choose_today(ann, code, :sleep(4))
+    seen = outlook_of(ann, code)
+
+    // It has glimpsed the rain on day 5.
+    expect seen.today == 5 and seen.lanes[1].deeds[4] == :wake(4) and seen.lanes[1].is_committed
+  })
+}
