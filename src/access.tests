@@ -37,6 +37,44 @@ test "only staff can tell what a member's email address is" with scenarios {
   })
 }
 
+test "a rival can't tell how long a sleep is, while it lasts" with scenarios {
+  set_time_limit(5m)
+  two_worlds.run(
+    play,
+    worlds => {
+      (ann, bo, admin) = (invited("ann").0, invited("bo").0, signed_in("admin"))
+      code = started([copy ann, copy bo], pace: :by_post)
+      _ = worlds.secretly_either(
+        owner: bo,
+        outsiders: [copy ann, admin, anonymous()],
+        () => bo.post_call(Server.turns.choose(code, 0, :sleep(3))),
+        () => bo.post_call(Server.turns.choose(code, 0, :sleep(4))),
+      )
+
+      // This stops on the day that Bo wakes in the first world. One more choice would rightly
+      // show that, so that call is left out below.
+      for _ in 0..3 { choose_today(ann, code, :walk) }
+    },
+    except: ["POST /_calls/turns/choose"],
+  )
+}
+
+test "a rival can't tell a walk from a sleep until the day has passed" with scenarios {
+  set_time_limit(5m)
+  two_worlds.run(play, worlds => {
+    (ann, bo, cy) = (invited("ann").0, invited("bo").0, invited("cy").0)
+    code = started([copy ann, copy bo, cy], pace: :by_post)
+    _ = worlds.secretly_either(
+      owner: bo,
+      outsiders: [copy ann],
+      () => bo.post_call(Server.turns.choose(code, 0, :walk)),
+      () => bo.post_call(Server.turns.choose(code, 0, :sleep(2))),
+    )
+
+    choose_today(ann, code, :sleep(1))
+  })
+}
+
 // List what a lower role may use after `except`, so that a route that's added later is refused too.
 const only_for_admins = """
   /_calls/people/* except /_calls/people/list /_calls/people/invite /_calls/people/withdraw
@@ -51,6 +89,7 @@ fn set_up_users(name: Str) -> Customer {
   ((clerk, _), (leaver, leaver_id)) =
     (invited("clerk-{name}", :staff), invited("left-{name}", :staff))
   friend = joined("friend-{name}")
+  joined("spare-{name}").send(Server.account.change_password("a-password", "another-password"))
   set_up_races(user, friend, leaver)
   Customer {
     people: [user, friend],
@@ -62,10 +101,13 @@ fn set_up_users(name: Str) -> Customer {
 }
 
 fn set_up_races(host: TestClient, friend: TestClient, leaver: TestClient) {
+  running = started([copy host, copy friend, copy leaver], pace: :by_post)
+  choose_today(friend, running, :sleep(2))
+
   gathering = host.send(Server.lobby.host(:log, :unhurried))
   friend.send(Server.lobby.join(gathering))
   friend.send(Server.lobby.leave(gathering))
-  for guest in [copy friend, copy leaver] { guest.send(Server.lobby.join(gathering)) }
-  running = started([copy host, copy friend], pace: :by_post)
-  choose_today(friend, running, :sleep(2))
+  friend.send(Server.lobby.join(gathering))
+  host.send(Server.lobby.add_wild(gathering))
+  host.send(Server.lobby.remove(gathering, "Sphagnum"))
 }

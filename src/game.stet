@@ -80,12 +80,10 @@ pub fn Game.follows(self, earlier: Game) -> Bool {
   }
 }
 
-// Whether this racer has made a choice since the earlier game.
-pub fn Game.has_chosen_since(self, earlier: Game, seat: Int) -> Bool {
-  @diaries.get(seat) != earlier.diaries.get(seat)
-}
+// How far a racer's diary goes. This gives away the length of a sleep, so it's only for the rules.
+pub fn Game.days_committed(self, seat: Int) -> Size { @diaries.get(seat)?.size else 0 }
 
-// This is the only way to see the weather or the diaries.
+// All that a racer may know.
 pub fn Game.outlook(self, seat: Int) -> Outlook {
   is_over = @is_over()
   Outlook {

@@ -20,11 +20,12 @@ import ./routes
 import ./season { FairLuck, Luck }
 import ./state { database }
 
-// A saved game is opened only for one of its racers.
-claim never uses private_rows.read_as except [access.place_in]
+// A saved game is opened only for one of its racers, or by the rules.
+claim never uses private_rows.read_as except [access.place_in, state.State.rules]
 
 // Its weather and diaries are seen only from the caller's own seat, or by instinct.
 claim never uses game.Game.outlook except [access.own_outlook, instinct.choose_for]
+claim never uses game.Game.days_committed except [state.State.rules]
 
 fn main() {
   with Luck = FairLuck {} { serve() }

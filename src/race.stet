@@ -55,3 +55,14 @@ pub fn may_change_line_up(user_id: Str, host_id: Str, was: [Player], now: [Playe
   added.all(player => player.user_id() == user_id or (is_host and player is :wild(_)))
     and removed.all(player => player.user_id() == user_id or is_host)
 }
+
+// Whether this race could have come from an earlier one that had started.
+pub fn Race.follows(self, earlier: Race) -> Bool {
+  @stage is not :gathering
+    and (earlier.stage is :running(_) or @stage == earlier.stage)
+    and @players.map(it => Text(it.id())) == earlier.players.map(it => Text(it.id()))
+}
+
+pub fn may_choose_for(player: Player, user_id: Str) -> Bool {
+  if player is :person(id) { id == user_id } else { true }
+}

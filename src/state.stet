@@ -53,8 +53,8 @@ pub State is saved_state.Stored {
   // This runs after every change, whichever mutation, job or sign-up made it. If a rule is broken,
   // nothing is saved. state.tests breaks each of them on purpose.
   fn rules(before: State, after: State, edit tx: saved_state.Tx) {
-    // A new table won't compile until it's listed here. Give it a rule, or write `name: _`.
-    State { names, races, games: _ } = after
+    // A new table won't compile until it's listed here.
+    State { names, races, games } = after
 
     only_own_name = names.all_changes(before.names, (member_id, _, _) => member_id == tx.user_id)
     tx.guard_rule(
@@ -78,5 +78,42 @@ pub State is saved_state.Stored {
     has_nobody_twice =
       races.all_changes(before.races, (_, _, now) => { now?.has_nobody_twice() else true })
     tx.guard_rule("nobody is in a race twice", has_nobody_twice)
+
+    started_by_host = games.all_changes(before.games, (code, was, _) => {
+      was is not none or races.get(code)?.host_id == tx.user_id
+    })
+
+    tx.guard_rule("only its host starts a race", started_by_host)
+
+    stays_started = races.all_changes(before.races, (_, was, now) => {
+      earlier = was else return true
+      earlier.stage is :gathering or (now is some(later) and later.follows(earlier))
+    })
+
+    tx.guard_rule("a race that has started keeps its racers and its result", stays_started)
+
+    only_goes_on = games.all_changes(before.games, (code, was, now) => {
+      earlier = opened(code, was) else return true
+      opened(code, now)?.follows(earlier) else false
+    })
+
+    tx.guard_rule("the weather never changes, and no choice is taken back", only_goes_on)
+
+    chose_for_self = games.all_changes(before.games, (code, was, now) => {
+      (some(played), some(saved)) = (opened(code, now), before.races.get(code)) else return false
+      earlier = opened(code, was)
+      every seat, player in saved.players {
+        played.days_committed(seat) == (earlier?.days_committed(seat) else 0)
+          or race.may_choose_for(player, tx.user_id)
+      }
+    })
+
+    tx.guard_rule("nobody chooses for someone else", chose_for_self)
   }
+}
+
+// Lets the rules look inside a game.
+fn opened(code: Str, stored: Private<Game>?) -> Game? {
+  row = try stored
+  row.read(private_rows.read_as(code))
 }

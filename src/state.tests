@@ -1,6 +1,8 @@
 // These tests break each rule in `State.rules` on purpose. The mutations never do, so nothing else
 // would notice if a rule were weakened or removed.
-import ./race { Player }
+import ../share/moves { Choice }
+import ./game { game_of }
+import ./race { Player, Stage }
 
 fn race_of(take players: List<Player>) -> Race {
   Race { host_id: "ann", course: :pebble, pace: :brisk, opened_at: Moment.epoch(), players }
@@ -54,4 +56,69 @@ test "people join by themselves, and only the host removes others" {
 
 test "nobody is in a race twice" {
   expect not may_seat(gathering(), "bo", [:person("ann"), :person("bo"), :person("bo")])
+}
+
+// ## Races that have started
+
+const forecast = "w.w.w.."
+
+fn put_game(edit db: State, take played: Game) { db.games.put("R", Private("R", played)) }
+fn set_stage(edit db: State, stage: Stage) { _ = db.races.update("R", it => it.stage = stage) }
+
+fn game_after(choices: [(Int, Choice)], weather: Str = forecast) -> Game {
+  var played = game_of(weather)
+  for (seat, choice) in choices {
+    played.choose(seat, choice) catch _ { panic("that's allowed") }
+  }
+
+  played
+}
+
+// Ann has chosen to sleep for three days, and Bo has a minute left to choose.
+fn running() -> State {
+  var sample = gathering()
+  set_stage(edit sample, :running(Moment.epoch() + 1m))
+  put_game(edit sample, game_after([(0, :sleep(3))]))
+  sample
+}
+
+test "only its host starts a race" {
+  expect is_allowed(gathering(), "ann", db => put_game(edit db, game_after([])))
+  expect not is_allowed(gathering(), "bo", db => put_game(edit db, game_after([])))
+}
+
+test "a race that has started keeps its racers and its result" {
+  (ann, bo) = (Player.person("ann"), Player.person("bo"))
+  expect may_seat(running(), "bo", [ann, :left("bo")])
+  expect not may_seat(running(), "ann", [ann])
+  expect not may_seat(running(), "ann", [bo, ann])
+  expect not may_seat(running(), "cy", [ann, bo, :person("cy")])
+  expect not is_allowed(running(), "ann", db => db.races.remove("R"))
+  expect not is_allowed(running(), "ann", db => set_stage(edit db, :gathering))
+
+  var finished = running()
+  set_stage(edit finished, :finished(Moment.epoch(), [2, 1]))
+  expect not is_allowed(finished, "ann", db => set_stage(edit db, :finished(Moment.epoch(), [
+    1, 2,
+  ])))
+}
+
+test "the weather never changes, and no choice is taken back" {
+  for other in [
+    game_after([]),
+    game_after([(0, :sleep(2))]),
+    game_after([(0, :sleep(4))]),
+    game_after([(0, :sleep(3))], weather: "w..ww.."),
+  ] {
+    expect not is_allowed(running(), "ann", db => put_game(edit db, other))
+  }
+
+  expect not is_allowed(running(), "ann", db => db.games.remove("R"))
+}
+
+test "nobody chooses for someone else" {
+  bo_walked = game_after([(0, :sleep(3)), (1, :walk)])
+  expect is_allowed(running(), "bo", db => put_game(edit db, bo_walked))
+  expect not is_allowed(running(), each("ann", "cy", ""), db => put_game(edit db, bo_walked))
+  expect not is_allowed(gathering(), "ann", db => put_game(edit db, bo_walked))
 }
