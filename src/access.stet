@@ -79,3 +79,13 @@ pub fn place_to_play(db: State, user: User, code: Str) -> Place {
   if place.race.players[place.seat] is :left(_) { fail calls.forbidden("You've left that race.") }
   place
 }
+
+// Opens a game for the clock, which has no user.
+pub fn overdue_game(db: State, code: Str, now: Moment) -> (Race, Game)? {
+  claim if result is not none { db.races.row(code)?.is_overdue(now) == true }
+
+  saved = try db.races.get(code)
+  if not saved.is_overdue(now) { return none }
+  stored = try db.games.get(code)
+  (saved, try stored.read(private_rows.read_as(code)))
+}

@@ -42,7 +42,7 @@ test "a rival can't tell how long a sleep is, while it lasts" with scenarios {
   two_worlds.run(
     play,
     worlds => {
-      (ann, bo, admin) = (invited("ann").0, invited("bo").0, signed_in("admin"))
+      (ann, bo, admin) = (joined("ann"), joined("bo"), signed_in("admin"))
       code = started([copy ann, copy bo], pace: :by_post)
       _ = worlds.secretly_either(
         owner: bo,
@@ -52,17 +52,17 @@ test "a rival can't tell how long a sleep is, while it lasts" with scenarios {
       )
 
       // This stops on the day that Bo wakes in the first world. One more choice would rightly
-      // show that, so that call is left out below.
+      // show that, so the calls that make one are left out below.
       for _ in 0..3 { choose_today(ann, code, :walk) }
     },
-    except: ["POST /_calls/turns/choose"],
+    except: ["POST /_calls/turns/choose", "POST /_calls/turns/give_up"],
   )
 }
 
 test "a rival can't tell a walk from a sleep until the day has passed" with scenarios {
   set_time_limit(5m)
   two_worlds.run(play, worlds => {
-    (ann, bo, cy) = (invited("ann").0, invited("bo").0, invited("cy").0)
+    (ann, bo, cy) = (joined("ann"), joined("bo"), joined("cy"))
     code = started([copy ann, copy bo, cy], pace: :by_post)
     _ = worlds.secretly_either(
       owner: bo,

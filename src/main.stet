@@ -20,8 +20,12 @@ import ./routes
 import ./season { FairLuck, Luck }
 import ./state { database }
 
-// A saved game is opened only for one of its racers, or by the rules.
-claim never uses private_rows.read_as except [access.place_in, state.State.rules]
+// A saved game is opened only for one of its racers, when its clock runs out, or by the rules.
+claim never uses private_rows.read_as except [
+  access.place_in,
+  access.overdue_game,
+  state.State.rules,
+]
 
 // Its weather and diaries are seen only from the caller's own seat, or by instinct.
 claim never uses game.Game.outlook except [access.own_outlook, instinct.choose_for]
@@ -31,7 +35,7 @@ fn main() {
   with Luck = FairLuck {} { serve() }
 }
 
-fn serve() {
+pub fn serve() {
   system.private_file_modes()  // so that this machine's other users can't read what it saves
   host = settings.host("HOST") else "127.0.0.1"
   port = settings.port("PORT") else 8080

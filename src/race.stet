@@ -36,6 +36,10 @@ pub fn Race.seat_of(self, user_id: Str) -> Int? {
   @players.find_where(player => player.user_id() == user_id)
 }
 
+pub fn Race.is_overdue(self, now: Moment) -> Bool {
+  @stage is :running(deadline) and now >= deadline
+}
+
 pub fn Race.seats_without_people(self) -> List<Int> {
   List.filled_by(@players.size, seat => Int(seat)).filter(seat => @players[seat] is not :person(_))
 }
@@ -63,6 +67,6 @@ pub fn Race.follows(self, earlier: Race) -> Bool {
     and @players.map(it => Text(it.id())) == earlier.players.map(it => Text(it.id()))
 }
 
-pub fn may_choose_for(player: Player, user_id: Str) -> Bool {
-  if player is :person(id) { id == user_id } else { true }
+pub fn Race.lets_choose_for(self, player: Player, user_id: Str, now: Moment) -> Bool {
+  if player is :person(id) { id == user_id or @is_overdue(now) } else { true }
 }

@@ -1,6 +1,7 @@
 // The server's routes.
 import server/backend
 import server/http
+import server/jobs
 import ./account
 import ./account_mail
 import ./home
@@ -28,6 +29,10 @@ pub fn add(edit router: backend.Router) {
   reset.add_routes(edit router)
   turns.add_routes(edit router)
   backend.add_sign_out(edit router, database)
+  router.background(() => {
+    jobs.when_due(database, db => db.races.times(it => it.deadline), turns.run_out_of_time)
+  })
+
   router.background(() => account_mail.send_codes(database))
   router.background(() => account_mail.send_links(database))
 }

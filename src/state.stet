@@ -12,10 +12,11 @@ import ./roles { Role }
 pub type UserName = Text
   where not it.is_blank() and it.char_count() <= 100, "Enter a name of up to 100 characters."
 
-pub data RaceIndexes { racer: store.Index<Text> }
+pub data RaceIndexes { racer: store.Index<Text>, deadline: store.Due }
 
 pub RaceIndexes is store.Indexes<Text, Race> {
   fn add_keys(edit self, _code: Text, saved: Race) {
+    if saved.stage is :running(deadline) { @deadline.add(deadline) }
     for player in saved.players {
       if player.user_id() is some(id) { @racer.add(id) }
     }
@@ -104,11 +105,11 @@ pub State is saved_state.Stored {
       earlier = opened(code, was)
       every seat, player in saved.players {
         played.days_committed(seat) == (earlier?.days_committed(seat) else 0)
-          or race.may_choose_for(player, tx.user_id)
+          or saved.lets_choose_for(player, tx.user_id, tx.now)
       }
     })
 
-    tx.guard_rule("nobody chooses for someone else", chose_for_self)
+    tx.guard_rule("nobody chooses for a person who has time left", chose_for_self)
   }
 }
 

@@ -116,9 +116,13 @@ test "the weather never changes, and no choice is taken back" {
   expect not is_allowed(running(), "ann", db => db.games.remove("R"))
 }
 
-test "nobody chooses for someone else" {
+test "nobody chooses for a person who has time left" {
   bo_walked = game_after([(0, :sleep(3)), (1, :walk)])
   expect is_allowed(running(), "bo", db => put_game(edit db, bo_walked))
   expect not is_allowed(running(), each("ann", "cy", ""), db => put_game(edit db, bo_walked))
   expect not is_allowed(gathering(), "ann", db => put_game(edit db, bo_walked))
+
+  var overdue = running()
+  set_stage(edit overdue, :running(Moment.epoch()))
+  expect is_allowed(overdue, "", db => put_game(edit db, bo_walked))
 }

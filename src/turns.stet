@@ -4,7 +4,7 @@ import server/backend { After, Tx, User }
 import server/private_rows { Private }
 import ../share/courses { min_racers }
 import ../share/moves { Choice }
-import ./access
+import ./access { Place }
 import ./game { Game, Refusal }
 import ./instinct
 import ./race { Race }
@@ -50,6 +50,10 @@ export mutation choose(
     fail calls.invalid("The race has moved on since you chose, so that wasn't counted.")
   }
 
+  if place.race.is_overdue(tx.now) {
+    fail calls.invalid("Your time ran out, so instinct is choosing for you.")
+  }
+
   var played = copy place.game
   played.choose(place.seat, choice) catch refusal { fail calls.invalid(explain(refusal)) }
   play_on(edit db, tx.now, code, place.race, played, day)
@@ -59,6 +63,26 @@ table explain(refusal: Refusal) -> Str {
   :race_is_over      => "That race is over."
   :already_committed => "You've already chosen, and a choice is final."
   :outlasts_season   => "The season would end before you woke. Choose a shorter sleep."
+}
+
+// Hands the user's tardigrade over to instinct, so that the others don't have to wait for them.
+export mutation give_up(user: User, edit db: State, edit tx: Tx, code: Text) {
+  Place { race: saved, seat, game: played } = access.place_to_play(db, user, code)
+  var without_them = copy saved
+  without_them.players[seat] = :left(tx.user_id)
+  play_on(edit db, tx.now, code, without_them, played, played.today)
+}
+
+// Has instinct make today's choice for everyone who hasn't. The next clock runs from now, and not
+// from the deadline, so however long the server is down, nobody misses more than one choice.
+pub fn run_out_of_time(edit db: State, edit tx: Tx, code: Str) {
+  (saved, overdue) = access.overdue_game(db, code, tx.now) else return
+  var played = copy overdue
+  for seat in 0..overdue.racer_count() {
+    if overdue.is_waiting_for(seat) { instinct.choose_for(edit played, seat) }
+  }
+
+  play_on(edit db, tx.now, code, saved, played, overdue.today)
 }
 
 // Plays until a person has a choice to make or the race is over, and saves the result. The clock

@@ -1,6 +1,6 @@
-// main.tests has the weather that these scenes are played in.
+// known_luck.tests has the weather that these scenes are played in.
 import tasks
-import server/scenarios { TestClient, anonymous, kill, start }
+import server/scenarios { TestClient, anonymous, kill, move_clock, start, wait }
 import ../share/courses { Course, Pace }
 import ../share/outlook { Outlook }
 import ./account { joined }
@@ -90,6 +90,7 @@ test "a stranger can't see, join or play a race that has started" {
     expect stranger.send(Server.races.look(code)) fails e and e.kind is :not_found
     expect stranger.send(Server.lobby.join(code)) fails e and e.kind is :not_found
     expect stranger.send(Server.turns.choose(code, 0, :walk)) fails e and e.kind is :not_found
+    expect stranger.send(Server.turns.give_up(code)) fails e and e.kind is :not_found
     expect anonymous().send(Server.races.look(code)) fails e and e.kind is :signed_out
   })
 }
@@ -142,5 +143,89 @@ test "a wild tardigrade plays while its rival sleeps" {
 
     // It has glimpsed the rain on day 5.
     expect seen.today == 5 and seen.lanes[1].deeds[4] == :wake(4) and seen.lanes[1].is_committed
+  })
+}
+
+// ## The clock, and leaving
+
+test "when time runs out, instinct chooses only for those who haven't" {
+  play(() => {
+    (ann, bo) = (joined("ann"), joined("bo"))
+    code = started([ann, bo], pace: :brisk)
+    wait(30s)
+    choose_today(ann, code, :walk)
+    wait(28s)
+    expect outlook_of(bo, code).is_my_turn() and outlook_of(bo, code).today == 0
+
+    // Ann's choice didn't restart the clock, but the new day does.
+    wait(3s)
+    expect outlook_of(bo, code).plan == [:sleep, :sleep, :sleep, :wake(4)]
+    expect outlook_of(ann, code).lanes[0].deeds == [:walk]
+    wait(57s)
+    expect outlook_of(ann, code).is_my_turn() and outlook_of(ann, code).today == 1
+  })
+}
+
+test "a long outage costs one choice, and not the race" {
+  play(() => {
+    (ann, bo) = (joined("ann"), joined("bo"))
+    code = started([ann, bo], pace: :brisk)
+    choose_today(ann, code, :walk)
+    kill()
+    wait(3h)
+    start([])
+    wait(2s)
+    expect outlook_of(ann, code).is_my_turn() and outlook_of(ann, code).today == 1
+  })
+}
+
+test "a choice that comes after the deadline isn't counted" {
+  play(() => {
+    (ann, bo) = (joined("ann"), joined("bo"))
+    code = started([ann, bo], pace: :brisk)
+    move_clock(61s)
+    expect ann.send(Server.turns.choose(code, 0, :walk)) fails e
+      and (e.message.contains("Your time ran out") or e.message.contains("has moved on"))
+    wait(1m)
+    expect outlook_of(ann, code).lanes[0].deeds[0] == :sleep
+  })
+}
+
+test "a race that everyone forgets plays itself out" {
+  play(() => {
+    ann = joined("ann")
+    code = started([ann, joined("bo")], pace: :brisk)
+    wait(21m)
+    expect outlook_of(ann, code).is_over
+  })
+}
+
+test "someone who gives up keeps their sleep, can watch, and holds nobody up" {
+  play(() => {
+    (ann, bo) = (joined("ann"), joined("bo"))
+    code = started([ann, bo])
+    choose_today(bo, code, :sleep(1))
+    bo.send(Server.turns.give_up(code))
+    expect choose_today(bo, code, :walk) fails e and e.message == "You've left that race."
+
+    choose_today(ann, code, :sleep(4))
+    expect outlook_of(bo, code).today == 5
+    expect outlook_of(bo, code).lanes[1].deeds[..2] == [:sleep, :wake(1)]
+
+    ann.send(Server.turns.give_up(code))
+    expect outlook_of(ann, code).is_over
+  })
+}
+
+test "a choice is saved once, even if the server crashes or its disk fails" {
+  play(() => {
+    (ann, bo) = (joined("ann"), joined("bo"))
+    code = started([ann, bo], pace: :by_post)
+    choose_today(bo, code, :sleep(4))
+    same_call = ann.with_header("idempotency-key", "first-choice")
+    _ = simulate(() => same_call.post_call(Server.turns.choose(code, 0, :sleep(2))))
+    same_call.send(Server.turns.choose(code, 0, :sleep(2)))
+    seen = outlook_of(ann, code)
+    expect seen.today == 3 and seen.position(0) == 4 and seen.is_my_turn()
   })
 }

@@ -4,6 +4,7 @@ import ../../share/courses { Course, Pace }
 import ../../src/lobby
 
 pub view HostForm() {
+  // allow(unchecked-edit): The checked options are suggestions, and not saved values.
   <form
     class="card"
     on.submit={
