@@ -6,7 +6,40 @@
 :root {
   --radius: 0.7rem;
   --font-heading: "Iowan Old Style", "Palatino Linotype", Palatino, Georgia, serif;
-  --background: light-dark(#f6f7ee, #111710);
+
+  --background: #f6f7ee;
+  --moss: #a9cf85;
+  --moss-shade: #6fa552;
+  --moss-mark: #5f9347;
+  --stalk: #9c7a3c;
+  --lane: rgb(255 255 255 / 0.38);
+  --own-lane: rgb(255 255 255 / 0.75);
+  --dawn: #e3efdc;
+  --wet: #bfd8ea;
+  --wet-ink: #17507f;
+  --raindrop: #5f94c0;
+  --dry: #fcebb9;
+  --dry-ink: #7d4a08;
+  --sun: #ffcb47;
+}
+
+@media (prefers-color-scheme: dark) {
+  :root {
+    --background: #111710;
+    --moss: #22401f;
+    --moss-shade: #2f5a2c;
+    --moss-mark: #56804a;
+    --stalk: #7a6436;
+    --lane: rgb(255 255 255 / 0.05);
+    --own-lane: rgb(255 255 255 / 0.13);
+    --dawn: #1d2b2a;
+    --wet: #1b3145;
+    --wet-ink: #a9d4f7;
+    --raindrop: #6ea7d6;
+    --dry: #3b3018;
+    --dry-ink: #f0c878;
+    --sun: #c9972a;
+  }
 }
 
 /* Each seat's tardigrade has a color, which also marks whatever else is theirs. */

@@ -1,12 +1,14 @@
 // A race that hasn't started: its racers, its invitation, and the host's buttons.
+import calls { Seen }
 import icons { Icon }
 import router
 import widgets/dialog
 import widgets/toasts
-import ../../share/courses { max_racers }
+import ../../share/courses { max_racers, min_racers }
 import ../../share/race_code
 import ../../src/lobby
 import ../../src/races { RaceView, Racer }
+import ../../src/turns
 import ./tardigrade { Tardigrade }
 
 pub view Lobby(race: RaceView) {
@@ -79,6 +81,13 @@ view ForHost(race: RaceView) {
     "Invite friends, or add wild tardigrades. They play by instinct, and know no more than you would."
   </p>
   <div class="row">
+    <button
+      class="primary"
+      disabled={race.racers.size < min_racers}
+      on.click={await Server.turns.start(race.code, Seen.of(race.racers.map(it => it.id)))}
+    >
+      "Start the race"
+    </button>
     if race.racers.size < max_racers {
       <button on.click={await Server.lobby.add_wild(race.code)}>"Add a wild one"</button>
     }

@@ -1,5 +1,6 @@
 // A race's address is its invitation, then its lobby, and then the race itself.
 import ../../src/races
+import ./board { Board }
 import ./layout { Shell }
 import ./lobby_view { Lobby }
 
@@ -7,5 +8,9 @@ view RaceScreen(code: Text) at "/races/{code}" in Shell {
   live race = await Server.races.look(code)
 
   <title>"{@race.course.title} · Wake Me When It Rains"</title>
-  <Lobby race={@race}/>
+  if @race.outlook is some(seen) {
+    <Board race={@race} seen={seen}/>
+  } else {
+    <Lobby race={@race}/>
+  }
 }

@@ -1,0 +1,18 @@
+.board {
+  display: grid;
+  grid-template-columns: minmax(0, 3fr) minmax(0, 2fr);
+  align-content: start;
+  gap: 1rem;
+  width: 100%;
+  max-width: 74rem;
+  margin-inline: auto;
+  padding: 1rem 1.5rem 3rem;
+}
+
+.scene { grid-column: 1 / -1; overflow: hidden; border-radius: 1.25rem }
+.scene .row { flex-wrap: nowrap; align-items: start }
+.scene p { color: inherit }
+
+@media (max-width: 60rem) {
+  .board { grid-template-columns: minmax(0, 1fr); gap: 0.75rem; padding: 0.5rem 0.5rem 2rem }
+}

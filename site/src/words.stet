@@ -1,0 +1,10 @@
+// Wording that several views share. People count days from 1, and the code counts them from 0.
+
+pub fn day_name(day: Int) -> Text { "day {day + 1}" }
+pub fn steps(count: Int) -> Text { count.with_noun("step", "steps") }
+pub fn days(count: Int) -> Text { count.with_noun("day", "days") }
+
+// A change of position, as in "+4", "−1" or "0".
+pub fn signed(change: Int) -> Text {
+  if change > 0 { "+{change}" } else if change < 0 { "−{-change}" } else { "0" }
+}
