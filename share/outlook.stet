@@ -37,3 +37,8 @@ pub fn Outlook.is_my_turn(self) -> Bool { not @is_over and @plan.is_empty() }
 pub fn Outlook.day_of(self, choice: Choice) -> Int { @today + choice.days_asleep() }
 
 pub fn Outlook.has_time_for(self, choice: Choice) -> Bool { @day_of(choice) < @days.size }
+
+// The day whose weather will settle what this racer has committed to.
+pub fn Outlook.settling_day(self) -> Int? {
+  if @plan.is_empty() { none } else { @today + @plan.size - 1 }
+}

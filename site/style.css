@@ -7,7 +7,7 @@
   --radius: 0.7rem;
   --font-heading: "Iowan Old Style", "Palatino Linotype", Palatino, Georgia, serif;
 
-  --background: #f6f7ee;
+  --paper: #f6f7ee;
   --moss: #a9cf85;
   --moss-shade: #6fa552;
   --moss-mark: #5f9347;
@@ -25,7 +25,7 @@
 
 @media (prefers-color-scheme: dark) {
   :root {
-    --background: #111710;
+    --paper: #111710;
     --moss: #22401f;
     --moss-shade: #2f5a2c;
     --moss-mark: #56804a;
@@ -50,6 +50,7 @@
 .seat-4 { --skin: #9ff0d8; --outline: #24735c }
 .seat-5 { --skin: #ffb8e0; --outline: #9a3d70 }
 
+.shell { background: var(--paper) }
 .brand { font-family: var(--font-heading); font-size: 1.1rem; white-space: nowrap }
 
 .sign-in { width: 100%; max-width: 24rem; margin-inline: auto }

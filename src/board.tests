@@ -42,8 +42,101 @@ test "the track shows where everyone is, and only your own waking day" {
     expect tab.texts(css(".lane strong")) == ["ann", "bo", "cy"]
     expect scores(tab) == ["0", "4", "1"] and tab.texts(css(".change")) == ["+4", "+1"]
     expect statuses(tab) == ["Has slept 3 days", "Choosing…", "Has chosen"]
-    expect tab.attribute(css(".lane.seat-1 .pawn"), "style")?.contains("left: 28%") == true
+    expect tab.attribute(css(".lane.seat-1 .pawn"), "style")?.contains("left: 28.57") == true
     expect tab.count(css(".curled")) == 1 and tab.count(css(".lane.seat-0 .curled")) == 1
     expect statuses(ann.open_tab("/races/{code}"))[0] == "Wakes on day 5"
+  })
+}
+
+fn almanac(tab: BrowserTab) -> List<Text> { tab.texts(css(".day .sr-only")) }
+
+test "the almanac shows your own glimpses, and the odds that follow from them" {
+  play(() => {
+    (ann, bo) = (joined("ann"), joined("bo"))
+    code = started([ann, bo])
+    expect almanac(ann.open_tab("/races/{code}"))[1..5] == [
+      "Day 2: 40% chance of rain",
+      "Day 3: wet, glimpsed by you",
+      "Day 4: dry, glimpsed by you",
+      "Day 5: 40% chance of rain",
+    ]
+
+    for racer in [ann, copy bo] { choose_today(racer, code, :walk) }
+    days = almanac(bo.open_tab("/races/{code}"))
+    expect days.size == 21
+      and days[..3] == ["Day 1: wet", "Day 2: dry, glimpsed by you", "Day 3: 25% chance of rain"]
+    expect days[7] == "Day 8: 40% chance of rain"
+  })
+}
+
+test "a racer weighs their choices, commits to one, and waits" {
+  play(() => {
+    (ann, bo) = (joined("ann"), joined("bo"))
+    code = started([ann, bo])
+    for racer in [copy ann, copy bo] { choose_today(racer, code, :walk) }
+    tab = ann.open_tab("/races/{code}")
+    expect tab.texts(css(".gain")) == ["+1", "+2", "+4", "+6", "+8"]
+    expect tab.texts(css(".when"))[..3] == ["Today", "Wake on day 3", "Wake on day 4"]
+    expect tab.texts(css(".chance"))
+      == ["25% wet", "Surely wet", "Surely dry", "25% wet", "25% wet"]
+    expect tab.is_disabled("Pick a move")
+
+    tab.click("Sleep 1 day")
+    expect tab.is_visible("It will rain on day 3, so you'll be at step 3.")
+    tab.click("Sleep 2 days")
+    expect tab.is_visible("It won't rain on day 4, so you'll be at the start.")
+    tab.click("Sleep 3 days")
+    expect tab.is_visible("If it rains on day 5 you'll be at step 7, and if not, at the start.")
+    expect tab.texts(css(".day.bet .date")) == ["5"]
+    expect tab.texts(css(".day[aria-current] .date")) == ["2"]
+
+    tab.click("Curl up for 3 days")
+    expect tab.is_visible("Curled up until day 5") and tab.is_visible("Waiting for bo.")
+    expect tab.has_text(css(".hope"), "25% wet, with 6 steps stored up.")
+    expect not tab.is_visible("Walk")
+  })
+}
+
+test "a choice counts once, whatever the network does" {
+  play(() => {
+    (ann, bo) = (joined("ann"), joined("bo"))
+    code = started([ann, bo])
+    choose_today(bo, code, :sleep(4))
+    tab = ann.open_tab("/races/{code}")
+    tab.click("Walk")
+    tab.set_network(each(:lost_request(1), :lost_reply(1), :repeat(5s)))
+    tab.click("Take the step")
+    wait(45s)
+    expect tab.is_visible("Day 2 of 21") and scores(tab) == ["1", "0"]
+    expect tab.is_disabled("Pick a move")
+  })
+}
+
+test "a choice from a screen that's behind is refused, with the reason" {
+  play(() => {
+    (ann, bo) = (joined("ann"), joined("bo"))
+    code = started([ann, bo])
+    tab = ann.open_tab("/races/{code}")
+    tab.click("Sleep 4 days")
+    tab.set_network(:late_request(3s))
+    tab.click("Curl up for 4 days")
+    for racer in [ann, bo] { choose_today(racer, code, :walk) }
+    expect becomes_true(10s, () => tab.has_text(css("body"), "The race has moved on"))
+    wait(10s)
+    expect tab.is_visible("Day 2 of 21") and tab.is_visible("Your move")
+  })
+}
+
+test "near the season's end, a sleep that wouldn't fit can't be picked" {
+  play(() => {
+    (ann, bo) = (joined("ann"), joined("bo"))
+    code = started([ann, bo])
+    for _ in 0..18 {
+      for racer in [copy ann, copy bo] { choose_today(racer, code, :walk) }
+    }
+
+    tab = ann.open_tab("/races/{code}")
+    expect tab.is_enabled("Sleep 2 days") and tab.is_disabled("Sleep 3 days")
+    expect choose_today(ann, code, :sleep(3)) fails e and e.message.contains("The season would end")
   })
 }

@@ -2,6 +2,7 @@
 import server/scenarios
 import ./account { joined }  // so that stet eval has it
 import ./known_luck
+import ./turns { choose_today, started }  // so that stet eval has it
 
 // Starts the server and runs a scene.
 pub fn play(scene: fn()) {

@@ -12,6 +12,7 @@
 .scene { grid-column: 1 / -1; overflow: hidden; border-radius: 1.25rem }
 .scene .row { flex-wrap: nowrap; align-items: start }
 .scene p { color: inherit }
+.card { --gap: 0.75rem; display: flex; flex-direction: column; padding: 1rem 1.15rem }
 
 @media (max-width: 60rem) {
   .board { grid-template-columns: minmax(0, 1fr); gap: 0.75rem; padding: 0.5rem 0.5rem 2rem }

@@ -1,12 +1,19 @@
 // A race that has started.
+import ../../share/moves { Choice }
 import ../../share/outlook { Outlook }
 import ../../src/races { RaceView }
+import ./almanac { Almanac }
+import ./chooser { Chooser, Waiting }
 import ./countdown { Countdown }
 import ./scenery { Sky }
 import ./track { Track }
 import ./words
 
 pub view Board(race: RaceView, seen: Outlook) {
+  // A pick is for one day, so it's kept with that day and lapses when the race moves on.
+  var pick: (Int, Choice)? = none
+  live picked = if @pick is some((day, choice)) and day == seen.today { choice } else { none }
+
   <main class="board">
     <div class="scene">
       <Sky weather={if seen.today > 0 { seen.weather_on(seen.today - 1) } else { none }}>
@@ -22,7 +29,27 @@ pub view Board(race: RaceView, seen: Outlook) {
       </Sky>
       <Track racers={race.racers} seen={seen}/>
     </div>
+    <div class="card stack">
+      if seen.is_my_turn() {
+        <Chooser
+          code={race.code}
+          seen={seen}
+          picked={@picked}
+          on.pick={@pick = (seen.today, value)}
+        />
+      } else if not seen.is_over {
+        <Waiting racers={race.racers} seen={seen}/>
+      }
+    </div>
+    <div class="card stack">
+      <Almanac racers={race.racers} seen={seen} bet_day={bet_day(seen, @picked)}/>
+    </div>
   </main>
+}
+
+fn bet_day(seen: Outlook, picked: Choice?) -> Int? {
+  if seen.is_over { return none }
+  seen.settling_day() else seen.day_of(try picked)
 }
 
 fn heading(seen: Outlook) -> Text {

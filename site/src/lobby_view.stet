@@ -67,6 +67,13 @@ fn caption(racer: Racer) -> Str {
 }
 
 view ForHost(race: RaceView) {
+  action start() {
+    skip if running
+
+    // allow(unchecked-edit): The host is watching the seats fill.
+    await Server.turns.start(race.code, Seen.of(race.racers.map(it => it.id)))
+  }
+
   action call_off() {
     skip if running
 
@@ -81,11 +88,7 @@ view ForHost(race: RaceView) {
     "Invite friends, or add wild tardigrades. They play by instinct, and know no more than you would."
   </p>
   <div class="row">
-    <button
-      class="primary"
-      disabled={race.racers.size < min_racers}
-      on.click={await Server.turns.start(race.code, Seen.of(race.racers.map(it => it.id)))}
-    >
+    <button class="primary" disabled={race.racers.size < min_racers} on.click={start()}>
       "Start the race"
     </button>
     if race.racers.size < max_racers {

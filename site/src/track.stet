@@ -53,7 +53,9 @@ view LaneRow(racer: Racer, seen: Outlook) {
 }
 
 // How far along the lane a position is drawn, in percent.
-fn along(seen: Outlook, position: Int) -> Int { 100 * min(position, seen.finish) / seen.finish }
+fn along(seen: Outlook, position: Int) -> F64 {
+  100.0 * F64(min(position, seen.finish)) / F64(seen.finish)
+}
 
 fn tag(racer: Racer) -> Str? {
   match racer.kind {
@@ -79,8 +81,8 @@ fn status(seen: Outlook, seat: Int) -> Text {
     return if slept > 0 { "Slept through the finish" } else { "Awake at the finish" }
   }
 
-  if seat == seen.seat and seen.plan.last() is some(:wake(_)) {
-    return "Wakes on {words.day_name(seen.today + seen.plan.size - 1)}"
+  if seat == seen.seat and seen.plan.last() != :walk and seen.settling_day() is some(day) {
+    return "Wakes on {words.day_name(day)}"
   }
 
   if slept > 0 { return "Has slept {words.days(slept)}" }
