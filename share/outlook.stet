@@ -42,3 +42,29 @@ pub fn Outlook.has_time_for(self, choice: Choice) -> Bool { @day_of(choice) < @d
 pub fn Outlook.settling_day(self) -> Int? {
   if @plan.is_empty() { none } else { @today + @plan.size - 1 }
 }
+
+// How things looked on an earlier day, once everyone had chosen.
+pub fn Outlook.as_of(self, day: Size) -> Outlook {
+  require day < @today
+
+  own_deeds = @lanes[@seat].deeds[day..] + @plan
+  last = own_deeds.find_where(deed => deed is not :sleep) else panic("every sleep has an end")
+  Outlook {
+    seat: @seat,
+    finish: @finish,
+    today: day,
+    is_over: false,
+    days: List.filled_by(@days.size, number => {
+      known = @days[number]
+      if known.glimpsed_by == @seat { return known }
+      KnownDay { weather: if number < day { known.weather } else { none }, glimpsed_by: none }
+    }),
+    lanes: @lanes.map(lane => Lane { deeds: lane.deeds[..day], is_committed: true }),
+    plan: own_deeds[..last + 1],
+  }
+}
+
+// How far a racer moved on a day that has passed.
+pub fn Outlook.change_on(self, seat: Int, day: Size) -> Int {
+  Int(@position_after(seat, day + 1)) - @position_after(seat, day)
+}

@@ -1,10 +1,11 @@
 // These read back what the race's screen shows. known_luck.tests has the weather.
 import test_tabs { BrowserTab, css }
 import server/scenarios { becomes_true, wait }
+import ../share/moves { Choice }
 import ./account { joined }
 import ./lobby
 import ./main { play }
-import ./turns { choose_today, started }
+import ./turns { choose_today, play_to_the_finish, started }
 
 with scenarios, test_tabs
 
@@ -138,5 +139,86 @@ test "near the season's end, a sleep that wouldn't fit can't be picked" {
     tab = ann.open_tab("/races/{code}")
     expect tab.is_enabled("Sleep 2 days") and tab.is_disabled("Sleep 3 days")
     expect choose_today(ann, code, :sleep(3)) fails e and e.message.contains("The season would end")
+  })
+}
+
+test "days that are skipped play out one at a time, and the story tells of each" {
+  play(() => {
+    (ann, bo) = (joined("ann"), joined("bo"))
+    code = started([ann, bo])
+    choose_today(ann, code, :sleep(3))
+    for choice in [Choice.sleep(1), :walk, :walk, :sleep(4)] { choose_today(bo, code, choice) }
+    tab = ann.open_tab("/races/{code}")
+    tab.click("Sleep 3 days")
+    tab.click("Curl up for 3 days")
+    expect tab.is_visible("The days go by…") and tab.is_visible("Day 5 of 21")
+    expect becomes_true(1s, () => tab.is_visible("Day 6 of 21"))
+    expect statuses(tab) == ["Wakes on day 8", "Has slept 1 day"] and scores(tab) == ["0", "0"]
+    expect almanac(tab)[7] == "Day 8: 40% chance of rain"
+    tab.click("Skip ahead")
+    expect tab.is_visible("Day 9 of 21") and scores(tab) == ["6", "0"]
+    expect tab.texts(css(".story .when"))[..3] == ["Day 8, wet", "Day 7, dry", "Day 6, dry"]
+    expect tab.texts(css(".story p")) == [
+      "You woke after 3 days and gained 6 steps.",
+      "Everyone slept.",
+      "Everyone slept.",
+      "You curled up.",
+      "bo curled up.",
+      "You woke after 3 days and stayed at the start.",
+      "bo walked and slipped back a step.",
+      "bo walked and gained 1 step.",
+      "bo woke after 1 day and stayed at the start.",
+      "You curled up.",
+      "bo curled up.",
+    ]
+  })
+}
+
+test "a finished race shows its places and its secrets, and can be watched again" {
+  play(() => {
+    (ann, bo) = (joined("ann"), joined("bo"))
+    code = started([bo, ann])
+    play_to_the_finish(ann, bo, code)
+    expect ann.open_tab("/races/{code}").is_visible("You win!")
+
+    tab = bo.open_tab("/races/{code}")
+    expect tab.is_visible("ann wins!") and tab.is_visible("The dewdrop was reached on day 10.")
+    expect tab.texts(css(".places .name")) == ["ann", "bo"]
+    expect tab.texts(css(".places .place")) == ["1st", "2nd"]
+    expect tab.texts(css(".places .steps")) == ["16 steps", "9 steps"]
+    expect almanac(tab)[18..20] == ["Day 19: wet, glimpsed by ann", "Day 20: dry"]
+    expect not tab.is_visible("Leave the race")
+
+    tab.click("Watch it again")
+    expect tab.is_visible("Day 1 of 21") and scores(tab) == ["0", "0"]
+    wait(9s)
+    expect tab.is_visible("Finished on day 10") and scores(tab) == ["9", "16"]
+  })
+}
+
+test "racers who are level when the season ends share the win" {
+  play(() => {
+    (ann, bo) = (joined("ann"), joined("bo"))
+    code = started([ann, bo])
+    for _ in 0..21 {
+      for racer in [copy ann, copy bo] { choose_today(racer, code, :walk) }
+    }
+
+    tab = bo.open_tab("/races/{code}")
+    expect tab.is_visible("ann and bo share the win!") and tab.is_visible("Finished on day 21")
+    expect tab.has_text(css(".reason"), "The season ended before anyone reached the dewdrop")
+    expect tab.texts(css(".places .place")) == ["1st", "1st"]
+  })
+}
+
+test "a racer is asked before they leave, and the others see that they have" {
+  play(() => {
+    (ann, bo) = (joined("ann"), joined("bo"))
+    code = started([ann, bo])
+    tab = bo.open_tab("/races/{code}")
+    tab.click("Leave the race")
+    tab.click("Leave")
+    expect tab.is_visible("You've left this race, so instinct is playing for you.")
+    expect ann.open_tab("/races/{code}").texts(css(".tag")) == ["you", "left"]
   })
 }

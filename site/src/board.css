@@ -14,6 +14,12 @@
 .scene p { color: inherit }
 .card { --gap: 0.75rem; display: flex; flex-direction: column; padding: 1rem 1.15rem }
 
+.card:focus-visible { outline: none }
+
+.passing { display: grid; justify-items: center; gap: 0.5rem; margin-block: auto; padding-block: 2.5rem }
+.passing > :global(svg) { width: 3rem; height: 3rem; color: var(--raindrop) }
+footer { grid-column: 1 / -1; display: flex; flex-wrap: wrap; align-items: center; justify-content: center; gap: 0 0.5rem }
+
 @media (max-width: 60rem) {
   .board { grid-template-columns: minmax(0, 1fr); gap: 0.75rem; padding: 0.5rem 0.5rem 2rem }
 }

@@ -9,7 +9,7 @@ view RaceScreen(code: Text) at "/races/{code}" in Shell {
 
   <title>"{@race.course.title} · Wake Me When It Rains"</title>
   if @race.outlook is some(seen) {
-    <Board race={@race} seen={seen}/>
+    <Board race={@race} latest={seen}/>
   } else {
     <Lobby race={@race}/>
   }

@@ -14,11 +14,7 @@ pub view Track(racers: List<Racer>, seen: Outlook) {
 
 view LaneRow(racer: Racer, seen: Outlook) {
   live position = seen.position(racer.seat)
-  live change = if seen.today == 0 {
-    0
-  } else {
-    @position - seen.position_after(racer.seat, seen.today - 1)
-  }
+  live change = if seen.today == 0 { 0 } else { seen.change_on(racer.seat, seen.today - 1) }
 
   <li class="lane seat-{racer.seat}" class.mine={racer.is_me}>
     <div class="who">

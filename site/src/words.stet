@@ -8,3 +8,12 @@ pub fn days(count: Int) -> Text { count.with_noun("day", "days") }
 pub fn signed(change: Int) -> Text {
   if change > 0 { "+{change}" } else if change < 0 { "−{-change}" } else { "0" }
 }
+
+pub table ordinal(place: Int) -> Str {
+  1    => "1st"
+  2    => "2nd"
+  3    => "3rd"
+  4    => "4th"
+  5    => "5th"
+  else => "6th"
+}
