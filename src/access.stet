@@ -6,7 +6,7 @@ import server/private_rows
 import ../share/outlook { Outlook }
 import ./game { Game }
 import ./race { Race }
-import ./state { State }
+import ./state { Remark, State }
 
 pub type Standing = host | racer | outsider
 
@@ -88,4 +88,17 @@ pub fn overdue_game(db: State, code: Str, now: Moment) -> (Race, Game)? {
   if not saved.is_overdue(now) { return none }
   stored = try db.games.get(code)
   (saved, try stored.read(private_rows.read_as(code)))
+}
+
+// ## Chatter
+
+// A race's remarks, by number and oldest first. Having its code isn't enough to read them.
+pub fn remarks(db: State, user: User, code: Str) -> List<(Int, Remark)> {
+  claim if succeeds { db.races.row(code)?.seat_of(user.id) is not none }
+
+  if standing_in(race_to_see(db, user, code), user) is :outsider {
+    fail calls.forbidden("Only its racers can join a race's chatter.")
+  }
+
+  db.remarks.all().under(code).map(row => (row.key().1, row.value()))
 }

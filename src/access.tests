@@ -6,6 +6,7 @@ import ./main { play }
 import ./people { invited }
 import ./turns { choose_today, started }
 import ./lobby
+import ./chatter
 
 // This fails if a user can see or change what's another's, or use what's only for staff. It finds
 // each export by itself. What the app is meant to share is listed here.
@@ -103,6 +104,7 @@ fn set_up_users(name: Str) -> Customer {
 fn set_up_races(host: TestClient, friend: TestClient, leaver: TestClient) {
   running = started([copy host, copy friend, copy leaver], pace: :by_post)
   choose_today(friend, running, :sleep(2))
+  friend.send(Server.chatter.say(running, "Rain is coming."))
 
   gathering = host.send(Server.lobby.host(:log, :unhurried))
   friend.send(Server.lobby.join(gathering))

@@ -100,4 +100,5 @@ export mutation remove(user: User, edit db: State, code: Text, racer_id: Text) {
 export mutation call_off(user: User, edit db: State, code: Text) {
   _ = access.race_to_arrange(db, user, code)
   db.races.remove(code)
+  for key in db.remarks.all().under(code).keys() { db.remarks.remove(key) }
 }

@@ -12,6 +12,11 @@ import ./roles { Role }
 pub type UserName = Text
   where not it.is_blank() and it.char_count() <= 100, "Enter a name of up to 100 characters."
 
+pub type RemarkText = Text
+  where not it.is_blank() and it.char_count() <= 200, "Say something, in up to 200 characters."
+
+pub data Remark { author_id: Text, text: RemarkText }
+
 pub data RaceIndexes { racer: store.Index<Text>, deadline: store.Due }
 
 pub RaceIndexes is store.Indexes<Text, Race> {
@@ -29,6 +34,7 @@ pub type State {
   pub races: store.Table<Text, Race, store.InMemory, RaceIndexes> = store.Table(),  // by code
   // A race gets its game when it starts. The race's code is the row's key and its owner.
   pub games: store.Table<Text, Private<Game>> = store.Table(),
+  pub remarks: store.Table<(Text, Int), Remark> = store.Table(),  // by race and number
 }
 
 pub State is store.Tables
@@ -55,7 +61,7 @@ pub State is saved_state.Stored {
   // nothing is saved. state.tests breaks each of them on purpose.
   fn rules(before: State, after: State, edit tx: saved_state.Tx) {
     // A new table won't compile until it's listed here.
-    State { names, races, games } = after
+    State { names, races, games, remarks } = after
 
     only_own_name = names.all_changes(before.names, (member_id, _, _) => member_id == tx.user_id)
     tx.guard_rule(
@@ -110,6 +116,13 @@ pub State is saved_state.Stored {
     })
 
     tx.guard_rule("nobody chooses for a person who has time left", chose_for_self)
+
+    is_own_remark = remarks.all_changes(before.remarks, ((code, _), _, now) => {
+      remark = now else return true
+      remark.author_id == tx.user_id and races.get(code)?.seat_of(tx.user_id) is not none
+    })
+
+    tx.guard_rule("only a racer speaks in a race, and only as themselves", is_own_remark)
   }
 }
 

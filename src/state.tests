@@ -126,3 +126,13 @@ test "nobody chooses for a person who has time left" {
   set_stage(edit overdue, :running(Moment.epoch()))
   expect is_allowed(overdue, "", db => put_game(edit db, bo_walked))
 }
+
+fn may_say(user_id: Str, author_id: Str) -> Bool {
+  is_allowed(running(), user_id, db => db.remarks.put(("R", 0), Remark { author_id, text: "Hi" }))
+}
+
+test "only a racer speaks in a race, and only as themselves" {
+  expect may_say("bo", "bo")
+  expect not may_say("bo", "ann")
+  expect not may_say("cy", "cy")
+}

@@ -6,6 +6,7 @@ import ../../share/outlook { Outlook }
 import ../../src/races { RaceView }
 import ../../src/turns
 import ./almanac { Almanac }
+import ./chatter_view { Chatter }
 import ./chooser { Chooser, Waiting }
 import ./countdown { Countdown }
 import ./results { Results }
@@ -61,6 +62,7 @@ pub view Board(race: RaceView, latest: Outlook) {
       <Almanac racers={race.racers} seen={@seen} bet_day={bet_day(@seen, @picked)}/>
     </div>
     <div class="card stack"><Story racers={race.racers} seen={@seen}/></div>
+    <Chatter code={race.code} racers={race.racers}/>
     if race.stage is :running(_) { <GiveUp race={race}/> }
   </main>
 }

@@ -9,6 +9,7 @@ import ../../share/race_code
 import ../../src/lobby
 import ../../src/races { RaceView, Racer }
 import ../../src/turns
+import ./chatter_view { Chatter }
 import ./tardigrade { Tardigrade }
 
 pub view Lobby(race: RaceView) {
@@ -37,6 +38,7 @@ pub view Lobby(race: RaceView) {
       </div>
       if race.standing is not :outsider { <Invitation code={race.code}/> }
     </div>
+    if race.standing is not :outsider { <Chatter code={race.code} racers={race.racers}/> }
   </main>
 }
 
