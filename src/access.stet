@@ -48,6 +48,12 @@ pub fn race_to_arrange(db: State, user: User, code: Str) -> Race {
   saved
 }
 
+// The rematch that's gathering after one of the user's races, and its code.
+pub fn open_rematch(db: State, user: User, code: Str) -> (Text, Race)? {
+  _ = try db.races.get(code)?.seat_of(user.id)
+  db.races.all_with_key(it => it.open_rematch, code).to_list().first()
+}
+
 // ## Games
 
 // Someone's place in a race that has started.

@@ -102,6 +102,10 @@ fn set_up_users(name: Str) -> Customer {
 }
 
 fn set_up_races(host: TestClient, friend: TestClient, leaver: TestClient) {
+  finished = started([copy host], wild_count: 1)
+  host.send(Server.turns.give_up(finished))
+  _ = host.send(Server.lobby.rematch(finished))
+
   running = started([copy host, copy friend, copy leaver], pace: :by_post)
   choose_today(friend, running, :sleep(2))
   friend.send(Server.chatter.say(running, "Rain is coming."))

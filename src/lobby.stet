@@ -29,26 +29,59 @@ data Opening { code: Text, course: Course, pace: Pace }
 
 Opening is backend.Change {
   fn save(self, user: User, edit db: State, edit tx: Tx) -> Text {
-    hosted = access.own_races(db, user)
-      .count(((_, it)) => it.host_id == user.id and it.stage is not :finished(_, _))
-    if hosted >= max_hosted {
-      fail calls.invalid("You're hosting {max_hosted} races already. Finish one, or call one off.")
-    }
-
-    if db.races.has(@code) {
-      fail calls.invalid("That race couldn't be opened. Try again.")
-    }
-
-    opened = Race {
+    open(edit db, user, @code, Race {
       host_id: tx.user_id,
       course: @course,
       pace: @pace,
       opened_at: tx.now,
       players: [:person(tx.user_id)],
+    })
+
+    @code
+  }
+}
+
+fn open(edit db: State, user: User, code: Str, take opened: Race) {
+  hosted = access.own_races(db, user).filter(((_, it)) => it.host_id == user.id)
+  if hosted.count(((_, it)) => it.stage is not :finished(_, _)) >= max_hosted {
+    fail calls.invalid("You're hosting {max_hosted} races already. Finish one, or call one off.")
+  }
+
+  if db.races.has(code) {
+    fail calls.invalid("That race couldn't be opened. Try again.")
+  }
+
+  db.races.insert(code, opened)
+}
+
+// Joins the rematch of a finished race, or opens one if none is gathering. Returns its code.
+export mutation rematch(_user: User, code: Text) -> After<Rematch, Text> {
+  After(Rematch { old_code: code, new_code: new_code() })
+}
+
+data Rematch { old_code: Text, new_code: Text }
+
+Rematch is backend.Change {
+  fn save(self, user: User, edit db: State, edit tx: Tx) -> Text {
+    earlier = access.race_to_see(db, user, @old_code)
+    if earlier.stage is not :finished(_, _) { fail calls.invalid("That race isn't over yet.") }
+    if access.open_rematch(db, user, @old_code) is some((code, _)) {
+      take_seat(edit db, user, code)
+      return code
     }
 
-    db.races.insert(@code, opened)
-    @code
+    var players: List<Player> = [:person(tx.user_id)]
+    players.append(earlier.players.filter(it => it is :wild(_)))
+    open(edit db, user, @new_code, Race {
+      host_id: tx.user_id,
+      course: earlier.course,
+      pace: earlier.pace,
+      opened_at: tx.now,
+      players,
+      rematch_of: @old_code,
+    })
+
+    @new_code
   }
 }
 
@@ -71,12 +104,14 @@ fn remove_player(edit gathering: Race, id: Str) {
 }
 
 // Joining a second time changes nothing.
-export mutation join(user: User, edit db: State, code: Text) {
+fn take_seat(edit db: State, user: User, code: Str) {
   var gathering = access.race_to_join(db, user, code)
   if access.standing_in(gathering, user) is not :outsider { return }
   add_player(edit gathering, :person(user.id))
   db.races.put(code, gathering)
 }
+
+export mutation join(user: User, edit db: State, code: Text) { take_seat(edit db, user, code) }
 
 export mutation leave(user: User, edit db: State, code: Text) {
   var gathering = access.race_to_join(db, user, code)

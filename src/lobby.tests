@@ -3,6 +3,7 @@ import test_tabs { css }
 import server/scenarios { TestClient, anonymous, becomes_true, kill, start, wait }
 import ./account { joined }
 import ./main { play }
+import ./turns { started }
 import ./home
 import ./races
 
@@ -88,6 +89,21 @@ test "of three people who reach for the last seat at once, one gets it" {
   })
 }
 
+test "two racers who ask for a rematch at once end up in the same one" {
+  play(() => {
+    people = [joined("ann"), joined("bo")]
+    code = started(people, wild_count: 1)
+    expect people[0].send(Server.lobby.rematch(code)) fails e
+      and e.message == "That race isn't over yet."
+    for racer in people { racer.send(Server.turns.give_up(code)) }
+    expect joined("mal").send(Server.lobby.rematch(code)) fails e and e.kind is :not_found
+
+    codes = tasks.map_index(2, i => people[i].send(Server.lobby.rematch(code)))
+    expect codes[0] == codes[1]
+    expect names_in(people[0], codes[0]).sorted() == ["Sphagnum", "ann", "bo"]
+  })
+}
+
 // ## Through the page
 
 test "a host opens a race, and a friend finds it by its code and joins" with test_tabs {
@@ -126,5 +142,19 @@ test "a friend who is waiting is told when the host calls the race off" with tes
     ann.click("Call it off")
     expect ann.is_visible("You aren't in any races yet.")
     expect becomes_true(2s, () => bo.has_text(css("h1"), "was called off"))
+  })
+}
+
+test "a rematch keeps the course and the clock, and is offered to the others" with test_tabs {
+  play(() => {
+    people = [joined("ann"), joined("bo")]
+    code = started(people, pace: :by_post)
+    for racer in people { racer.send(Server.turns.give_up(code)) }
+    (ann, bo) = (people[0].open_tab("/races/{code}"), people[1].open_tab("/races/{code}"))
+    bo.click("Race again")
+    wait(2s)
+    ann.click("Join bo's rematch")
+    expect ann.is_visible("14 steps in 3 weeks, with 24 hours for each choice")
+    expect ann.texts(css(".seats small")) == ["Host", "You"]
   })
 }

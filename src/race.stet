@@ -30,6 +30,7 @@ pub data Race {
   opened_at: Moment,
   players: List<Player>,
   stage: Stage = :gathering,
+  rematch_of: Text? = none,  // an earlier race's code
 } where players.size <= max_racers
 
 pub fn Race.seat_of(self, user_id: Str) -> Int? {

@@ -17,7 +17,8 @@ pub data RaceView {
   stage: Stage,
   standing: access.Standing,
   racers: List<Racer>,
-  outlook: Outlook?,  // This is none until the race starts.
+  outlook: Outlook?,    // This is none until the race starts.
+  rematch_host: Text?,  // This is a name, if a rematch is gathering.
 }
 
 pub fn racers_of(db: State, user: User, saved: Race) -> List<Racer> {
@@ -50,5 +51,7 @@ export query look(user: User, db: State, code: Text) -> RaceView {
     standing: access.standing_in(saved, user),
     racers: racers_of(db, user, saved),
     outlook: access.own_outlook(db, user, code),
+    rematch_host: access.open_rematch(db, user, code)
+      .map(((_, it)) => account.name_of(db, it.host_id)),
   }
 }

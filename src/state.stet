@@ -17,11 +17,16 @@ pub type RemarkText = Text
 
 pub data Remark { author_id: Text, text: RemarkText }
 
-pub data RaceIndexes { racer: store.Index<Text>, deadline: store.Due }
+pub data RaceIndexes {
+  racer: store.Index<Text>,
+  open_rematch: store.Index<Text>,
+  deadline: store.Due,
+}
 
 pub RaceIndexes is store.Indexes<Text, Race> {
   fn add_keys(edit self, _code: Text, saved: Race) {
     if saved.stage is :running(deadline) { @deadline.add(deadline) }
+    if saved.stage is :gathering and saved.rematch_of is some(code) { @open_rematch.add(code) }
     for player in saved.players {
       if player.user_id() is some(id) { @racer.add(id) }
     }

@@ -1,8 +1,10 @@
 // A race that has started.
 import icons { Icon }
+import router
 import widgets/dialog
 import ../../share/moves { Choice }
 import ../../share/outlook { Outlook }
+import ../../src/lobby
 import ../../src/races { RaceView }
 import ../../src/turns
 import ./almanac { Almanac }
@@ -45,6 +47,7 @@ pub view Board(race: RaceView, latest: Outlook) {
       } else if race.stage is :finished(_, places) {
         <Results racers={race.racers} seen={@seen} places={places}/>
         <div class="row">
+          <RematchButton race={race}/>
           <button on.click={@shown_day = 0}><Icon name={icons.play}/>"Watch it again"</button>
         </div>
       } else if @seen.is_my_turn() {
@@ -109,6 +112,18 @@ view DaysPassing(on.skip) {
     <h2>"The days go by…"</h2>
     <button class="ghost" on.click={on.skip()}>"Skip ahead"</button>
   </div>
+}
+
+view RematchButton(race: RaceView) {
+  <button
+    class="primary"
+    on.click={
+      code = await Server.lobby.rematch(race.code)
+      router.push("/races/{code}")
+    }
+  >
+    if race.rematch_host is some(name) { "Join {name}'s rematch" } else { "Race again" }
+  </button>
 }
 
 view GiveUp(race: RaceView) {
