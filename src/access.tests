@@ -7,6 +7,7 @@ import ./people { invited }
 import ./turns { choose_today, started }
 import ./lobby
 import ./chatter
+import ./home
 
 // This fails if a user can see or change what's another's, or use what's only for staff. It finds
 // each export by itself. What the app is meant to share is listed here.
@@ -91,7 +92,7 @@ fn set_up_users(name: Str) -> Customer {
     (invited("clerk-{name}", :staff), invited("left-{name}", :staff))
   friend = joined("friend-{name}")
   joined("spare-{name}").send(Server.account.change_password("a-password", "another-password"))
-  set_up_races(user, friend, leaver)
+  set_up_races(name, user, friend, leaver)
   Customer {
     people: [user, friend],
     staff: [copy admin, copy clerk],  // They may see every user's data.
@@ -101,14 +102,13 @@ fn set_up_users(name: Str) -> Customer {
   }
 }
 
-fn set_up_races(host: TestClient, friend: TestClient, leaver: TestClient) {
-  finished = started([copy host], wild_count: 1)
-  host.send(Server.turns.give_up(finished))
+fn set_up_races(name: Str, host: TestClient, friend: TestClient, leaver: TestClient) {
+  finished = started([copy host, copy friend])
+  for racer in [copy host, copy friend] { racer.send(Server.turns.give_up(finished)) }
   _ = host.send(Server.lobby.rematch(finished))
 
   running = started([copy host, copy friend, copy leaver], pace: :by_post)
   choose_today(friend, running, :sleep(2))
-  friend.send(Server.chatter.say(running, "Rain is coming."))
 
   gathering = host.send(Server.lobby.host(:log, :unhurried))
   friend.send(Server.lobby.join(gathering))
@@ -116,4 +116,7 @@ fn set_up_races(host: TestClient, friend: TestClient, leaver: TestClient) {
   friend.send(Server.lobby.join(gathering))
   host.send(Server.lobby.add_wild(gathering))
   host.send(Server.lobby.remove(gathering, "Sphagnum"))
+  for race in host.send(Server.home.list()) {
+    host.send(Server.chatter.say(race.code, "Rain is coming, says {name}."))
+  }
 }

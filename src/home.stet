@@ -1,14 +1,88 @@
-// What someone sees first: the races that they're in.
+// What someone sees first: the races that they're in, and how they've done.
+import fields
 import server/backend { User }
 import ../share/courses { Course }
 import ./access
+import ./account
+import ./race { Race }
+import ./races { Racer }
 import ./state { State }
 
-pub data Summary { key code: Text, course: Course, opened_at: Moment }
+pub type Progress =
+  | your_move(day: Int, deadline: Moment)
+  | gathering
+  | waiting(day: Int)
+  | finished(at: Moment, place: Int)
 
-// Gives the newest first.
-export query races(user: User, db: State) -> List<Summary> {
-  access.own_races(db, user)
-    .map(((code, it)) => Summary { code, course: it.course, opened_at: it.opened_at })
-    .sorted_by(it => -it.opened_at.ms())
+pub data Summary { key code: Text, course: Course, racers: List<Racer>, progress: Progress }
+
+const finished_shown = 8
+
+// Gives all of the user's unfinished races, with the most urgent first, and then their latest
+// results.
+export query list(user: User, db: State) -> List<Summary> {
+  all = access.own_races(db, user)
+    .sorted_by(((_, it)) => -it.opened_at.ms())
+    .map(((code, it)) => Summary {
+      code,
+      course: it.course,
+      racers: races.racers_of(db, user, it),
+      progress: progress_of(db, user, code, it),
+    })
+
+  var sorted = all.sorted_by(it => urgency(it.progress))
+  sorted.truncate(all.count(it => it.progress is not :finished(_, _)) + finished_shown)
+  sorted
+}
+
+table urgency(progress: Progress) -> (Int, Int) {
+  :your_move(_, deadline) => (0, deadline.ms())
+  :gathering              => (1, 0)
+  :waiting(_)             => (2, 0)
+  :finished(at, _)        => (3, -at.ms())
+}
+
+fn progress_of(db: State, user: User, code: Str, saved: Race) -> Progress {
+  match saved.stage {
+    :gathering => :gathering
+    :running(deadline) => {
+      seen = access.own_outlook(db, user, code) else panic("a race that's running has a game")
+      if seen.is_my_turn() { :your_move(seen.today, deadline) } else { :waiting(seen.today) }
+    }
+    :finished(at, places) => :finished(at, places[own_seat(saved, user)])
+  }
+}
+
+fn own_seat(saved: Race, user: User) -> Int {
+  saved.seat_of(user.id) else panic("the user is in each of their own races")
+}
+
+// `ahead` and `behind` count the races that the user finished ahead of this rival, or behind them.
+pub data Rival { key id: Text, name: Text, races: Int = 0, ahead: Int = 0, behind: Int = 0 }
+
+pub Rival is fields.Fields
+
+pub data Record { races: Int = 0, wins: Int = 0, rivals: List<Rival> = [] }
+
+// Counts the user's finished races. The most frequent rival comes first, and wild ones are left
+// out.
+export query record(user: User, db: State) -> Record {
+  var total = Record {}, rivals = Map<Text, Rival>()
+  for (_, saved) in access.own_races(db, user) {
+    :finished(_, places) = saved.stage else continue
+    own = own_seat(saved, user)
+    total.races += 1
+    if places[own] == 1 and saved.players[own] is :person(_) { total.wins += 1 }
+    for seat, player in saved.players {
+      id = player.user_id() else continue
+      if seat == own { continue }
+      edit rival = rivals.get_or_insert(id, Rival { id, name: account.name_of(db, id) })
+      rival.races += 1
+      if places[own] < places[seat] { rival.ahead += 1 }
+      if places[own] > places[seat] { rival.behind += 1 }
+    }
+  }
+
+  total.rivals = rivals.values().sorted_by(it => (-it.races, it.name[..]))
+  total
 }

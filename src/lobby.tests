@@ -21,7 +21,7 @@ test "a race is opened once, even if the call is sent again after the server is 
     kill()
     start([])
     expect same_call.send(Server.lobby.host(:log, :brisk)) == code
-    expect ann.send(Server.home.races()).size == 1
+    expect ann.send(Server.home.list()).size == 1
     expect anonymous().send(Server.lobby.host(:log, :brisk)) fails e and e.kind is :signed_out
   })
 }
@@ -47,7 +47,7 @@ test "people join and leave, and the host adds and removes racers" {
     ann.send(Server.lobby.remove(code, "Sphagnum"))
     ann.send(Server.lobby.remove(code, cy.send(Server.races.look(code)).racers[1].id))
     expect names_in(ann, code) == ["ann", "Lichen"]
-    expect bo.send(Server.home.races()).is_empty() and cy.send(Server.home.races()).is_empty()
+    expect bo.send(Server.home.list()).is_empty() and cy.send(Server.home.list()).is_empty()
 
     ann.send(Server.lobby.call_off(code))
     expect bo.send(Server.lobby.join(code)) fails e and e.kind is :not_found

@@ -1,6 +1,7 @@
 // What the screens share.
 import avatar { Avatar }
 import icons { Icon }
+import tab
 import widgets/dialog
 import widgets/toasts
 import ../../src/account
@@ -26,6 +27,16 @@ pub view Shell(children: view()) in Layout {
   live name = await Server.account.my_name()
 
   task live { await Server.follow_changes() }
+
+  // A hidden tab doesn't follow changes, but its title should still say when it's your move.
+  task look_while_hidden {
+    run while not tab.visible
+
+    loop {
+      await sleep(10s)
+      Server.refresh()
+    }
+  }
 
   <div class="shell">
     <header>

@@ -3,11 +3,12 @@ import ../../src/races
 import ./board { Board }
 import ./layout { Shell }
 import ./lobby_view { Lobby }
+import ./words
 
 view RaceScreen(code: Text) at "/races/{code}" in Shell {
   live race = await Server.races.look(code)
 
-  <title>"{@race.course.title} · Wake Me When It Rains"</title>
+  <title>{words.title(@race.outlook?.is_my_turn() else false)}</title>
   if @race.outlook is some(seen) {
     <Board race={@race} latest={seen}/>
   } else {

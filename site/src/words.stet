@@ -17,3 +17,8 @@ pub table ordinal(place: Int) -> Str {
   5    => "5th"
   else => "6th"
 }
+
+// A tab's title, which tells someone who is looking elsewhere that they're wanted.
+pub fn title(is_my_move: Bool) -> Str {
+  if is_my_move { "Your move! · Wake Me When It Rains" } else { "Wake Me When It Rains" }
+}

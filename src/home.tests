@@ -1,0 +1,71 @@
+import test_tabs { css }
+import server/scenarios { becomes_true, wait }
+import ./account { joined }
+import ./lobby
+import ./main { play }
+import ./turns { choose_today, outlook_of, play_to_the_finish, started }
+
+with scenarios
+
+test "races that need you come first, and then the rest, and then results" with test_tabs {
+  play(() => {
+    (ann, bo, cy) = (joined("ann"), joined("bo"), joined("cy"))
+    _ = started([ann, cy], pace: :brisk)
+    _ = started([ann, bo, cy], pace: :by_post)
+    asleep = started([bo, ann])
+    choose_today(ann, asleep, :sleep(3))
+    choose_today(bo, asleep, :walk)
+    _ = ann.send(Server.lobby.host(:old_wall, :brisk))
+    play_to_the_finish(cy, ann, started([cy, ann]))
+    _ = started([bo, cy])
+
+    tab = ann.open_tab("/")
+    expect tab.texts(css(".races .badge"))
+      == ["Your move", "Your move", "Gathering", "Waiting", "2nd"]
+    expect tab.texts(css(".races strong"))
+      == ["Against cy", "Against bo and cy", "No rivals yet", "Against bo", "Against cy"]
+    expect tab.texts(css(".races small"))[1..4]
+      == ["The Pebble, day 1", "The Old Wall", "The Pebble, day 2"]
+  })
+}
+
+test "a record counts wins and head-to-heads, but not a win after leaving" with test_tabs {
+  play(() => {
+    (ann, bo, cy) = (joined("ann"), joined("bo"), joined("cy"))
+    for _ in 0..2 { play_to_the_finish(ann, bo, started([ann, bo])) }
+    play_to_the_finish(bo, ann, started([ann, bo]))
+    _ = started([ann, bo])
+
+    // Instinct wins this one for Ann, while Cy walks.
+    abandoned = started([ann, cy])
+    ann.send(Server.turns.give_up(abandoned))
+    while not outlook_of(cy, abandoned).is_over { choose_today(cy, abandoned, :walk) }
+
+    tab = ann.open_tab("/")
+    expect tab.texts(css(".stats dd")) == ["4", "2"]
+    expect tab.texts(css("tbody td")) == ["bo", "3", "2", "1", "cy", "1", "1", "0"]
+  })
+}
+
+test "only the latest eight results are listed, but all of them count" {
+  play(() => {
+    ann = joined("ann")
+    codes = List.filled_by(9, _ => started([ann], wild_count: 1))
+    for code in codes.reversed() { ann.send(Server.turns.give_up(code)) }
+    expect ann.send(Server.home.list()).map(it => it.code) == codes[..8]
+    expect ann.send(Server.home.record()) == Record { races: 9, wins: 0, rivals: [] }
+  })
+}
+
+test "a hidden tab's title says when it's your move" with test_tabs {
+  play(() => {
+    (ann, bo) = (joined("ann"), joined("bo"))
+    code = started([ann, bo])
+    choose_today(ann, code, :walk)
+    tab = ann.open_tab(each("/", "/races/{code}"))
+    tab.hide()
+    expect tab.title() == "Wake Me When It Rains"
+    choose_today(bo, code, :walk)
+    expect becomes_true(12s, () => tab.title().starts_with("Your move!"))
+  })
+}
