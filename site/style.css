@@ -50,8 +50,14 @@
 .seat-4 { --skin: #9ff0d8; --outline: #24735c }
 .seat-5 { --skin: #ffb8e0; --outline: #9a3d70 }
 
-.shell { background: var(--paper) }
+body, .shell { background: var(--paper) }
 .brand { font-family: var(--font-heading); font-size: 1.1rem; white-space: nowrap }
+.shell > header > .row { flex-wrap: nowrap }
+
+@media (max-width: 30rem) {
+  .brand { font-size: 0.95rem }
+  .shell > header > .row { gap: 0.1rem }
+}
 
 .sign-in { width: 100%; max-width: 24rem; margin-inline: auto }
 .signed-out { visibility: hidden }

@@ -1,7 +1,7 @@
 import tasks
-import test_tabs { css }
+import test_tabs { css, open_tab }
 import server/scenarios { TestClient, anonymous, becomes_true, kill, start, wait }
-import ./account { joined }
+import ./account { join_by_form, joined }
 import ./main { play }
 import ./turns { started }
 import ./home
@@ -156,5 +156,19 @@ test "a rematch keeps the course and the clock, and is offered to the others" wi
     ann.click("Join bo's rematch")
     expect ann.is_visible("14 steps in 3 weeks, with 24 hours for each choice")
     expect ann.texts(css(".seats small")) == ["Host", "You"]
+  })
+}
+
+test "a visitor who follows a link reads the rules, signs up and lands in that race"
+    with test_tabs {
+  play(() => {
+    code = joined("ann").send(Server.lobby.host(:log, :brisk))
+    tab = open_tab("/races/{code}")
+    expect tab.is_visible("Wake in the rain") and not tab.has_text(css("body"), "ann's race")
+    join_by_form(tab, "bo")
+    tab.click("Join the race")
+    expect tab.is_visible("You're in")
+    tab.click("How to play")
+    expect tab.is_visible("Wake in the rain")
   })
 }

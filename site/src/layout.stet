@@ -5,6 +5,7 @@ import tab
 import widgets/dialog
 import widgets/toasts
 import ../../src/account
+import ./how_to_play { HowToPlayButton }
 import ./sign_in { SignInAgain }
 
 // Goes around every screen.
@@ -42,8 +43,12 @@ pub view Shell(children: view()) in Layout {
     <header>
       <a class="brand" href="/"><Icon name={icons.cloud_rain}/>"Wake Me When It Rains"</a>
       <div class="row end">
+        <HowToPlayButton/>
         <a href="/account" aria-label="Your account"><Avatar name={@name}/></a>
-        <button class="ghost small" on.click={Server.sign_out("/")}>"Sign out"</button>
+        <button class="ghost small" aria-label="Sign out" on.click={Server.sign_out("/")}>
+          <Icon name={icons.log_out}/>
+          <span class="wide-only">"Sign out"</span>
+        </button>
       </div>
     </header>
     children()

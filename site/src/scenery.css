@@ -34,7 +34,7 @@
   background: var(--raindrop);
   opacity: 0.55;
   rotate: 12deg;
-  animation: fall 0.9s linear infinite paused;
+  animation: fall 1.3s linear infinite paused;
 }
 
 .bank { position: absolute; inset: auto 0 -1px; width: 100%; height: 4.375rem }
@@ -48,4 +48,4 @@
   .rain i { animation-play-state: running }
 }
 
-@keyframes fall { to { translate: -2rem 11rem } }
+@keyframes fall { to { translate: -3rem 18rem } }

@@ -19,7 +19,7 @@ view Rain() {
     for drop in 0..48 key drop {
       <i
         style.left="{drop * 2 + scatter(drop, 4)}%"
-        style.animation-delay="{-scatter(drop, 900)}ms"
+        style.animation-delay="{-scatter(drop, 1300)}ms"
       ></i>
     }
   </div>
