@@ -113,7 +113,7 @@ test "a host opens a race, and a friend finds it by its code and joins" with tes
     ann.click("The Pebble")
     ann.click("24 hours")
     ann.click("Open the race")
-    expect ann.is_visible("14 steps in 3 weeks, with 24 hours for each choice")
+    expect ann.is_visible("14 steps in a 3-week season, with 24 hours for each choice")
     ann.click("Copy the link")
     expect ann.copied()?.ends_with(ann.address()) == true
 
@@ -154,7 +154,7 @@ test "a rematch keeps the course and the clock, and is offered to the others" wi
     bo.click("Race again")
     wait(2s)
     ann.click("Join bo's rematch")
-    expect ann.is_visible("14 steps in 3 weeks, with 24 hours for each choice")
+    expect ann.is_visible("14 steps in a 3-week season, with 24 hours for each choice")
     expect ann.texts(css(".seats small")) == ["Host", "You"]
   })
 }

@@ -76,7 +76,7 @@ fn bet_day(seen: Outlook, picked: Choice?) -> Int? {
 }
 
 view Scene(race: RaceView, seen: Outlook, shows_clock: Bool) {
-  <div class="scene">
+  <div class="scene" id="scene">
     <Sky weather={if seen.today > 0 { seen.weather_on(seen.today - 1) } else { none }}>
       <div class="row">
         <hgroup aria-live="polite">
@@ -110,7 +110,7 @@ view DaysPassing(on.skip) {
   <div class="passing">
     <Icon name={icons.cloud_sun_rain}/>
     <h2>"The days go by…"</h2>
-    <button class="ghost" on.click={on.skip()}>"Skip ahead"</button>
+    <button on.click={on.skip()}>"Skip ahead"</button>
   </div>
 }
 
@@ -141,7 +141,7 @@ view GiveUp(race: RaceView) {
       <p class="muted">"You've left this race, so instinct is playing for you."</p>
     } else {
       <p class="muted">"If your time runs out, instinct chooses for you."</p>
-      <button class="ghost small" on.click={give_up()}>"Leave the race"</button>
+      <button class="link" on.click={give_up()}>"Leave the race"</button>
     }
   </footer>
 }

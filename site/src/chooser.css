@@ -1,8 +1,8 @@
-.options { display: grid; grid-template-columns: repeat(5, minmax(0, 1fr)); gap: 0.5rem }
+.options { display: grid; flex: 1; grid-template-columns: repeat(5, minmax(0, 1fr)); gap: 0.5rem }
 
 .option {
   display: grid;
-  align-content: start;
+  align-content: center;
   justify-content: stretch;
   grid-template-columns: minmax(0, 1fr);
   gap: 0;

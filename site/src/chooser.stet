@@ -10,6 +10,12 @@ import ./words
 
 // A choice is final, so it takes two presses: one to pick it, and one to commit to it.
 pub view Chooser(code: Str, seen: Outlook, picked: Choice?, on.pick: Choice) {
+  // On a phone, the track is out of sight by now, and it's about to have something to show.
+  fn commit(choice: Choice) {
+    await Server.turns.choose(code, seen.today, choice)
+    Window.scroll_into_view("scene")
+  }
+
   <hgroup>
     <h2>"Your move"</h2>
     <p>"Bet on a day. If it's wet you surge ahead, and if it's dry you slip back."</p>
@@ -22,7 +28,7 @@ pub view Chooser(code: Str, seen: Outlook, picked: Choice?, on.pick: Choice) {
   <div class="row commit">
     if picked is some(choice) {
       <p class="stakes">{stakes(seen, choice)}</p>
-      <button class="primary" on.click={await Server.turns.choose(code, seen.today, choice)}>
+      <button class="primary" on.click={await commit(choice)}>
         if choice is :sleep(days) { "Curl up for {words.days(days)}" } else { "Take the step" }
       </button>
     } else {

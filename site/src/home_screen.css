@@ -19,6 +19,7 @@
 .about { display: grid; flex: 1; min-width: 0; overflow-wrap: anywhere }
 .badge { flex: none }
 form .row > div { flex: 1 }
+form input { width: 100% }
 
 @media (max-width: 60rem) {
   .home { grid-template-columns: minmax(0, 1fr); gap: 1.25rem; padding: 1.25rem 0.75rem }

@@ -18,7 +18,7 @@ pub view HostForm() {
       for course in Course.all {
         <Option
           title={course.title}
-          detail="{course.finish} steps in {course.weeks} weeks"
+          detail="{course.finish} steps"
           name="course"
           value={course.name}
           checked={course is :log}

@@ -23,6 +23,8 @@
 .taken strong { margin-top: 0.5rem }
 .taken button { position: absolute; top: 0.25rem; right: 0.25rem }
 .free { border: 2px dashed var(--border); color: var(--muted-foreground) }
+.card { --gap: 0.6rem }
+.card > .row { margin-top: 0.4rem }
 .code { font: 600 1.5rem ui-monospace, monospace; letter-spacing: 0.08em; user-select: all }
 
 @media (max-width: 50rem) {

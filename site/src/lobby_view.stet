@@ -20,7 +20,7 @@ pub view Lobby(race: RaceView) {
       <hgroup>
         <h1>"{@host_name}'s race over {race.course.title}"</h1>
         <p>
-          "{race.course.finish} steps in {race.course.weeks} weeks, with {race.pace.title} for each choice"
+          "{race.course.finish} steps in a {race.course.weeks}-week season, with {race.pace.title} for each choice"
         </p>
       </hgroup>
     </header>

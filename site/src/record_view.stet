@@ -4,19 +4,22 @@ import ../../src/home { Record }
 
 pub view RecordView(record: Record) {
   live columns = [
-    data_table.column("name", "Rival"),
-    data_table.column("races", "Races", numeric: true),
-    data_table.column("ahead", "You were ahead", numeric: true),
-    data_table.column("behind", "They were", numeric: true),
+    data_table.column("name", "Rival", sortable: false, width: 100),
+    data_table.column("races", "Races", sortable: false, width: 72, numeric: true),
+    data_table.column("ahead", "Ahead", sortable: false, width: 72, numeric: true),
+    data_table.column("behind", "Behind", sortable: false, width: 72, numeric: true),
   ]
   live table = data_table.table(record.rivals, rival => rival.id, @columns, is_paged: false)
 
-  <h2>"Your record"</h2>
-  <dl class="stats">
-    <div><dt>"Races finished"</dt><dd>{record.races}</dd></div>
-    <div><dt>"Wins"</dt><dd>{record.wins}</dd></div>
-  </dl>
-  if not record.rivals.is_empty() {
-    <data_table.Table table={@table} label="Your rivals" cards={false} style.max-height="24rem"/>
-  }
+  <div class="card stack">
+    <h2>"Your record"</h2>
+    <dl class="stats">
+      <div><dt>"Races finished"</dt><dd>{record.races}</dd></div>
+      <div><dt>"Wins"</dt><dd>{record.wins}</dd></div>
+    </dl>
+    if not record.rivals.is_empty() {
+      <data_table.Table table={@table} label="Your rivals" cards={false} style.max-height="24rem"/>
+      <small class="muted">"How often you finished ahead of each friend, or behind them."</small>
+    }
+  </div>
 }

@@ -9,3 +9,7 @@ p { margin: 0; overflow-wrap: anywhere }
 .when :global(svg) { display: inline; margin-right: 0.35rem; vertical-align: -0.15em }
 .wet { background: var(--wet); color: var(--wet-ink) }
 .dry { background: var(--dry); color: var(--dry-ink) }
+
+@media (max-width: 44rem) {
+  li { grid-template-columns: minmax(0, 1fr); justify-items: start; gap: 0.25rem }
+}

@@ -21,7 +21,9 @@ pub view Welcome() {
     </div>
     <div class="stack">
       if router.segments().first() == "races" {
-        <p class="alert">"Sign in or create an account, and you'll go straight to this race."</p>
+        <p class="alert primary">
+          "Sign in or create an account, and you'll go straight to this race."
+        </p>
       }
       <SignInForm/>
     </div>
