@@ -7,6 +7,8 @@ import ./game { Game }
 
 // Makes one racer's choice.
 pub fn choose_for(edit played: Game, seat: Int) {
+  claim played.follows(old played)
+
   played.choose(seat, choice_for(played.outlook(seat))) catch _ {
     panic("instinct is only asked for a racer who is awake, and chooses what fits")
   }
@@ -14,7 +16,11 @@ pub fn choose_for(edit played: Game, seat: Int) {
 
 // Chooses for these seats until the game is waiting only for others, or is over.
 pub fn play(edit played: Game, seats: [Int]) {
+  claim played.follows(old played)
+
   while seats.first_where(it => played.is_waiting_for(it)) is some(seat) {
+    invariant played.follows(old played)
+
     choose_for(edit played, seat)
   }
 }

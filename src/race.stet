@@ -44,30 +44,3 @@ pub fn Race.is_overdue(self, now: Moment) -> Bool {
 pub fn Race.seats_without_people(self) -> List<Int> {
   List.filled_by(@players.size, seat => Int(seat)).filter(seat => @players[seat] is not :person(_))
 }
-
-// ## How a race may change
-// `State.rules` asks these about every change, whichever mutation made it.
-
-pub fn Race.has_nobody_twice(self) -> Bool {
-  @players.all(player => @players.count(other => other.id() == player.id()) == 1)
-}
-
-// People join and leave by themselves. The host can also add wild racers, and remove anyone.
-pub fn may_change_line_up(user_id: Str, host_id: Str, was: [Player], now: [Player]) -> Bool {
-  is_host = user_id == host_id
-  added = now.filter(player => not was.has(player))
-  removed = was.filter(player => not now.has(player))
-  added.all(player => player.user_id() == user_id or (is_host and player is :wild(_)))
-    and removed.all(player => player.user_id() == user_id or is_host)
-}
-
-// Whether this race could have come from an earlier one that had started.
-pub fn Race.follows(self, earlier: Race) -> Bool {
-  @stage is not :gathering
-    and (earlier.stage is :running(_) or @stage == earlier.stage)
-    and @players.map(it => Text(it.id())) == earlier.players.map(it => Text(it.id()))
-}
-
-pub fn Race.lets_choose_for(self, player: Player, user_id: Str, now: Moment) -> Bool {
-  if player is :person(id) { id == user_id or @is_overdue(now) } else { true }
-}

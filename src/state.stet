@@ -7,6 +7,7 @@ import server/store
 import ./game { Game }
 import ./race { Race }
 import ./roles { Role }
+import ./rules
 
 // A form shows the message that follows each `where`.
 pub type UserName = Text
@@ -66,7 +67,7 @@ pub State is saved_state.Stored {
   // nothing is saved. state.tests breaks each of them on purpose.
   fn rules(before: State, after: State, edit tx: saved_state.Tx) {
     // A new table won't compile until it's listed here.
-    State { names, races, games, remarks } = after
+    State { names, races: _, games: _, remarks: _ } = after
 
     only_own_name = names.all_changes(before.names, (member_id, _, _) => member_id == tx.user_id)
     tx.guard_rule(
@@ -74,65 +75,36 @@ pub State is saved_state.Stored {
       only_own_name or tx.role >= Role.staff.rank(),
     )
 
-    keeps_host = races.all_changes(before.races, (_, was, now) => {
-      now is none or now?.host_id == (was?.host_id else tx.user_id)
-    })
+    tx.guard_rule(
+      "a race's host is whoever opened it",
+      rules.keeps_hosts(before, after, tx.user_id),
+    )
+    tx.guard_rule(
+      "people join by themselves, and only the host removes others",
+      rules.seats_are_own_choice(before, after, tx.user_id),
+    )
+    tx.guard_rule("nobody is in a race twice", rules.seats_nobody_twice(before, after))
+    tx.guard_rule(
+      "only its host starts a race",
+      rules.is_started_by_host(before, after, tx.user_id),
+    )
+    tx.guard_rule(
+      "a race that has started keeps its racers and its result",
+      rules.keeps_started_races(before, after),
+    )
+    tx.guard_rule(
+      "nobody chooses for a person who has time left",
+      rules.is_own_choice(before, after, tx.user_id, tx.now),
+    )
+    tx.guard_rule(
+      "only a racer speaks in a race, and only as themselves",
+      rules.is_own_remark(before, after, tx.user_id),
+    )
 
-    tx.guard_rule("a race's host is whoever opened it", keeps_host)
-
-    is_own_choice = races.all_changes(before.races, (_, was, now) => {
-      host_id = was?.host_id else tx.user_id
-      race.may_change_line_up(tx.user_id, host_id, was?.players else [], now?.players else [])
-    })
-
-    tx.guard_rule("people join by themselves, and only the host removes others", is_own_choice)
-
-    has_nobody_twice =
-      races.all_changes(before.races, (_, _, now) => { now?.has_nobody_twice() else true })
-    tx.guard_rule("nobody is in a race twice", has_nobody_twice)
-
-    started_by_host = games.all_changes(before.games, (code, was, _) => {
-      was is not none or races.get(code)?.host_id == tx.user_id
-    })
-
-    tx.guard_rule("only its host starts a race", started_by_host)
-
-    stays_started = races.all_changes(before.races, (_, was, now) => {
-      earlier = was else return true
-      earlier.stage is :gathering or (now is some(later) and later.follows(earlier))
-    })
-
-    tx.guard_rule("a race that has started keeps its racers and its result", stays_started)
-
-    only_goes_on = games.all_changes(before.games, (code, was, now) => {
-      earlier = opened(code, was) else return true
-      opened(code, now)?.follows(earlier) else false
-    })
-
-    tx.guard_rule("the weather never changes, and no choice is taken back", only_goes_on)
-
-    chose_for_self = games.all_changes(before.games, (code, was, now) => {
-      (some(played), some(saved)) = (opened(code, now), before.races.get(code)) else return false
-      earlier = opened(code, was)
-      every seat, player in saved.players {
-        played.days_committed(seat) == (earlier?.days_committed(seat) else 0)
-          or saved.lets_choose_for(player, tx.user_id, tx.now)
-      }
-    })
-
-    tx.guard_rule("nobody chooses for a person who has time left", chose_for_self)
-
-    is_own_remark = remarks.all_changes(before.remarks, ((code, _), _, now) => {
-      remark = now else return true
-      remark.author_id == tx.user_id and races.get(code)?.seat_of(tx.user_id) is not none
-    })
-
-    tx.guard_rule("only a racer speaks in a race, and only as themselves", is_own_remark)
+    kept_games = tx.keeps_rule(
+      "the weather never changes, and no choice is taken back",
+      rules.games_only_go_on(before, after),
+    )
+    proved require kept_games
   }
-}
-
-// Lets the rules look inside a game.
-fn opened(code: Str, stored: Private<Game>?) -> Game? {
-  row = try stored
-  row.read(private_rows.read_as(code))
 }

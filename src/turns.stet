@@ -31,6 +31,7 @@ Start is backend.Change {
       fail calls.invalid("You need a rival. Invite a friend, or add a wild one.")
     }
 
+    if db.games.has(@code) { panic("a race that's gathering has no game") }
     days = season.deal(@lots, gathered.course, racer_count)
     play_on(edit db, tx.now, @code, gathered, Game(gathered.course.finish, days, racer_count), none)
   }
@@ -79,6 +80,8 @@ pub fn run_out_of_time(edit db: State, edit tx: Tx, code: Str) {
   (saved, overdue) = access.overdue_game(db, code, tx.now) else return
   var played = copy overdue
   for seat in 0..overdue.racer_count() {
+    invariant played.follows(overdue)
+
     if overdue.is_waiting_for(seat) { instinct.choose_for(edit played, seat) }
   }
 
