@@ -76,35 +76,44 @@ pub State is saved_state.Stored {
     )
 
     tx.guard_rule(
-      "a race's host is whoever opened it",
-      rules.keeps_hosts(before, after, tx.user_id),
-    )
-    tx.guard_rule(
       "people join by themselves, and only the host removes others",
       rules.seats_are_own_choice(before, after, tx.user_id),
     )
     tx.guard_rule("nobody is in a race twice", rules.seats_nobody_twice(before, after))
     tx.guard_rule(
-      "only its host starts a race",
-      rules.is_started_by_host(before, after, tx.user_id),
-    )
-    tx.guard_rule(
-      "a race that has started keeps its racers and its result",
-      rules.keeps_started_races(before, after),
-    )
-    tx.guard_rule(
       "nobody chooses for a person who has time left",
       rules.is_own_choice(before, after, tx.user_id, tx.now),
     )
-    tx.guard_rule(
-      "only a racer speaks in a race, and only as themselves",
-      rules.is_own_remark(before, after, tx.user_id),
+
+    // The rest are also proved for every mutation and job, including any that's added later.
+    kept_hosts = tx.keeps_rule(
+      "a race's host is whoever opened it",
+      rules.keeps_hosts(before, after, tx.user_id),
     )
+    proved require kept_hosts
+
+    kept_starts = tx.keeps_rule(
+      "only its host starts a race",
+      rules.is_started_by_host(before, after, tx.user_id),
+    )
+    proved require kept_starts
+
+    kept_races = tx.keeps_rule(
+      "a race that has started keeps its racers and its result",
+      rules.keeps_started_races(before, after),
+    )
+    proved require kept_races
 
     kept_games = tx.keeps_rule(
       "the weather never changes, and no choice is taken back",
       rules.games_only_go_on(before, after),
     )
     proved require kept_games
+
+    kept_remarks = tx.keeps_rule(
+      "only a racer speaks in a race, and only as themselves",
+      rules.is_own_remark(before, after, tx.user_id),
+    )
+    proved require kept_remarks
   }
 }
