@@ -1,4 +1,5 @@
 import server/access_test { Customer }
+import server/request_search
 import server/scenarios { TestClient, anonymous }
 import server/two_worlds
 import ./account { joined, signed_in }
@@ -75,6 +76,13 @@ test "a rival can't tell a walk from a sleep until the day has passed" with scen
 
     choose_today(ann, code, :sleep(1))
   })
+}
+
+// This sends generated requests, moves the clock and restarts the server. It fails on any 500,
+// which is what a broken rule gives.
+test "no request breaks a rule" (seed: request_search.Seed) with scenarios {
+  set_time_limit(5m)
+  request_search.run(play, seed, set_up_users)
 }
 
 // List what a lower role may use after `except`, so that a route that's added later is refused too.

@@ -222,3 +222,10 @@ test "a racer is asked before they leave, and the others see that they have" {
     expect ann.open_tab("/races/{code}").texts(css(".tag")) == ["you", "left"]
   })
 }
+
+test "pressing things at random never breaks the race's screen" {
+  play(() => {
+    ann = joined("ann")
+    ann.open_tab("/races/{started([ann], wild_count: each(1, 5))}").run_random_steps(60)
+  })
+}
