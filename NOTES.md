@@ -39,7 +39,7 @@ The race:
 - A day doesn't pass until everyone who is awake has chosen. When everyone is asleep, the race skips
   ahead to the next day on which someone has a choice.
 - Nobody chooses for me, unless my time has run out or I've left the race.
-- A race that's over never changes.
+- Once a race is over, its story and its result never change.
 
 ## Other rules that a racer would notice
 

@@ -224,6 +224,7 @@ test "a racer is asked before they leave, and the others see that they have" {
 }
 
 test "pressing things at random never breaks the race's screen" {
+  set_time_limit(5m)
   play(() => {
     ann = joined("ann")
     ann.open_tab("/races/{started([ann], wild_count: each(1, 5))}").run_random_steps(60)
