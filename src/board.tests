@@ -70,6 +70,35 @@ test "the almanac shows your own glimpses, and the odds that follow from them" {
   })
 }
 
+test "the sky and the almanac's squares are drawn for the right weather" {
+  play(() => {
+    (ann, bo) = (joined("ann"), joined("bo"))
+    code = started([ann, bo])
+    for racer in [copy ann, bo] { choose_today(racer, code, :sleep(1)) }
+    tab = ann.open_tab("/races/{code}")
+    expect tab.count(css(".sky.dry")) == 1 and tab.count(css(".rain")) == 0
+    expect tab.texts(css(".day.wet .date")) == ["1", "3", "10", "17"]
+    expect tab.texts(css(".day.dry .date")) == ["2", "4", "11", "18"]
+    expect tab.texts(css(".day .odds"))[..4] == ["33%", "33%", "33%", "40%"]
+    expect tab.count(css(".day .eye.seat-0")) == 6 and tab.count(css(".day .eye")) == 6
+
+    // The app's own icon is the rain cloud.
+    rain_cloud = tab.attribute(css(".brand path"), "d")
+    expect tab.attribute(css(".day:nth-child(1) > svg path"), "d") == rain_cloud
+    expect tab.attribute(css(".day:nth-child(2) > svg path"), "d") != rain_cloud
+  })
+}
+
+test "a racer who has chosen is told just whom the race is waiting for" {
+  play(() => {
+    people = ["ann", "bo", "cy", "di"].map(name => joined(name))
+    code = started(people, wild_count: 1)
+    for seat in [0, 2] { choose_today(people[seat], code, :walk) }
+    tab = people[0].open_tab("/races/{code}")
+    expect tab.is_visible("You're walking today") and tab.is_visible("Waiting for bo and di.")
+  })
+}
+
 test "a racer weighs their choices, commits to one, and waits" {
   play(() => {
     (ann, bo) = (joined("ann"), joined("bo"))
@@ -80,6 +109,7 @@ test "a racer weighs their choices, commits to one, and waits" {
     expect tab.texts(css(".when"))[..3] == ["Today", "Wake on day 3", "Wake on day 4"]
     expect tab.texts(css(".chance"))
       == ["25% wet", "Surely wet", "Surely dry", "25% wet", "25% wet"]
+    expect tab.attribute(css("#bet-0 .gauge i"), "style")?.contains("width: 25%") == true
     expect tab.is_disabled("Pick a move")
 
     tab.click("Sleep 1 day")
@@ -154,7 +184,8 @@ test "days that are skipped play out one at a time, and the story tells of each"
     expect tab.is_visible("The days go by…") and tab.is_visible("Day 5 of 21")
     expect becomes_true(1s, () => tab.is_visible("Day 6 of 21"))
     expect statuses(tab) == ["Wakes on day 8", "Has slept 1 day"] and scores(tab) == ["0", "0"]
-    expect almanac(tab)[7] == "Day 8: 40% chance of rain"
+    expect almanac(tab)[5..8]
+      == ["Day 6: 0% chance of rain", "Day 7: 0% chance of rain", "Day 8: 40% chance of rain"]
     tab.click("Skip ahead")
     expect tab.is_visible("Day 9 of 21") and scores(tab) == ["6", "0"]
     expect tab.texts(css(".story .when"))[..3] == ["Day 8, wet", "Day 7, dry", "Day 6, dry"]
