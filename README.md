@@ -8,7 +8,7 @@ Friends join by a link or a code, and play together or over several days. There'
     stet test           # needs Node 22.15 or later, and Chromium
     stet prove
 
-It starts with no settings and no data. Create an account, and the code that would be mailed to you is printed in the terminal.
+It starts with no settings and no data. Create an account, and `stet run` prints the code that would be mailed to you. A built server also starts without settings, but nobody can join it until SMTP is set, as below, or to `log` to print the mail.
 
 ## What's proved
 These hold for every call that returns.
