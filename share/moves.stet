@@ -59,12 +59,35 @@ pub fn moved(position: Size, deed: Deed, weather: Weather) -> Size {
   }
 }
 
+// Where the spec puts a tardigrade once it has lived these days. This doesn't call `moved`, so that
+// one slip can't change both.
+pub spec fn steps_from_start(deeds: [Deed], weather: [Weather]) -> Int {
+  if deeds.is_empty() or deeds.size != weather.size { return 0 }
+  last = deeds.size - 1
+  before = steps_from_start(deeds[..last], weather[..last])
+  match (deeds[last], weather[last]) {
+    (:sleep, _) => before
+    (:walk, :wet) => before + 1
+    (:wake(days), :wet) => before + 2 * days
+    (_, :dry) => max(0, before - 1)
+  }
+}
+
 // Where a tardigrade is after these days, each of which has one of its deeds.
 pub fn position_after(deeds: [Deed], weather: [Weather]) -> Size {
   require deeds.size == weather.size
+  claim result == steps_from_start(deeds, weather)
+
+  // Nobody gets anywhere without rain.
+  claim weather.has(:wet) or result == 0
 
   var position: Size = 0
-  for day, deed in deeds { position = moved(position, deed, weather[day]) }
+  for day, deed in deeds {
+    invariant position == steps_from_start(deeds[..day], weather[..day])
+
+    position = moved(position, deed, weather[day])
+  }
+
   position
 }
 
@@ -74,6 +97,15 @@ pub fn places(positions: [Int]) -> List<Int> {
   claim result.size == positions.size
   claim every seat, position in positions {
     (result[seat] == 1) == positions.all(other => other <= position)
+  }
+
+  claim every seat, position in positions {
+    result[seat] == 1 + positions.count(other => other > position)
+  }
+
+  // Nobody is placed behind, or level with, someone whom they've beaten.
+  claim every seat, position in positions {
+    every rival, other in positions { (position > other) == (result[seat] < result[rival]) }
   }
 
   positions.map(position => 1 + positions.count(other => other > position))

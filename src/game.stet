@@ -13,6 +13,10 @@ pub type Game { finish: Int, days: List<Day>, diaries: List<List<Deed>>, pub rea
   claim @today <= @days.size
   // No day has passed without everyone's deed, and nobody has plans beyond the season.
   claim every diary in @diaries { @today <= diary.size <= @days.size }
+  // Nothing carries a race past a day on which someone reached the finish.
+  claim every method {
+    every day_count in old @today..@today { not @has_finisher_after(day_count) }
+  }
 
 pub Game is store.Row
 
@@ -31,12 +35,30 @@ fn has_anyone_finished(diaries: [List<Deed>], weather: [Weather], finish: Int) -
   diaries.any(deeds => moves.position_after(deeds, weather) >= finish)
 }
 
+// Where the spec puts the racer who has this diary, once this many days have passed.
+spec fn steps_after(diary: [Deed], days: [Day], day_count: Int) -> Int {
+  if not 0 <= day_count <= min(diary.size, days.size) { return 0 }
+  moves.steps_from_start(diary[..day_count], days[..day_count].map(day => day.weather))
+}
+
+spec fn Game.has_finisher_after(self, day_count: Int) -> Bool {
+  any diary in @diaries { steps_after(diary, @days, day_count) >= @finish }
+}
+
 pub fn Game.is_over(self) -> Bool {
+  claim result == (@today == @days.size or @has_finisher_after(@today))
+
   @today == @days.size or has_anyone_finished(@deeds_so_far(), @weather_so_far(), @finish)
 }
 
 // Each seat's place. It goes only by the days that have passed.
 pub fn Game.places(self) -> List<Int> {
+  spec positions = @diaries.map(diary => steps_after(diary, @days, @today))
+  claim result.size == positions.size
+  claim every seat, position in positions {
+    result[seat] == 1 + positions.count(other => other > position)
+  }
+
   weather = @weather_so_far()
   moves.places(@deeds_so_far().map(deeds => Int(moves.position_after(deeds, weather))))
 }
@@ -85,6 +107,21 @@ pub fn Game.days_committed(self, seat: Int) -> Size { @diaries.get(seat)?.size e
 
 // All that a racer may know.
 pub fn Game.outlook(self, seat: Int) -> Outlook {
+  // They're told the true weather of each day that has passed or that they glimpsed, and of every
+  // day once the race is over.
+  claim result.days.size == @days.size
+  claim every number, day in @days {
+    is_told = number < @today or day.glimpsed_by == seat or result.is_over
+    result.days[number].weather == if is_told { some(day.weather) } else { none }
+  }
+
+  claim result.is_over == (@today == @days.size or @has_finisher_after(@today))
+
+  // They're told all that has been done so far, and their own plan.
+  claim result.today == @today and result.lanes.size == @diaries.size
+  claim every rival, diary in @diaries { result.lanes[rival].deeds == diary[..@today] }
+  claim result.lanes[seat].deeds + result.plan == @diaries[seat]
+
   is_over = @is_over()
   Outlook {
     seat,
@@ -104,6 +141,14 @@ pub fn Game.outlook(self, seat: Int) -> Outlook {
       is_committed: diary.size > @today,
     }),
     plan: @diaries[seat][@today..],
+  }
+}
+
+// Every racer is shown the same track, and it's the one that decides the race.
+pub proof fn shows_true_positions(played: Game, seat: Int, rival: Int) {
+  require 0 <= seat < played.diaries.size and 0 <= rival < played.diaries.size
+  claim if played.outlook(seat) returns seen and seen.position(rival) returns position {
+    position == steps_after(played.diaries[rival], played.days, played.today)
   }
 }
 
