@@ -45,8 +45,10 @@ spec fn Game.has_finisher_after(self, day_count: Int) -> Bool {
   any diary in @diaries { steps_after(diary, @days, day_count) >= @finish }
 }
 
+pub spec fn Game.has_ended(self) -> Bool { @today == @days.size or @has_finisher_after(@today) }
+
 pub fn Game.is_over(self) -> Bool {
-  claim result == (@today == @days.size or @has_finisher_after(@today))
+  claim result == @has_ended()
 
   @today == @days.size or has_anyone_finished(@deeds_so_far(), @weather_so_far(), @finish)
 }
@@ -65,15 +67,25 @@ pub fn Game.places(self) -> List<Int> {
 
 // Whether today can't pass until this racer has chosen.
 pub fn Game.is_waiting_for(self, seat: Int) -> Bool {
+  claim result == (@refusal_for(seat, :walk) is none)
+
   not @is_over() and @diaries[seat].size == @today
+}
+
+// Whoever is awake can make any choice that fits in the season, and nobody else can make one.
+pub spec fn Game.refusal_for(self, seat: Int, choice: Choice) -> Refusal? {
+  if @has_ended() { return :race_is_over }
+  if 0 <= seat < @diaries.size and @diaries[seat].size != @today { return :already_committed }
+  settling_day = if choice is :sleep(days) { @today + days } else { @today }
+  if settling_day < @days.size { none } else { :outlasts_season }
 }
 
 // Commits a racer to their choice. Days then pass until someone has a choice to make.
 pub fn Game.choose(edit self, seat: Int, choice: Choice) {
-  // Whoever is awake can make any choice that fits in the season, and nobody else can make one.
-  claim succeeds
-    == (old @is_waiting_for(seat) and old @today + choice.days_asleep() < old @days.size)
-  claim if fails { identical(self, old self) }
+  claim succeeds == ((old self).refusal_for(seat, choice) is none)
+  claim if fails refusal {
+    @refusal_for(seat, choice) == refusal and identical(self, old self)
+  }
 
   // It adds just that choice to that racer's diary.
   claim if succeeds { @diaries[seat] == old @diaries[seat] + choice.deeds() }
@@ -115,7 +127,7 @@ pub fn Game.outlook(self, seat: Int) -> Outlook {
     result.days[number].weather == if is_told { some(day.weather) } else { none }
   }
 
-  claim result.is_over == (@today == @days.size or @has_finisher_after(@today))
+  claim result.is_over == @has_ended()
 
   // They're told all that has been done so far, and their own plan.
   claim result.today == @today and result.lanes.size == @diaries.size
@@ -154,14 +166,17 @@ pub proof fn shows_true_positions(played: Game, seat: Int, rival: Int) {
 
 // ## Secrets
 
-// Whether two games differ only in what's secret from this racer. That's the coming days that they
-// haven't glimpsed, who has glimpsed the others, and what their rivals have committed to.
-spec fn differ_only_in_secrets(one: Game, other: Game, seat: Int) -> Bool {
-  one.finish == other.finish
+// Whether two games differ only in what's secret from this racer. What their rivals have committed
+// to always is. Until the race is over, so are the coming days that they haven't glimpsed, and who
+// has glimpsed the others.
+pub spec fn differ_only_in_secrets(one: Game, other: Game, seat: Int) -> Bool {
+  0 <= seat < one.diaries.size
+    and one.finish == other.finish
     and one.today == other.today
     and one.days.size == other.days.size
     and one.diaries.size == other.diaries.size
     and one.diaries[seat] == other.diaries[seat]
+    and (not one.has_ended() or one.days == other.days)
     and every number, day in one.days {
       twin = other.days[number]
       (day.glimpsed_by == seat) == (twin.glimpsed_by == seat)
@@ -174,11 +189,13 @@ spec fn differ_only_in_secrets(one: Game, other: Game, seat: Int) -> Bool {
     }
 }
 
-// While a race is on, a racer is shown the same whatever those secrets are.
+// During a race and after it, a racer is shown the same whatever those secrets are.
 pub proof fn keeps_secrets(one: Game, other: Game, seat: Int) {
-  require 0 <= seat < one.diaries.size
-  require not one.is_over() and differ_only_in_secrets(one, other, seat)
+  require differ_only_in_secrets(one, other, seat)
   claim if one.outlook(seat) returns seen and other.outlook(seat) returns twin { seen == twin }
+  claim every choice: Choice {
+    one.refusal_for(seat, choice) == other.refusal_for(seat, choice)
+  }
 
   prove one.weather_so_far() == other.weather_so_far()
   prove one.deeds_so_far() == other.deeds_so_far()

@@ -90,6 +90,17 @@ test "a racer knows the past and their own glimpses, until the race is over" {
   expect played.outlook(0).lanes[1].deeds == [:sleep, :wake(1), :sleep]
 }
 
+test "a sleep that never ended looks the same after the race, however long it was" {
+  outlooks = [Choice.sleep(2), :sleep(3), :sleep(4)].map(choice => {
+    var played = game_of("ww.w.ww", finish: 2)
+    played.choose(1, choice)
+    for _ in 0..2 { played.choose(0, :walk) }
+    played.outlook(0)
+  })
+
+  expect outlooks[0].is_over and outlooks.all(it => it == outlooks[0])
+}
+
 // ## Against a plain model
 // This plays a day at a time, with a counter for each sleep, as people would on a table.
 

@@ -16,6 +16,7 @@ import ./access
 import ./game
 import ./instinct
 import ./people
+import ./privacy
 import ./routes
 import ./season { FairLuck, Luck }
 import ./state { database }
