@@ -1,11 +1,12 @@
 import server/access_test { Customer }
 import server/request_search
-import server/scenarios { TestClient, anonymous }
+import server/scenarios { TestClient, anonymous, start }
 import server/two_worlds
 import ./account { joined, signed_in }
+import ./known_luck { Season }
 import ./main { play }
 import ./people { invited }
-import ./turns { choose_today, started }
+import ./turns { choose_today, outlook_of, play_to_the_last_choice, started }
 import ./lobby
 import ./chatter
 import ./home
@@ -76,6 +77,52 @@ test "a rival can't tell a walk from a sleep until the day has passed" with scen
 
     choose_today(ann, code, :sleep(1))
   })
+}
+
+test "a rival can't tell how long a sleep was to be, if the race ended first" with scenarios {
+  set_time_limit(5m)
+  two_worlds.run(play, worlds => {
+    (ann, bo, admin) = (joined("ann"), joined("bo"), signed_in("admin"))
+    code = started([copy ann, copy bo], pace: :by_post)
+    play_to_the_last_choice(ann, bo, code)
+    _ = worlds.secretly_either(
+      owner: bo,
+      outsiders: [copy ann, admin, anonymous()],
+      () => bo.post_call(Server.turns.choose(code, 8, :sleep(2))),
+      () => bo.post_call(Server.turns.choose(code, 8, :sleep(4))),
+    )
+
+    expect outlook_of(ann, code).is_over
+  })
+}
+
+// The race waits for Bo at the end, so nothing that the host then sends can make a day pass.
+test "even the host can't tell two seasons apart, before or after days have passed" with scenarios {
+  set_time_limit(5m)
+  (other, days_passed) = each((Season.other_from_day_1, 0), (Season.other_from_day_5, 4))
+  two_worlds.run(play, worlds => {
+    (ann, bo, admin) = (joined("ann"), joined("bo"), signed_in("admin"))
+    _ = worlds.secretly_either(
+      owner: bo,
+      outsiders: [copy ann, admin, anonymous()],
+      () => restart_with(:usual),
+      () => restart_with(other),
+    )
+
+    code = started([copy ann, copy bo], pace: :by_post)
+    for _ in 0..days_passed {
+      for racer in [copy ann, copy bo] { choose_today(racer, code, :walk) }
+    }
+
+    // So she's awake at the end of one scene, and asleep at the end of the other.
+    if days_passed > 0 { choose_today(ann, code, :sleep(2)) }
+    expect outlook_of(ann, code).today == days_passed
+  })
+}
+
+fn restart_with(season: Season) -> scenarios.Reply {
+  start(["SEASON={season.name}"])
+  anonymous().get("/healthz")
 }
 
 // This sends generated requests, moves the clock and restarts the server. It fails on any 500,

@@ -35,10 +35,15 @@ pub fn choose_today(client: TestClient, code: Str, choice: Choice) {
 // Ann sleeps to the wet days 5 and 10, and wins with 16. Bo has 4 after day 3, 3 after day 4 and 9
 // after day 8, and is asleep again at the end.
 pub fn play_to_the_finish(ann: TestClient, bo: TestClient, code: Str) {
+  play_to_the_last_choice(ann, bo, code)
+  choose_today(bo, code, :sleep(3))
+}
+
+// This stops on day 9, with only Bo left to choose.
+pub fn play_to_the_last_choice(ann: TestClient, bo: TestClient, code: Str) {
   choose_today(ann, code, :sleep(4))
   for choice in [Choice.sleep(2), :walk, :sleep(3)] { choose_today(bo, code, choice) }
   choose_today(ann, code, :sleep(4))
-  choose_today(bo, code, :sleep(3))
 }
 
 test "two friends race to the finish, after which nobody can choose" {
