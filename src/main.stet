@@ -20,6 +20,7 @@ import ./privacy
 import ./routes
 import ./season { FairLuck, Luck }
 import ./state { database }
+import ./turns
 
 // A saved game is opened only for one of its racers, when its clock runs out, or by the rules.
 claim never uses private_rows.read_as except [
@@ -27,6 +28,18 @@ claim never uses private_rows.read_as except [
   access.overdue_game,
   state.State.rules,
 ]
+
+// An index is another way into a private row, and any query can search one.
+claim never uses private_rows.Private.read_for_index
+
+// Whoever holds a Game can try choices on a copy, and so learn the coming weather. So only these
+// get one, and privacy.stet proves that their replies give nothing away.
+claim never uses access.place_in except [access.own_outlook, access.place_to_play]
+claim never uses access.place_to_play except [turns.choose, turns.give_up]
+claim never uses access.overdue_game except [turns.run_out_of_time]
+
+// A made-up game could be compared with a saved one, to test a guess at its secrets.
+claim never uses game.Game.new except [turns.Start.save]
 
 // Its weather and diaries are seen only from the caller's own seat, or by instinct.
 claim never uses game.Game.outlook except [access.own_outlook, instinct.choose_for]
