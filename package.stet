@@ -8,6 +8,9 @@ limits src/main.stet
   // `including` lets an operator link a subfolder to another disk, which they name in MORE_DATA.
   may edit ($DATA or data) including $MORE_DATA
 
+  // State.rules is proved for every change.
+  nobody may use saved_state.Tx.skip_proof
+
   // Playing a turn on a copy of the State would show the coming weather.
   only src/privacy may use src/turns.choose, src/turns.give_up
   only src/routes may use src/turns.run_out_of_time

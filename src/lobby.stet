@@ -70,17 +70,20 @@ Rematch is backend.Change {
       return code
     }
 
-    var players: List<Player> = [:person(tx.user_id)]
-    players.append(earlier.players.filter(it => it is :wild(_)))
-    open(edit db, user, @new_code, Race {
+    var next = Race {
       host_id: tx.user_id,
       course: earlier.course,
       pace: earlier.pace,
       opened_at: tx.now,
-      players,
+      players: [:person(tx.user_id)],
       rematch_of: @old_code,
-    })
+    }
 
+    for player in earlier.players {
+      if player is :wild(_) { add_player(edit next, player) }
+    }
+
+    open(edit db, user, @new_code, next)
     @new_code
   }
 }
@@ -91,16 +94,17 @@ fn no_room() -> CallError {
 
 fn add_player(edit gathering: Race, take player: Player) {
   if gathering.players.size >= max_racers { fail no_room() }
+  if gathering.players.any(it => it.id() == player.id()) {
+    panic("a person is seated only once, and a wild racer's name is nobody's id")
+  }
 
   gathering.players.push(player)
 }
 
-fn remove_player(edit gathering: Race, id: Str) {
+fn check_is_not_host(gathering: Race, id: Str) {
   if id == gathering.host_id {
     fail calls.invalid("A race needs its host. You can call it off instead.")
   }
-
-  gathering.players.retain(player => player.id() != id)
 }
 
 // Joining a second time changes nothing.
@@ -115,7 +119,8 @@ export mutation join(user: User, edit db: State, code: Text) { take_seat(edit db
 
 export mutation leave(user: User, edit db: State, code: Text) {
   var gathering = access.race_to_join(db, user, code)
-  remove_player(edit gathering, user.id)
+  check_is_not_host(gathering, user.id)
+  gathering.players.retain(player => player.user_id() != user.id)
   db.races.put(code, gathering)
 }
 
@@ -128,7 +133,8 @@ export mutation add_wild(user: User, edit db: State, code: Text) {
 
 export mutation remove(user: User, edit db: State, code: Text, racer_id: Text) {
   var gathering = access.race_to_arrange(db, user, code)
-  remove_player(edit gathering, racer_id)
+  check_is_not_host(gathering, racer_id)
+  gathering.players.retain(player => player.id() != racer_id)
   db.races.put(code, gathering)
 }
 

@@ -2,7 +2,7 @@
 // the State after it. `user_id` is who made the change, and is "" for the clock.
 import server/private_rows { Private }
 import ./game { Game }
-import ./race { Race }
+import ./race { Player }
 import ./state { State }
 
 // ## Races
@@ -13,34 +13,70 @@ pub fn keeps_hosts(before: State, after: State, user_id: Str) -> Bool {
   })
 }
 
+pub fn is_arranged_by_host(before: State, after: State, user_id: Str) -> Bool {
+  after.races.all_changes(before.races, (_, was, now) => {
+    earlier = was else return true
+    earlier.host_id == user_id or (now?.course == earlier.course and now?.pace == earlier.pace)
+  })
+}
+
 // The host can also add wild racers, and remove anyone.
 pub fn seats_are_own_choice(before: State, after: State, user_id: Str) -> Bool {
   after.races.all_changes(before.races, (_, was, now) => {
     is_host = was is none or was?.host_id == user_id
     (old_players, new_players) = (was?.players else [], now?.players else [])
-    added = new_players.filter(player => not old_players.has(player))
-    removed = old_players.filter(player => not new_players.has(player))
-    added.all(player => player.user_id() == user_id or (is_host and player is :wild(_)))
-      and removed.all(player => player.user_id() == user_id or is_host)
+    are_additions_fair = new_players.all(player => {
+      old_players.has(player) or player.user_id() == user_id or (is_host and player is :wild(_))
+    })
+
+    are_removals_fair = old_players.all(player => {
+      new_players.has(player) or player.user_id() == user_id or is_host
+    })
+
+    are_additions_fair and are_removals_fair
   })
 }
 
 pub fn seats_nobody_twice(before: State, after: State) -> Bool {
-  after.races.all_new_values(before.races, it => ids_in(it), ids => Set.of(ids).size == ids.size)
+  after.races.all_new_values(before.races, it => it.players, players => has_nobody_twice(players))
 }
 
-pub fn keeps_started_races(before: State, after: State) -> Bool {
+pub spec fn is_nobody_seated_twice(db: State) -> Bool {
+  every code: Text { if db.races.row(code) is some(saved) { has_nobody_twice(saved.players) } }
+}
+
+fn has_nobody_twice(players: [Player]) -> Bool {
+  every seat, player in players {
+    every other in 0..seat { players[other].id() != player.id() }
+  }
+}
+
+// These numbers are the ones in NOTES.md, and not the constants that the lobby goes by.
+pub fn starts_with_rivals(before: State, after: State) -> Bool {
+  after.races.all_changes(before.races, (_, was, now) => {
+    later = now else return true
+    was_started = was is some(earlier) and earlier.stage is not :gathering
+    was_started or later.stage is :gathering or 2 <= later.players.size <= 6
+  })
+}
+
+// All that can happen to a seat is that its own racer leaves, and then only while the race is on.
+pub fn keeps_started_races(before: State, after: State, user_id: Str) -> Bool {
   after.races.all_changes(before.races, (_, was, now) => {
     earlier = was else return true
     if earlier.stage is :gathering { return true }
     later = now else return false
+    if earlier.stage is :finished(_, _) { return later == earlier }
     later.stage is not :gathering
-      and (earlier.stage is :running(_) or later.stage == earlier.stage)
-      and ids_in(later) == ids_in(earlier)
+      and later.course == earlier.course
+      and later.pace == earlier.pace
+      and later.players.size == earlier.players.size
+      and every seat, player in earlier.players {
+        later.players[seat] == player
+          or (player == :person(user_id) and later.players[seat] == :left(user_id))
+      }
   })
 }
-
-fn ids_in(saved: Race) -> List<Text> { saved.players.map(player => Text(player.id())) }
 
 // ## Games
 

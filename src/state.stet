@@ -76,11 +76,6 @@ pub State is saved_state.Stored {
     )
 
     tx.guard_rule(
-      "people join by themselves, and only the host removes others",
-      rules.seats_are_own_choice(before, after, tx.user_id),
-    )
-    tx.guard_rule("nobody is in a race twice", rules.seats_nobody_twice(before, after))
-    tx.guard_rule(
       "nobody chooses for a person who has time left",
       rules.is_own_choice(before, after, tx.user_id, tx.now),
     )
@@ -92,6 +87,29 @@ pub State is saved_state.Stored {
     )
     proved require kept_hosts
 
+    kept_arrangements = tx.keeps_rule(
+      "only its host calls a race off, or changes its course or its clock",
+      rules.is_arranged_by_host(before, after, tx.user_id),
+    )
+    proved require kept_arrangements
+
+    kept_seats = tx.keeps_rule(
+      "people join by themselves, and only the host removes others",
+      rules.seats_are_own_choice(before, after, tx.user_id),
+    )
+    proved require kept_seats
+
+    // The proof starts from rows that obey this rule, as the guard has made all saved rows do.
+    has_single_seats = rules.seats_nobody_twice(before, after)
+    tx.guard_rule("nobody is in a race twice", has_single_seats)
+    if not tx.skips_proof {
+      proved require if rules.is_nobody_seated_twice(before) { has_single_seats }
+    }
+
+    kept_rivals =
+      tx.keeps_rule("a race starts with two to six racers", rules.starts_with_rivals(before, after))
+    proved require kept_rivals
+
     kept_starts = tx.keeps_rule(
       "only its host starts a race",
       rules.is_started_by_host(before, after, tx.user_id),
@@ -100,7 +118,7 @@ pub State is saved_state.Stored {
 
     kept_races = tx.keeps_rule(
       "a race that has started keeps its racers and its result",
-      rules.keeps_started_races(before, after),
+      rules.keeps_started_races(before, after, tx.user_id),
     )
     proved require kept_races
 

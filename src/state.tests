@@ -15,13 +15,20 @@ fn gathering() -> State {
   sample
 }
 
-// Returns whether the rules let `user_id` make this edit.
-fn is_allowed(before: State, user_id: Str, role: Int = 0, make_edit: fn(edit State)) -> Bool {
+// Returns the first rule that `user_id` would break by this edit. A test names the rule, so that
+// another one can't stand in for it.
+fn broken_by(before: State, user_id: Str, role: Int = 0, make_edit: fn(edit State)) -> Text? {
   var after = copy before, tx = saved_state.fake_tx(user_id, Moment.epoch(), role)
   make_edit(edit after)
   saved_state.run_rules(before, after, edit tx)
-  tx.broken_rule is none
+  tx.broken_rule.map(it => Text("{it.text()}"))
 }
+
+fn is_allowed(before: State, user_id: Str, role: Int = 0, make_edit: fn(edit State)) -> Bool {
+  broken_by(before, user_id, role, make_edit) is none
+}
+
+fn edit_race(edit db: State, make_edit: fn(edit Race)) { _ = db.races.update("R", make_edit) }
 
 test "only staff can set someone else's name" {
   expect is_allowed(State {}, "ann", db => db.names.put("ann", "Ann"))
@@ -33,6 +40,17 @@ test "a race's host is whoever opened it" {
   expect is_allowed(State {}, "ann", db => db.races.put("R", race_of([:person("ann")])))
   expect not is_allowed(State {}, "bo", db => db.races.put("R", race_of([:person("bo")])))
   expect not is_allowed(gathering(), "bo", db => _ = db.races.update("R", it => it.host_id = "bo"))
+}
+
+test "only its host calls a race off, or changes its course or its clock" {
+  rule = "only its host calls a race off, or changes its course or its clock"
+  for (user_id, broken) in [("ann", none), ("bo", some(rule)), ("cy", some(rule))] {
+    expect broken_by(gathering(), user_id, db => db.races.remove("R")) == broken
+    expect broken_by(gathering(), user_id, db => edit_race(edit db, it => it.course = :log))
+      == broken
+    expect broken_by(gathering(), user_id, db => edit_race(edit db, it => it.pace = :by_post))
+      == broken
+  }
 }
 
 fn may_seat(before: State, user_id: Str, players: List<Player>) -> Bool {
@@ -87,6 +105,35 @@ test "only its host starts a race" {
   expect not is_allowed(gathering(), "bo", db => put_game(edit db, game_after([])))
 }
 
+fn start_race(edit db: State, take played: Game) {
+  set_stage(edit db, :running(Moment.epoch() + 1m))
+  put_game(edit db, played)
+}
+
+test "a race starts with two to six racers" {
+  var alone = State {}
+  alone.races.insert("R", race_of([:person("ann")]))
+  expect broken_by(alone, "ann", db => start_race(edit db, game_of(forecast, racer_count: 1)))
+    == "a race starts with two to six racers"
+
+  // Nor can the host remove their last rival as they start it.
+  broken = broken_by(gathering(), "ann", db => {
+    edit_race(edit db, it => it.players.truncate(1))
+    start_race(edit db, game_of(forecast, racer_count: 1))
+  })
+
+  expect broken == "a race starts with two to six racers"
+  expect is_allowed(gathering(), "ann", db => start_race(edit db, game_after([])))
+}
+
+test "someone who has left can't come back, and nobody else takes over a seat" {
+  (ann, bo) = (Player.person("ann"), Player.person("bo"))
+  var without_bo = running()
+  edit_race(edit without_bo, it => it.players[1] = :left("bo"))
+  expect not may_seat(without_bo, each("ann", "bo", ""), [ann, bo])
+  expect not may_seat(running(), "ann", [ann, each(:left("bo"), :wild("bo"))])
+}
+
 test "a race that has started keeps its racers and its result" {
   (ann, bo) = (Player.person("ann"), Player.person("bo"))
   expect may_seat(running(), "bo", [ann, :left("bo")])
@@ -95,12 +142,17 @@ test "a race that has started keeps its racers and its result" {
   expect not may_seat(running(), "cy", [ann, bo, :person("cy")])
   expect not is_allowed(running(), "ann", db => db.races.remove("R"))
   expect not is_allowed(running(), "ann", db => set_stage(edit db, :gathering))
+  expect not is_allowed(running(), "ann", db => edit_race(edit db, it => it.course = :log))
+  expect not is_allowed(running(), "ann", db => edit_race(edit db, it => it.pace = :by_post))
 
   var finished = running()
   set_stage(edit finished, :finished(Moment.epoch(), [2, 1]))
   expect not is_allowed(finished, "ann", db => set_stage(edit db, :finished(Moment.epoch(), [
     1, 2,
   ])))
+
+  // Leaving afterwards would change the record.
+  expect not may_seat(finished, "bo", [ann, :left("bo")])
 }
 
 test "the weather never changes, and no choice is taken back" {
