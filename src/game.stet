@@ -5,6 +5,7 @@
 // why a sleep can't be shortened. Positions aren't saved, but follow from the diaries and the
 // weather.
 import server/store
+import ../share/courses { Course }
 import ../share/moves { Choice, Deed, Weather }
 import ../share/outlook { KnownDay, Lane, Outlook }
 import ./season { Day }
@@ -27,6 +28,10 @@ pub fn Game.new(finish: Int, take days: List<Day>, racer_count: Size) -> Game {
 }
 
 pub fn Game.racer_count(self) -> Size { @diaries.size }
+
+pub fn Game.fits(self, course: Course) -> Bool {
+  @finish == course.finish and @days.size == 7 * course.weeks
+}
 
 fn Game.weather_so_far(self) -> List<Weather> { @days[..@today].map(day => day.weather) }
 fn Game.deeds_so_far(self) -> List<List<Deed>> { @diaries.map(diary => copy diary[..@today]) }

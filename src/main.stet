@@ -27,6 +27,7 @@ claim never uses private_rows.read_as except [
   access.place_in,
   access.overdue_game,
   state.State.rules,
+  state.State.invariants,
 ]
 
 // An index is another way into a private row, and any query can search one.

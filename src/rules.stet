@@ -2,7 +2,7 @@
 // the State after it. `user_id` is who made the change, and is "" for the clock.
 import server/private_rows { Private }
 import ./game { Game }
-import ./race { Player }
+import ./race { Player, Race }
 import ./state { State }
 
 // ## Races
@@ -42,7 +42,9 @@ pub fn seats_nobody_twice(before: State, after: State) -> Bool {
 }
 
 pub spec fn is_nobody_seated_twice(db: State) -> Bool {
-  every code: Text { if db.races.row(code) is some(saved) { has_nobody_twice(saved.players) } }
+  every code: Text {
+    if db.races.row(code) is some(saved) { has_nobody_twice(saved.players) }
+  }
 }
 
 fn has_nobody_twice(players: [Player]) -> Bool {
@@ -84,6 +86,35 @@ pub fn is_started_by_host(before: State, after: State, user_id: Str) -> Bool {
   after.games.all_changes(before.games, (code, was, _) => {
     was is not none or after.races.get(code)?.host_id == user_id
   })
+}
+
+pub fn starts_on_its_course(before: State, after: State) -> Bool {
+  after.games.all_changes(before.games, (code, was, now) => {
+    if was is not none { return true }
+    (some(played), some(saved)) = (opened(code, now), after.races.get(code)) else return false
+    played.fits(saved.course) and played.racer_count() == saved.players.size
+  })
+}
+
+// Each started race has a game, and says of it just what's so.
+pub fn stages_match_games(before: State, after: State) -> Bool {
+  after.races.all_changes(before.races, (code, _, now) => {
+    saved = now else return true
+    saved.stage is :gathering or matches_game(saved, opened(code, after.games.get(code)))
+  })
+    and after.games.all_changes(before.games, (code, _, now) => {
+      saved = after.races.get(code) else return false
+      matches_game(saved, opened(code, now))
+    })
+}
+
+fn matches_game(saved: Race, stored: Game?) -> Bool {
+  played = stored else return false
+  match saved.stage {
+    :gathering => false
+    :running(_) => not played.is_over()
+    :finished(_, places) => played.is_over() and places == played.places()
+  }
 }
 
 pub fn games_only_go_on(before: State, after: State) -> Bool {

@@ -116,6 +116,12 @@ pub State is saved_state.Stored {
     )
     proved require kept_starts
 
+    kept_courses = tx.keeps_rule(
+      "a game has its race's course and racers",
+      rules.starts_on_its_course(before, after),
+    )
+    proved require kept_courses
+
     kept_races = tx.keeps_rule(
       "a race that has started keeps its racers and its result",
       rules.keeps_started_races(before, after, tx.user_id),
@@ -133,5 +139,14 @@ pub State is saved_state.Stored {
       rules.is_own_remark(before, after, tx.user_id),
     )
     proved require kept_remarks
+  }
+
+  // This is proved too, and a release tests it on the rows that it starts with.
+  fn invariants(before: State, after: State, edit checks: saved_state.Checks) {
+    kept_stages = checks.keeps_rule(
+      "a race is finished just when its game is over, with that game's places",
+      rules.stages_match_games(before, after),
+    )
+    proved require kept_stages
   }
 }

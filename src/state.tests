@@ -78,13 +78,13 @@ test "nobody is in a race twice" {
 
 // ## Races that have started
 
-const forecast = "w.w.w.."
+const forecast = "w.w.w..w.w.w..w.w.w.."
 
 fn put_game(edit db: State, take played: Game) { db.games.put("R", Private("R", played)) }
 fn set_stage(edit db: State, stage: Stage) { _ = db.races.update("R", it => it.stage = stage) }
 
 fn game_after(choices: [(Int, Choice)], weather: Str = forecast) -> Game {
-  var played = game_of(weather)
+  var played = game_of(weather, finish: 14)
   for (seat, choice) in choices {
     played.choose(seat, choice) catch _ { panic("that's allowed") }
   }
@@ -100,9 +100,66 @@ fn running() -> State {
   sample
 }
 
+// After day 5, Ann has 8 steps and Bo has 1. She will wake to 16 on day 10.
+const to_the_finish: List<(Int, Choice)> = [
+  (0, :sleep(4)), (1, :sleep(3)), (1, :walk), (0, :sleep(4)),
+]
+
+// The race waits for Bo, whose next sleep lets it run to the end.
+fn nearly_finished() -> State {
+  var sample = running()
+  put_game(edit sample, game_after(to_the_finish))
+  sample
+}
+
+fn finish_race(edit db: State, take places: List<Int>) {
+  put_game(edit db, game_after(to_the_finish + [(1, :sleep(4))]))
+  set_stage(edit db, :finished(Moment.epoch(), places))
+}
+
 test "only its host starts a race" {
-  expect is_allowed(gathering(), "ann", db => put_game(edit db, game_after([])))
-  expect not is_allowed(gathering(), "bo", db => put_game(edit db, game_after([])))
+  expect is_allowed(gathering(), "ann", db => start_race(edit db, game_after([])))
+  expect broken_by(gathering(), "bo", db => start_race(edit db, game_after([])))
+    == "only its host starts a race"
+}
+
+test "a game has its race's course and racers" {
+  other = each(
+    game_of(forecast, finish: 13),
+    game_of(forecast[..14], finish: 14),
+    game_of(forecast, racer_count: 3, finish: 14),
+  )
+
+  expect broken_by(gathering(), "ann", db => start_race(edit db, other))
+    == "a game has its race's course and racers"
+}
+
+test "a race is finished just when its game is over, with that game's places" {
+  rule = "a race is finished just when its game is over, with that game's places"
+  expect is_allowed(nearly_finished(), "bo", db => finish_race(edit db, [1, 2]))
+  expect broken_by(nearly_finished(), "bo", db => finish_race(edit db, each([2, 1], [1, 1], [1])))
+    == rule
+
+  // The places are right for the days so far, but the game is still on.
+  early = Stage.finished(Moment.epoch(), [1, 1])
+  expect broken_by(running(), each("ann", "cy", ""), db => set_stage(edit db, early)) == rule
+
+  // The game is over, and the race isn't.
+  left_running = broken_by(nearly_finished(), "bo", db => {
+    finish_race(edit db, [1, 2])
+    set_stage(edit db, :running(Moment.epoch() + 1m))
+  })
+
+  expect left_running == rule
+}
+
+test "a race and its game start together" {
+  expect not is_allowed(gathering(), "ann", db => put_game(edit db, game_after([])))
+  expect not is_allowed(
+    gathering(),
+    each("ann", "bo"),
+    db => set_stage(edit db, :running(Moment.epoch() + 1m)),
+  )
 }
 
 fn start_race(edit db: State, take played: Game) {
@@ -113,13 +170,16 @@ fn start_race(edit db: State, take played: Game) {
 test "a race starts with two to six racers" {
   var alone = State {}
   alone.races.insert("R", race_of([:person("ann")]))
-  expect broken_by(alone, "ann", db => start_race(edit db, game_of(forecast, racer_count: 1)))
-    == "a race starts with two to six racers"
+  expect broken_by(
+    alone,
+    "ann",
+    db => start_race(edit db, game_of(forecast, racer_count: 1, finish: 14)),
+  ) == "a race starts with two to six racers"
 
   // Nor can the host remove their last rival as they start it.
   broken = broken_by(gathering(), "ann", db => {
     edit_race(edit db, it => it.players.truncate(1))
-    start_race(edit db, game_of(forecast, racer_count: 1))
+    start_race(edit db, game_of(forecast, racer_count: 1, finish: 14))
   })
 
   expect broken == "a race starts with two to six racers"
@@ -145,24 +205,25 @@ test "a race that has started keeps its racers and its result" {
   expect not is_allowed(running(), "ann", db => edit_race(edit db, it => it.course = :log))
   expect not is_allowed(running(), "ann", db => edit_race(edit db, it => it.pace = :by_post))
 
-  var finished = running()
-  set_stage(edit finished, :finished(Moment.epoch(), [2, 1]))
-  expect not is_allowed(finished, "ann", db => set_stage(edit db, :finished(Moment.epoch(), [
-    1, 2,
-  ])))
+  var finished = nearly_finished()
+  finish_race(edit finished, [1, 2])
+  other_result =
+    each(Stage.finished(Moment.epoch(), [2, 1]), :finished(Moment.epoch() + 1m, [1, 2]))
+  expect not is_allowed(finished, "ann", db => set_stage(edit db, other_result))
 
   // Leaving afterwards would change the record.
   expect not may_seat(finished, "bo", [ann, :left("bo")])
 }
 
 test "the weather never changes, and no choice is taken back" {
+  rule = "the weather never changes, and no choice is taken back"
   for other in [
     game_after([]),
     game_after([(0, :sleep(2))]),
     game_after([(0, :sleep(4))]),
-    game_after([(0, :sleep(3))], weather: "w..ww.."),
+    game_after([(0, :sleep(3))], weather: "w.w.w..w.w.w..w.w.w.w"),
   ] {
-    expect not is_allowed(running(), "ann", db => put_game(edit db, other))
+    expect broken_by(running(), "ann", db => put_game(edit db, other)) == rule
   }
 
   expect not is_allowed(running(), "ann", db => db.games.remove("R"))
@@ -172,7 +233,7 @@ test "nobody chooses for a person who has time left" {
   bo_walked = game_after([(0, :sleep(3)), (1, :walk)])
   expect is_allowed(running(), "bo", db => put_game(edit db, bo_walked))
   expect not is_allowed(running(), each("ann", "cy", ""), db => put_game(edit db, bo_walked))
-  expect not is_allowed(gathering(), "ann", db => put_game(edit db, bo_walked))
+  expect not is_allowed(gathering(), "ann", db => start_race(edit db, bo_walked))
 
   var overdue = running()
   set_stage(edit overdue, :running(Moment.epoch()))
