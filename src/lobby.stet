@@ -6,6 +6,7 @@ import ../share/courses { Course, Pace, max_racers }
 import ../share/race_code
 import ./access
 import ./race { Player, Race }
+import ./rules
 import ./state { State }
 
 const max_hosted = 10
@@ -93,6 +94,10 @@ fn no_room() -> CallError {
 }
 
 fn add_player(edit gathering: Race, take player: Player) {
+  claim if rules.has_nobody_twice(old gathering.players) {
+    rules.has_nobody_twice(gathering.players)
+  }
+
   if gathering.players.size >= max_racers { fail no_room() }
   if gathering.players.any(it => it.id() == player.id()) {
     panic("a person is seated only once, and a wild racer's name is nobody's id")

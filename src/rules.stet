@@ -47,7 +47,7 @@ pub spec fn is_nobody_seated_twice(db: State) -> Bool {
   }
 }
 
-fn has_nobody_twice(players: [Player]) -> Bool {
+pub fn has_nobody_twice(players: [Player]) -> Bool {
   every seat, player in players {
     every other in 0..seat { players[other].id() != player.id() }
   }
@@ -137,6 +137,26 @@ pub fn is_own_choice(before: State, after: State, user_id: Str, time: Moment) ->
       }
     }
   })
+}
+
+// Either row can change without the other, so this tests both tables.
+pub fn keeps_clocks(before: State, after: State, time: Moment) -> Bool {
+  after.races.all_changes(before.races, (code, _, _) => has_fair_clock(before, after, code, time))
+    and after.games.all_changes(
+      before.games,
+      (code, _, _) => has_fair_clock(before, after, code, time),
+    )
+}
+
+fn has_fair_clock(before: State, after: State, code: Str, time: Moment) -> Bool {
+  saved = after.races.get(code) else return true
+  :running(deadline) = saved.stage else return true
+  day_before = opened(code, before.games.get(code))?.today
+  if day_before is not none and day_before == opened(code, after.games.get(code))?.today {
+    before.races.get(code)?.stage == saved.stage
+  } else {
+    deadline == time + saved.pace.limit
+  }
 }
 
 fn opened(code: Str, stored: Private<Game>?) -> Game? {

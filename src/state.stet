@@ -134,6 +134,12 @@ pub State is saved_state.Stored {
     )
     proved require kept_games
 
+    kept_clocks = tx.keeps_rule(
+      "each day gets a full clock, which then never moves",
+      rules.keeps_clocks(before, after, tx.now),
+    )
+    proved require kept_clocks
+
     kept_remarks = tx.keeps_rule(
       "only a racer speaks in a race, and only as themselves",
       rules.is_own_remark(before, after, tx.user_id),

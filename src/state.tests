@@ -118,8 +118,8 @@ fn finish_race(edit db: State, take places: List<Int>) {
 }
 
 test "only its host starts a race" {
-  expect is_allowed(gathering(), "ann", db => start_race(edit db, game_after([])))
-  expect broken_by(gathering(), "bo", db => start_race(edit db, game_after([])))
+  expect is_allowed(gathering(), "ann", db => play_on(edit db, game_after([])))
+  expect broken_by(gathering(), "bo", db => play_on(edit db, game_after([])))
     == "only its host starts a race"
 }
 
@@ -130,7 +130,7 @@ test "a game has its race's course and racers" {
     game_of(forecast, racer_count: 3, finish: 14),
   )
 
-  expect broken_by(gathering(), "ann", db => start_race(edit db, other))
+  expect broken_by(gathering(), "ann", db => play_on(edit db, other))
     == "a game has its race's course and racers"
 }
 
@@ -162,7 +162,8 @@ test "a race and its game start together" {
   )
 }
 
-fn start_race(edit db: State, take played: Game) {
+// Saves a game, and gives its day a full clock.
+fn play_on(edit db: State, take played: Game) {
   set_stage(edit db, :running(Moment.epoch() + 1m))
   put_game(edit db, played)
 }
@@ -173,17 +174,17 @@ test "a race starts with two to six racers" {
   expect broken_by(
     alone,
     "ann",
-    db => start_race(edit db, game_of(forecast, racer_count: 1, finish: 14)),
+    db => play_on(edit db, game_of(forecast, racer_count: 1, finish: 14)),
   ) == "a race starts with two to six racers"
 
   // Nor can the host remove their last rival as they start it.
   broken = broken_by(gathering(), "ann", db => {
     edit_race(edit db, it => it.players.truncate(1))
-    start_race(edit db, game_of(forecast, racer_count: 1, finish: 14))
+    play_on(edit db, game_of(forecast, racer_count: 1, finish: 14))
   })
 
   expect broken == "a race starts with two to six racers"
-  expect is_allowed(gathering(), "ann", db => start_race(edit db, game_after([])))
+  expect is_allowed(gathering(), "ann", db => play_on(edit db, game_after([])))
 }
 
 test "someone who has left can't come back, and nobody else takes over a seat" {
@@ -229,15 +230,47 @@ test "the weather never changes, and no choice is taken back" {
   expect not is_allowed(running(), "ann", db => db.games.remove("R"))
 }
 
+// Ann has chosen, and Bo has ten seconds left.
+fn short_of_time() -> State {
+  var sample = running()
+  set_stage(edit sample, :running(Moment.epoch() + 10s))
+  sample
+}
+
+test "nobody moves a deadline" {
+  deadline = Moment.epoch() + each(0s, 9s, 11s, 1m)
+  expect broken_by(
+    short_of_time(),
+    each("ann", "bo", "cy", ""),
+    db => set_stage(edit db, :running(deadline)),
+  ) == "each day gets a full clock, which then never moves"
+}
+
+test "the first day and each new one get a full clock" {
+  rule = "each day gets a full clock, which then never moves"
+  (time_left, broken) = each<(Duration, Str?)>((1m, none), (10s, some(rule)), (61s, some(rule)))
+  on_first_day = broken_by(gathering(), "ann", db => {
+    put_game(edit db, game_after([]))
+    set_stage(edit db, :running(Moment.epoch() + time_left))
+  })
+
+  on_next_day = broken_by(short_of_time(), "bo", db => {
+    put_game(edit db, game_after([(0, :sleep(3)), (1, :walk)]))
+    set_stage(edit db, :running(Moment.epoch() + time_left))
+  })
+
+  expect on_first_day == broken and on_next_day == broken
+}
+
 test "nobody chooses for a person who has time left" {
   bo_walked = game_after([(0, :sleep(3)), (1, :walk)])
   expect is_allowed(running(), "bo", db => put_game(edit db, bo_walked))
   expect not is_allowed(running(), each("ann", "cy", ""), db => put_game(edit db, bo_walked))
-  expect not is_allowed(gathering(), "ann", db => start_race(edit db, bo_walked))
+  expect not is_allowed(gathering(), "ann", db => play_on(edit db, bo_walked))
 
   var overdue = running()
   set_stage(edit overdue, :running(Moment.epoch()))
-  expect is_allowed(overdue, "", db => put_game(edit db, bo_walked))
+  expect is_allowed(overdue, "", db => play_on(edit db, bo_walked))
 }
 
 fn may_say(user_id: Str, author_id: Str) -> Bool {

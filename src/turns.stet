@@ -8,6 +8,7 @@ import ./access { Place }
 import ./game { Game, Refusal }
 import ./instinct
 import ./race { Race }
+import ./rules
 import ./season { Lot }
 import ./state { State }
 
@@ -70,7 +71,8 @@ table explain(refusal: Refusal) -> Str {
 export mutation give_up(user: User, edit db: State, edit tx: Tx, code: Text) {
   Place { race: saved, seat, game: played } = access.place_to_play(db, user, code)
   var without_them = copy saved
-  without_them.players[seat] = :left(tx.user_id)
+  without_them.players[seat] = :left(user.id)
+  prove if rules.has_nobody_twice(saved.players) { rules.has_nobody_twice(without_them.players) }
   play_on(edit db, tx.now, code, without_them, played, played.today)
 }
 
