@@ -119,8 +119,28 @@ pub fn Game.follows(self, earlier: Game) -> Bool {
   }
 }
 
-// How far a racer's diary goes. This gives away the length of a sleep, so it's only for the rules.
-pub fn Game.days_committed(self, seat: Int) -> Size { @diaries.get(seat)?.size else 0 }
+// This gives away the length of a sleep, so it's only for the rules.
+pub fn Game.diary(self, seat: Int) -> [Deed] {
+  if 0 <= seat < @diaries.size { @diaries[seat] } else { [] }
+}
+
+// The game with all that was done or planned from this day on left out.
+pub fn Game.up_to(self, day: Size) -> Game {
+  require day <= @today
+
+  Game {
+    finish: @finish,
+    days: @days,
+    diaries: @diaries.map(diary => copy diary[..day]),
+    today: day,
+  }
+}
+
+// Playing on doesn't change how things stood on an earlier day.
+pub proof fn keeps_the_past(earlier: Game, later: Game, day: Size) {
+  require later.follows(earlier) and day <= earlier.today
+  claim if earlier.up_to(day) returns was and later.up_to(day) returns now { identical(was, now) }
+}
 
 // All that a racer may know.
 pub fn Game.outlook(self, seat: Int) -> Outlook {

@@ -43,8 +43,8 @@ claim never uses access.overdue_game except [turns.run_out_of_time]
 claim never uses game.Game.new except [turns.Start.save]
 
 // Its weather and diaries are seen only from the caller's own seat, or by instinct.
-claim never uses game.Game.outlook except [access.own_outlook, instinct.choose_for]
-claim never uses game.Game.days_committed except [state.State.rules]
+claim never uses game.Game.outlook except [access.own_outlook, instinct.choice_on]
+claim never uses game.Game.diary except [state.State.rules]
 
 fn main() {
   with Luck = FairLuck {} { serve() }

@@ -1,8 +1,9 @@
 // The tests behind `State.rules`, which names each one. They compare the State before a change with
 // the State after it. `user_id` is who made the change, and is "" for the clock.
-import server/private_rows { Private }
+import server/private_rows
 import ./game { Game }
-import ./race { Player, Race }
+import ./instinct
+import ./race { Player, Race, Stage }
 import ./state { State }
 
 // ## Races
@@ -81,87 +82,113 @@ pub fn keeps_started_races(before: State, after: State, user_id: Str) -> Bool {
 }
 
 // ## Games
+// Most of these test one race, by its code, so that `turns.play_on` can claim them too.
 
-pub fn is_started_by_host(before: State, after: State, user_id: Str) -> Bool {
-  after.games.all_changes(before.games, (code, was, _) => {
-    was is not none or after.races.get(code)?.host_id == user_id
-  })
+// Tests each race whose game has changed.
+pub inline fn all_changed_games(before: State, after: State, rule: fn(Str) -> Bool) -> Bool {
+  after.games.all_changes(before.games, (code, _, _) => rule(code))
 }
 
-pub fn starts_on_its_course(before: State, after: State) -> Bool {
-  after.games.all_changes(before.games, (code, was, now) => {
-    if was is not none { return true }
-    (some(played), some(saved)) = (opened(code, now), after.races.get(code)) else return false
-    played.fits(saved.course) and played.racer_count() == saved.players.size
-  })
+// Tests each race whose row or whose game has changed, since either can without the other.
+pub inline fn all_changed_races(before: State, after: State, rule: fn(Str) -> Bool) -> Bool {
+  after.races.all_changes(before.races, (code, _, _) => rule(code))
+    and after.games.all_changes(before.games, (code, _, _) => rule(code))
 }
 
-// Each started race has a game, and says of it just what's so.
-pub fn stages_match_games(before: State, after: State) -> Bool {
-  after.races.all_changes(before.races, (code, _, now) => {
-    saved = now else return true
-    saved.stage is :gathering or matches_game(saved, opened(code, after.games.get(code)))
-  })
-    and after.games.all_changes(before.games, (code, _, now) => {
-      saved = after.races.get(code) else return false
-      matches_game(saved, opened(code, now))
-    })
+pub fn game_in(db: State, code: Str) -> Game? {
+  stored = try db.games.get(code)
+  stored.read(private_rows.read_as(code))
 }
 
-fn matches_game(saved: Race, stored: Game?) -> Bool {
-  played = stored else return false
-  match saved.stage {
-    :gathering => false
-    :running(_) => not played.is_over()
-    :finished(_, places) => played.is_over() and places == played.places()
+pub fn is_started_by_host(before: State, after: State, code: Str, user_id: Str) -> Bool {
+  before.games.has(code) or after.races.get(code)?.host_id == user_id
+}
+
+pub fn starts_on_its_course(before: State, after: State, code: Str) -> Bool {
+  if before.games.has(code) { return true }
+  (some(played), some(saved)) = (game_in(after, code), after.races.get(code)) else return false
+  played.fits(saved.course) and played.racer_count() == saved.players.size
+}
+
+pub fn only_goes_on(before: State, after: State, code: Str) -> Bool {
+  earlier = game_in(before, code) else return true
+  game_in(after, code)?.follows(earlier) else false
+}
+
+pub fn has_only_own_choices(
+  before: State,
+  after: State,
+  code: Str,
+  user_id: Str,
+  time: Moment,
+) -> Bool {
+  (some(later), some(saved)) = (game_in(after, code), after.races.get(code)) else return true
+  earlier = game_in(before, code) else return has_no_choices_but(user_id, saved, later)
+  is_overdue = before.races.get(code)?.stage is some(:running(deadline)) and time >= deadline
+  are_own_choices(saved.players, earlier, later, user_id, is_overdue)
+}
+
+fn has_no_choices_but(user_id: Str, saved: Race, played: Game) -> Bool {
+  every seat, player in saved.players {
+    player is not :person(_) or player == :person(user_id) or played.diary(seat).is_empty()
   }
 }
 
-pub fn games_only_go_on(before: State, after: State) -> Bool {
-  after.games.all_changes(before.games, (code, was, now) => {
-    earlier = opened(code, was) else return true
-    opened(code, now)?.follows(earlier) else false
-  })
+// Once a person's time has run out, they can be given instinct's choice for that one day.
+pub fn are_own_choices(
+  players: [Player],
+  earlier: Game,
+  later: Game,
+  user_id: Str,
+  is_overdue: Bool,
+) -> Bool {
+  every seat, player in players {
+    player is not :person(_)
+      or player == :person(user_id)
+      or later.diary(seat) == earlier.diary(seat)
+      or (is_overdue and has_one_choice_by_instinct(earlier, later, seat))
+  }
 }
 
-pub fn is_own_choice(before: State, after: State, user_id: Str, time: Moment) -> Bool {
-  after.games.all_changes(before.games, (code, was, now) => {
-    (some(later), some(saved)) = (opened(code, now), before.races.get(code)) else return false
-    earlier = opened(code, was)
-    every seat, player in saved.players {
-      has_chosen = later.days_committed(seat) != (earlier?.days_committed(seat) else 0)
-      if has_chosen and player is :person(id) {
-        id == user_id or saved.is_overdue(time)
-      } else {
-        true
-      }
-    }
-  })
+pub fn has_one_choice_by_instinct(earlier: Game, later: Game, seat: Int) -> Bool {
+  earlier.diary(seat).size == earlier.today
+    and later.diary(seat)
+      == earlier.diary(seat) + instinct.choice_on(earlier, seat, earlier.today).deeds()
 }
 
-// Either row can change without the other, so this tests both tables.
-pub fn keeps_clocks(before: State, after: State, time: Moment) -> Bool {
-  after.races.all_changes(before.races, (code, _, _) => has_fair_clock(before, after, code, time))
-    and after.games.all_changes(
-      before.games,
-      (code, _, _) => has_fair_clock(before, after, code, time),
-    )
+pub fn leaves_others_to_instinct(before: State, after: State, code: Str) -> Bool {
+  (some(later), some(saved)) = (game_in(after, code), after.races.get(code)) else return true
+  earlier = game_in(before, code)
+  every seat, player in saved.players {
+    first_new_day = if earlier is some(it) { it.diary(seat).size } else { 0 }
+    player is :person(_) or instinct.has_played_since(later, seat, first_new_day)
+  }
 }
 
-fn has_fair_clock(before: State, after: State, code: Str, time: Moment) -> Bool {
+pub fn has_fair_clock(before: State, after: State, code: Str, time: Moment) -> Bool {
   saved = after.races.get(code) else return true
   :running(deadline) = saved.stage else return true
-  day_before = opened(code, before.games.get(code))?.today
-  if day_before is not none and day_before == opened(code, after.games.get(code))?.today {
+  day_before = game_in(before, code)?.today
+  if day_before is not none and day_before == game_in(after, code)?.today {
     before.races.get(code)?.stage == saved.stage
   } else {
     deadline == time + saved.pace.limit
   }
 }
 
-fn opened(code: Str, stored: Private<Game>?) -> Game? {
-  row = try stored
-  row.read(private_rows.read_as(code))
+// A race that has started has a game, and says of it just what's so. No other race has one.
+pub fn has_true_stage(before: State, after: State, code: Str) -> Bool {
+  stage = after.races.get(code)?.stage else :gathering
+  if stage is :gathering { return after.games.get(code) == before.games.get(code) }
+  game_in(after, code) is some(played) and matches_game(stage, played)
+}
+
+pub fn matches_game(stage: Stage, played: Game) -> Bool {
+  match stage {
+    :gathering => false
+    :running(_) => not played.is_over()
+    :finished(_, places) => played.is_over() and places == played.places()
+  }
 }
 
 // ## Remarks

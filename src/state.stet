@@ -75,11 +75,6 @@ pub State is saved_state.Stored {
       only_own_name or tx.role >= Role.staff.rank(),
     )
 
-    tx.guard_rule(
-      "nobody chooses for a person who has time left",
-      rules.is_own_choice(before, after, tx.user_id, tx.now),
-    )
-
     // The rest are also proved for every mutation and job, including any that's added later.
     kept_hosts = tx.keeps_rule(
       "a race's host is whoever opened it",
@@ -112,13 +107,21 @@ pub State is saved_state.Stored {
 
     kept_starts = tx.keeps_rule(
       "only its host starts a race",
-      rules.is_started_by_host(before, after, tx.user_id),
+      rules.all_changed_games(
+        before,
+        after,
+        code => rules.is_started_by_host(before, after, code, tx.user_id),
+      ),
     )
     proved require kept_starts
 
     kept_courses = tx.keeps_rule(
       "a game has its race's course and racers",
-      rules.starts_on_its_course(before, after),
+      rules.all_changed_games(
+        before,
+        after,
+        code => rules.starts_on_its_course(before, after, code),
+      ),
     )
     proved require kept_courses
 
@@ -130,13 +133,37 @@ pub State is saved_state.Stored {
 
     kept_games = tx.keeps_rule(
       "the weather never changes, and no choice is taken back",
-      rules.games_only_go_on(before, after),
+      rules.all_changed_games(before, after, code => rules.only_goes_on(before, after, code)),
     )
     proved require kept_games
 
+    kept_choices = tx.keeps_rule(
+      "only instinct chooses for a person, and only once their time has run out",
+      rules.all_changed_games(
+        before,
+        after,
+        code => rules.has_only_own_choices(before, after, code, tx.user_id, tx.now),
+      ),
+    )
+    proved require kept_choices
+
+    kept_instincts = tx.keeps_rule(
+      "only instinct plays for a wild racer, or for someone who has left",
+      rules.all_changed_games(
+        before,
+        after,
+        code => rules.leaves_others_to_instinct(before, after, code),
+      ),
+    )
+    proved require kept_instincts
+
     kept_clocks = tx.keeps_rule(
       "each day gets a full clock, which then never moves",
-      rules.keeps_clocks(before, after, tx.now),
+      rules.all_changed_races(
+        before,
+        after,
+        code => rules.has_fair_clock(before, after, code, tx.now),
+      ),
     )
     proved require kept_clocks
 
@@ -151,7 +178,7 @@ pub State is saved_state.Stored {
   fn invariants(before: State, after: State, edit checks: saved_state.Checks) {
     kept_stages = checks.keeps_rule(
       "a race is finished just when its game is over, with that game's places",
-      rules.stages_match_games(before, after),
+      rules.all_changed_races(before, after, code => rules.has_true_stage(before, after, code)),
     )
     proved require kept_stages
   }

@@ -2,6 +2,7 @@
 // would notice if a rule were weakened or removed.
 import ../share/moves { Choice }
 import ./game { game_of }
+import ./instinct
 import ./race { Player, Stage }
 
 fn race_of(take players: List<Player>) -> Race {
@@ -262,15 +263,54 @@ test "the first day and each new one get a full clock" {
   expect on_first_day == broken and on_next_day == broken
 }
 
-test "nobody chooses for a person who has time left" {
-  bo_walked = game_after([(0, :sleep(3)), (1, :walk)])
-  expect is_allowed(running(), "bo", db => put_game(edit db, bo_walked))
-  expect not is_allowed(running(), each("ann", "cy", ""), db => put_game(edit db, bo_walked))
-  expect not is_allowed(gathering(), "ann", db => play_on(edit db, bo_walked))
+const own_choice_rule = "only instinct chooses for a person, and only once their time has run out"
 
-  var overdue = running()
-  set_stage(edit overdue, :running(Moment.epoch()))
-  expect is_allowed(overdue, "", db => play_on(edit db, bo_walked))
+// Nobody has glimpses here. On day 1, instinct takes the longest sleep.
+fn game_after_bo(choices: [Choice]) -> Game {
+  game_after([(0, Choice.sleep(3))] + choices.map(it => (1, it)))
+}
+
+test "nobody chooses for a person who has time left" {
+  bo_chose = game_after_bo([each(Choice.walk, :sleep(4))])
+  expect is_allowed(running(), "bo", db => play_on(edit db, bo_chose))
+  expect broken_by(running(), each("ann", "cy", ""), db => play_on(edit db, bo_chose))
+    == own_choice_rule
+  expect broken_by(gathering(), "ann", db => play_on(edit db, bo_chose)) == own_choice_rule
+}
+
+fn overdue(take played: Game) -> State {
+  var sample = running()
+  put_game(edit sample, played)
+  set_stage(edit sample, :running(Moment.epoch()))
+  sample
+}
+
+test "once a person's time has run out, only instinct chooses for them" {
+  before = overdue(game_after_bo([]))
+  expect is_allowed(before, "", db => play_on(edit db, game_after_bo([:sleep(4)])))
+
+  other = game_after_bo([each(Choice.walk, :sleep(1), :sleep(3))])
+  expect broken_by(before, each("ann", "cy", ""), db => play_on(edit db, other)) == own_choice_rule
+}
+
+test "a deadline costs one choice, and only to those who had one to make" {
+  // Bo is awake and Ann is asleep. Each choice is instinct's, but only the first was due.
+  before = game_after([(0, :sleep(4)), (1, :walk)])
+  var played = copy before
+  instinct.choose_for(edit played, 1)
+  expect is_allowed(overdue(before), "", db => play_on(edit db, played))
+  for seat in each([0], [0, 1]) { instinct.choose_for(edit played, seat) }
+  expect broken_by(overdue(before), "", db => play_on(edit db, played)) == own_choice_rule
+}
+
+test "only instinct plays for a wild racer, or for someone who has left" {
+  var before = running()
+  edit_race(edit before, it => it.players[1] = each(Player.left("bo"), :wild("Lichen")))
+  expect is_allowed(before, "ann", db => play_on(edit db, game_after_bo([:sleep(4)])))
+
+  other = game_after_bo(each([Choice.walk], [:sleep(3)]))
+  expect broken_by(before, each("ann", "bo", ""), db => play_on(edit db, other))
+    == "only instinct plays for a wild racer, or for someone who has left"
 }
 
 fn may_say(user_id: Str, author_id: Str) -> Bool {

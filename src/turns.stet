@@ -7,7 +7,7 @@ import ../share/moves { Choice }
 import ./access { Place }
 import ./game { Game, Refusal }
 import ./instinct
-import ./race { Race }
+import ./race { Race, Stage }
 import ./rules
 import ./season { Lot }
 import ./state { State }
@@ -34,7 +34,15 @@ Start is backend.Change {
 
     if db.games.has(@code) { panic("a race that's gathering has no game") }
     days = season.deal(@lots, gathered.course, racer_count)
-    play_on(edit db, tx.now, @code, gathered, Game(gathered.course.finish, days, racer_count), none)
+    play_on(
+      edit db,
+      user.id,
+      tx.now,
+      @code,
+      gathered,
+      Game(gathered.course.finish, days, racer_count),
+      none,
+    )
   }
 }
 
@@ -58,7 +66,7 @@ export mutation choose(
 
   var played = copy place.game
   played.choose(place.seat, choice) catch refusal { fail calls.invalid(explain(refusal)) }
-  play_on(edit db, tx.now, code, place.race, played, day)
+  play_on(edit db, user.id, tx.now, code, place.race, played, day)
 }
 
 table explain(refusal: Refusal) -> Str {
@@ -73,7 +81,7 @@ export mutation give_up(user: User, edit db: State, edit tx: Tx, code: Text) {
   var without_them = copy saved
   without_them.players[seat] = :left(user.id)
   prove if rules.has_nobody_twice(saved.players) { rules.has_nobody_twice(without_them.players) }
-  play_on(edit db, tx.now, code, without_them, played, played.today)
+  play_on(edit db, user.id, tx.now, code, without_them, played, played.today)
 }
 
 // Has instinct make today's choice for everyone who hasn't. The next clock runs from now, and not
@@ -81,32 +89,75 @@ export mutation give_up(user: User, edit db: State, edit tx: Tx, code: Text) {
 pub fn run_out_of_time(edit db: State, edit tx: Tx, code: Str) {
   (saved, overdue) = access.overdue_game(db, code, tx.now) else return
   var played = copy overdue
-  for seat in 0..overdue.racer_count() {
-    invariant played.follows(overdue)
-
-    if overdue.is_waiting_for(seat) { instinct.choose_for(edit played, seat) }
-  }
-
-  play_on(edit db, tx.now, code, saved, played, overdue.today)
+  instinct.choose_for_people(edit played, saved)
+  play_on(edit db, tx.user_id, tx.now, code, saved, played, overdue.today)
 }
 
 // Plays until a person has a choice to make or the race is over, and saves the result. The clock
 // starts again unless it's still `clock_day`, which is the day that it was running for.
+//
+// Every game is saved here, so this is where most of `State.rules` is proved. `user_id` is who made
+// the change, and is only for that proof.
 fn play_on(
   edit db: State,
+  user_id: Str,
   now: Moment,
   code: Str,
   take saved: Race,
   take played: Game,
   clock_day: Int?,
 ) {
-  instinct.play(edit played, saved.seats_without_people())
-  if played.is_over() {
-    saved.stage = :finished(at: now, places: played.places())
-  } else if clock_day != played.today {
-    saved.stage = :running(deadline: now + saved.pace.limit)
-  }
+  proved require is_ready_to_play_on(db, user_id, now, code, saved, played, clock_day)
+  claim db.races.differs_only_at(old db.races, code)
+    and db.games.differs_only_at(old db.games, code)
+  claim rules.only_goes_on(old db, db, code)
+  claim rules.has_only_own_choices(old db, db, code, user_id, now)
+  claim rules.leaves_others_to_instinct(old db, db, code)
+  claim rules.has_fair_clock(old db, db, code, now)
+  claim rules.has_true_stage(old db, db, code)
 
+  instinct.play_for_others(edit played, saved)
+  saved.stage = stage_of(saved, played, now, clock_day)
   db.races.put(code, saved)
   db.games.put(code, Private(code, played))
+}
+
+// Either this is a new game, or it's the saved one with only such choices as people are allowed.
+spec fn is_ready_to_play_on(
+  db: State,
+  user_id: Str,
+  now: Moment,
+  code: Str,
+  saved: Race,
+  played: Game,
+  clock_day: Int?,
+) -> Bool {
+  if db.games.row(code) is none {
+    return clock_day is none and every seat: Int { played.diary(seat).size == 0 }
+  }
+
+  earlier = rules.game_in(db, code) else return false
+  :running(deadline) = saved.stage else return false
+  db.races.row(code)?.stage == saved.stage
+    and clock_day == earlier.today
+    and played.follows(earlier)
+    and rules.are_own_choices(saved.players, earlier, played, user_id, now >= deadline)
+    and every seat, player in saved.players {
+      player is :person(_) or played.diary(seat) == earlier.diary(seat)
+    }
+}
+
+fn stage_of(saved: Race, played: Game, now: Moment, clock_day: Int?) -> Stage {
+  proved require saved.stage is :running(_) or clock_day is none
+  claim rules.matches_game(result, played)
+  claim if result is :running(deadline) {
+    if clock_day == played.today {
+      result == saved.stage
+    } else {
+      deadline == now + saved.pace.limit
+    }
+  }
+
+  if played.is_over() { return :finished(at: now, places: played.places()) }
+  if clock_day == played.today { saved.stage } else { :running(deadline: now + saved.pace.limit) }
 }
