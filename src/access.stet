@@ -26,6 +26,10 @@ pub fn race_to_see(db: State, user: User, code: Str) -> Race {
     result.stage is :gathering or result.seat_of(user.id) is not none
   }
 
+  claim succeeds
+    == (db.races.row(code) is some(row)
+      and (row.stage is :gathering or row.seat_of(user.id) is not none))
+
   if db.races.get(code) is some(saved) {
     if saved.stage is :gathering or standing_in(saved, user) is not :outsider { return saved }
   }

@@ -34,6 +34,14 @@ pub data Race {
 } where players.size <= max_racers
 
 pub fn Race.seat_of(self, user_id: Str) -> Int? {
+  // Access and the rules both call this, so only this claim would notice a mistake in it.
+  claim if result is some(seat) {
+    0 <= seat < @players.size
+      and (@players[seat] == :person(user_id) or @players[seat] == :left(user_id))
+  } else {
+    not @players.has(:person(user_id)) and not @players.has(:left(user_id))
+  }
+
   @players.find_where(player => player.user_id() == user_id)
 }
 

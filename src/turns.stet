@@ -55,6 +55,13 @@ export mutation choose(
   day: Int,
   choice: Choice,
 ) {
+  // A choice that's due is accepted, and it's the one that's saved.
+  claim if is_due(old db, user, tx.now, code, day, choice) { succeeds }
+  claim if succeeds and access.place_in(old db, user, code) returns some(place) {
+    rules.game_in(db, code) is some(later)
+      and later.diary(place.seat) == place.game.diary(place.seat) + choice.deeds()
+  }
+
   place = access.place_to_play(db, user, code)
   if day != place.game.today {
     fail calls.invalid("The race has moved on since you chose, so that wasn't counted.")
@@ -67,6 +74,19 @@ export mutation choose(
   var played = copy place.game
   played.choose(place.seat, choice) catch refusal { fail calls.invalid(explain(refusal)) }
   play_on(edit db, user.id, tx.now, code, place.race, played, day)
+}
+
+// Whether the user is awake in this race on this day, with time left, and the choice fits the
+// season.
+spec fn is_due(db: State, user: User, now: Moment, code: Str, day: Int, choice: Choice) -> Bool {
+  (some(saved), some(played)) = (db.races.row(code), rules.game_in(db, code)) else return false
+  :running(deadline) = saved.stage else return false
+  now < deadline
+    and day == played.today
+    and rules.has_nobody_twice(saved.players)
+    and any seat, player in saved.players {
+      player == :person(user.id) and played.refusal_for(seat, choice) is none
+    }
 }
 
 table explain(refusal: Refusal) -> Str {
@@ -115,6 +135,11 @@ fn play_on(
   claim rules.leaves_others_to_instinct(old db, db, code)
   claim rules.has_fair_clock(old db, db, code, now)
   claim rules.has_true_stage(old db, db, code)
+
+  // It saves what people chose.
+  claim rules.game_in(db, code) is some(later) and every seat, player in (old saved).players {
+    player is not :person(_) or later.diary(seat) == (old played).diary(seat)
+  }
 
   instinct.play_for_others(edit played, saved)
   saved.stage = stage_of(saved, played, now, clock_day)
