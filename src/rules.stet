@@ -199,3 +199,10 @@ pub fn is_own_remark(before: State, after: State, user_id: Str) -> Bool {
     remark.author_id == user_id and after.races.get(code)?.seat_of(user_id) is not none
   })
 }
+
+// A remark goes only with its race, or to make room for the one that's 100 after it.
+pub fn keeps_remarks(before: State, after: State) -> Bool {
+  after.remarks.all_changes(before.remarks, ((code, number), was, now) => {
+    was is none or (now is none and (not after.races.has(code) or after.remarks.has((code, number + 100))))
+  })
+}

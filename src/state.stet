@@ -172,6 +172,12 @@ pub State is saved_state.Stored {
       rules.is_own_remark(before, after, tx.user_id),
     )
     proved require kept_remarks
+
+    kept_chatter = tx.keeps_rule(
+      "nobody replaces a remark, or removes one of the latest 100",
+      rules.keeps_remarks(before, after),
+    )
+    proved require kept_chatter
   }
 
   // This is proved too, and a release tests it on the rows that it starts with.

@@ -322,3 +322,20 @@ test "only a racer speaks in a race, and only as themselves" {
   expect not may_say("bo", "ann")
   expect not may_say("cy", "cy")
 }
+
+test "nobody replaces a remark, or removes one of the latest 100" {
+  rule = "nobody replaces a remark, or removes one of the latest 100"
+  var before = running()
+  before.remarks.put(("R", 0), Remark { author_id: "ann", text: "Day 4 is wet." })
+  reply = Remark { author_id: "bo", text: "Liar!" }
+  expect broken_by(before, "bo", db => db.remarks.put(("R", 0), reply)) == rule
+  expect broken_by(before, each("ann", "bo", "cy"), db => db.remarks.remove(("R", 0))) == rule
+  for (number, broken) in [(99, some(rule)), (100, none)] {
+    making_room = broken_by(before, "bo", db => {
+      db.remarks.put(("R", number), reply)
+      db.remarks.remove(("R", 0))
+    })
+
+    expect making_room == broken
+  }
+}
