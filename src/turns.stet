@@ -130,6 +130,9 @@ fn play_on(
   proved require is_ready_to_play_on(db, user_id, now, code, saved, played, clock_day)
   claim db.races.differs_only_at(old db.races, code)
     and db.games.differs_only_at(old db.games, code)
+  claim db.races.row(code) is some(row)
+    and row.stage is not :gathering
+    and identical(row, Race { ..old saved, stage: row.stage })
   claim rules.only_goes_on(old db, db, code)
   claim rules.has_only_own_choices(old db, db, code, user_id, now)
   claim rules.leaves_others_to_instinct(old db, db, code)
