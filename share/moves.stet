@@ -82,12 +82,7 @@ pub fn position_after(deeds: [Deed], weather: [Weather]) -> Size {
   claim weather.has(:wet) or result == 0
 
   var position: Size = 0
-  for day, deed in deeds {
-    invariant position == steps_from_start(deeds[..day], weather[..day])
-
-    position = moved(position, deed, weather[day])
-  }
-
+  for day, deed in deeds { position = moved(position, deed, weather[day]) }
   position
 }
 

@@ -46,6 +46,7 @@ pub fn race_to_join(db: State, user: User, code: Str) -> Race {
 
 pub fn race_to_arrange(db: State, user: User, code: Str) -> Race {
   claim if succeeds { result.host_id == user.id and result.stage is :gathering }
+  claim if succeeds { db.races.row(code) is some(row) and identical(row, result) }
 
   saved = race_to_join(db, user, code)
   if standing_in(saved, user) is not :host { fail calls.forbidden("Only the host can do that.") }

@@ -222,6 +222,7 @@ pub proof fn keeps_secrets(one: Game, other: Game, seat: Int) {
     one.refusal_for(seat, choice) == other.refusal_for(seat, choice)
   }
 
+  // The games have the same past, so either both are over or neither is.
   prove one.weather_so_far() == other.weather_so_far()
   prove one.deeds_so_far() == other.deeds_so_far()
 }

@@ -100,6 +100,8 @@ export mutation give_up(user: User, edit db: State, edit tx: Tx, code: Text) {
   Place { race: saved, seat, game: played } = access.place_to_play(db, user, code)
   var without_them = copy saved
   without_them.players[seat] = :left(user.id)
+
+  // For `State.rules`: their seat keeps its id, so nobody is seated twice.
   prove if rules.has_nobody_twice(saved.players) { rules.has_nobody_twice(without_them.players) }
   play_on(edit db, user.id, tx.now, code, without_them, played, played.today)
 }
