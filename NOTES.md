@@ -10,7 +10,9 @@
 3. **How does a race end?** The spec doesn't say. We gave the course a finish line and the season a
    last day (see below).
 4. **Do the secrets last after the race?** We show its racers the whole season's weather, and who
-   had seen which days. The length of a sleep that never ended stays secret.
+   had seen which days. The length of a sleep that never ended stays secret. But instinct
+   always chooses alike, so someone who knew its method could work out such a sleep of instinct's
+   from the glimpses that are shown. We accept that.
 
 ## Rules that must always hold
 
@@ -25,6 +27,7 @@ Who may see and do what:
   only before it starts.
 - Nobody is put in a race by someone else, and nobody says anything in someone else's name.
 - A race has two to six racers. Nobody is in it twice, and its line-up is fixed once it starts.
+  So are its course and its clock. Someone who has left can't come back.
 
 The race:
 
@@ -34,11 +37,14 @@ The race:
 - Whenever I'm awake, I walk or I sleep for one to four days. While I'm asleep, I can't choose.
 - A choice is final, so a sleep can't be shortened.
 - My rivals aren't told what I chose until the day has passed, or how long my sleep is until I wake.
+  If the race ends first, they're never told.
 - Walking on a wet day moves me one step, and waking on one moves me twice the days that I slept.
 - Walking or waking on a dry day moves me back one step, but never behind the start.
 - A day doesn't pass until everyone who is awake has chosen. When everyone is asleep, the race skips
   ahead to the next day on which someone has a choice.
-- Nobody chooses for me, unless my time has run out or I've left the race.
+- Nobody chooses for me but instinct, and only if my time has run out or I've left the race.
+- Each day's clock gives the full time, and nobody can move its deadline.
+- A race is finished just when its game is over, and its places are that game's.
 - Once a race is over, its story and its result never change.
 
 ## Other rules that a racer would notice
@@ -56,8 +62,7 @@ The race:
   runs out, instinct chooses for whoever hasn't.
 - Instinct also plays the wild tardigrades, and anyone who leaves a race that has started. It knows
   only what that racer would know.
-- Someone who has left can still watch and chat, but can't come back, and the race isn't a win in
-  their record.
+- Someone who has left can still watch and chat, but the race isn't a win in their record.
 - Someone whom the host removes before the start can join again with the code.
 - Nobody hosts more than 10 unfinished races at once.
 - A race keeps its latest 100 remarks, of up to 200 characters each.

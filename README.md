@@ -11,21 +11,38 @@ Friends join by a link or a code, and play together or over several days. There'
 It starts with no settings and no data. Create an account, and `stet run` prints the code that would be mailed to you. A built server also starts without settings, but nobody can join it until SMTP is set, as below, or to `log` to print the mail.
 
 ## What's proved
-These hold for every call that returns.
+These hold for every call that returns. They take Stet's store, and who it says is signed in, on trust.
 
-- **A day's move is right.** A wet walk gains one step, a wet waking gains twice the days slept, and a dry walk or waking loses one, but never goes behind the start. Adding the days up, and noticing that someone has reached the finish, are only tested, against a plain model.
-- **In a game, a racer who is awake can make any choice that fits in the season, and a racer who has chosen or is asleep can't.** It commits them to just that choice. No day passes without everyone, and a race that isn't over never waits on a day when everyone is asleep.
-- **No mutation or job can change the weather, shorten a sleep or take back a choice,** or change a game that's over.
-- **While a race is on, a racer's outlook is the same** whatever the coming days that they haven't glimpsed hold, and whatever their rivals have committed to. The compiler checks that only src/access.stet and the rules open a saved game, and that only it and instinct take an outlook. That the rest of a reply gives away no choice is only tested, by playing a scene twice with different secrets.
-- **Only its host starts a race,** after which its racers stay the same, and so does its result once it has one. Nobody speaks in someone else's name, or in a race that they aren't in.
+The game:
 
-Three more rules are checked on every change, which isn't saved if it breaks one: people join by themselves and only the host removes others, nobody is in a race twice, and nobody chooses for a person who has time left.
+- **Every step is counted right.** A wet walk gains one step, a wet waking gains twice the days slept, and a dry walk or waking loses one, but never goes behind the start. A racer's position is those days taken in order, and is the same in everyone's outlook.
+- **A race ends on the first day that someone reaches the finish,** even in the middle of a skip, or else with the season. Whoever is further is placed higher, and racers who are level share a place.
+- **A racer who is awake, and has time left, can make any choice that fits in the season,** and that's the choice that's saved. A racer who has chosen or is asleep can't. No day passes without everyone, and a choice never leaves the race waiting on a day when everyone is asleep.
 
-Everything else is only tested. That includes the fairness of the deal, that a racer is shown their own glimpses, the odds, instinct, the clock, the record, what strangers are refused, and all that the page shows. Whoever runs the server can read its secrets from the disk.
+For every mutation and job, including any that's added later:
+
+- **The weather never changes, and no sleep is shortened or choice taken back.** Nothing changes in a race that's over, apart from its chatter.
+- **A race is marked finished just when its game is over, with that game's places.** A new release also tests this on the rows that it starts with.
+- **Only instinct chooses for someone else.** It plays for wild racers and those who have left. For anyone else it makes one choice, once their time has run out. Each day gets a full clock, which nobody can move.
+- **Only its host starts a race or calls it off.** It starts with two to six racers, on the course that it names. People join by themselves, only the host removes others, and nobody is in a race twice. The code that adds a seat checks that last rule on every call, and the proof rests on that.
+- **Once a race has started, all that can happen to a seat is that its own racer leaves,** and they can't come back.
+- **Nobody speaks in someone else's name, or in a race that they aren't in,** or replaces a remark, or removes one of a race's latest 100.
+
+Secrets:
+
+- **A racer's outlook has the true weather** of the days that have passed and the days that they glimpsed, and of no others until the race is over.
+- **A race's screen and the list of races get the same replies** whatever the coming days that you haven't glimpsed hold, and whatever your rivals have committed to. So does an attempt to choose or to leave, even if it's refused. After the race, that still holds of a sleep that never ended. For someone who isn't in the race, it holds whatever is in the game. Instinct's choice doesn't depend on those secrets either.
+- **The compiler checks that no other export opens a saved game,** unless it goes through one of those calls, the clock's job or the caller's own outlook.
+
+Those proofs compare one call at a time, and say nothing of how long it takes. They don't cover the reply to starting a race, or a new export that plays on a copy of the State from inside src/turns.stet, or takes an outlook from a copy that it has edited. Those are only tested, by playing scenes twice, in different seasons or with different choices, and comparing what every export replies. What rivals do still hints at what they've glimpsed, which is the game. Whoever runs the server can read its secrets from the disk.
+
+One rule is only checked on every change, which isn't saved if it breaks it: only staff can set someone else's name.
+
+Everything else is only tested. That includes the fairness of the deal, the odds, how well instinct plays, that the clock's job runs and moves the race on, that requests other than a choice are accepted, that a reply passes on the outlook and the result, the record, what strangers are refused and who can read chatter, and all that the page shows.
 
 ## Reading the code
 - share/ has what both sides use: how a tardigrade moves, the courses, what one racer knows, and the odds.
-- src/game.stet is the game, and is the place to start. src/state.stet has what's saved and its rules, and src/access.stet says who may see and do what. lobby, turns, races, chatter and home.stet export what the page calls.
+- src/game.stet is the game, and is the place to start. src/state.stet has what's saved and its rules, src/access.stet says who may see and do what, and src/privacy.stet proves that replies keep the secrets. lobby, turns, races, chatter and home.stet export what the page calls.
 - site/src/ is the page. A race's screen is board.stet.
 - The .tests files are the tests. Their scenes are played in the weather of src/known_luck.tests.
 
