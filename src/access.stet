@@ -106,6 +106,9 @@ pub fn overdue_game(db: State, code: Str, now: Moment) -> (Race, Game)? {
 // A race's remarks, by number and oldest first. Having its code isn't enough to read them.
 pub fn remarks(db: State, user: User, code: Str) -> List<(Int, Remark)> {
   claim if succeeds { db.races.row(code)?.seat_of(user.id) is not none }
+  claim if succeeds {
+    every found in result { db.remarks.row((code, found.0)) == found.1 }
+  }
 
   if standing_in(race_to_see(db, user, code), user) is :outsider {
     fail calls.forbidden("Only its racers can join a race's chatter.")

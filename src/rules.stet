@@ -200,10 +200,11 @@ pub fn is_own_remark(before: State, after: State, user_id: Str) -> Bool {
   })
 }
 
-// A remark goes only with its race, or to make room for the one that's 100 after it.
+// A remark goes only with its race, or to make room for the one that's 100 after it. No number is
+// skipped, so there have been 100 since.
 pub fn keeps_remarks(before: State, after: State) -> Bool {
   after.remarks.all_changes(before.remarks, ((code, number), was, now) => {
-    was is none
-      or (now is none and (not after.races.has(code) or after.remarks.has((code, number + 100))))
+    if was is none { return number == 0 or before.remarks.has((code, number - 1)) }
+    now is none and (not after.races.has(code) or after.remarks.has((code, number + 100)))
   })
 }

@@ -330,7 +330,10 @@ test "nobody replaces a remark, or removes one of the latest 100" {
   reply = Remark { author_id: "bo", text: "Liar!" }
   expect broken_by(before, "bo", db => db.remarks.put(("R", 0), reply)) == rule
   expect broken_by(before, each("ann", "bo", "cy"), db => db.remarks.remove(("R", 0))) == rule
-  for (number, broken) in [(99, some(rule)), (100, none)] {
+
+  // Skipping numbers doesn't make a remark old.
+  for (count, number, broken) in [(1, 100, some(rule)), (99, 99, some(rule)), (100, 100, none)] {
+    for earlier in 1..count { before.remarks.put(("R", earlier), reply) }
     making_room = broken_by(before, "bo", db => {
       db.remarks.put(("R", number), reply)
       db.remarks.remove(("R", 0))
