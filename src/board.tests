@@ -1,6 +1,6 @@
 // These read back what the race's screen shows. known_luck.tests has the weather.
 import test_tabs { BrowserTab, css }
-import server/scenarios { becomes_true, wait }
+import server/scenarios { becomes_true, start, wait }
 import ../share/moves { Choice }
 import ./account { joined }
 import ./lobby
@@ -259,5 +259,20 @@ test "pressing things at random never breaks the race's screen" {
   play(() => {
     ann = joined("ann")
     ann.open_tab("/races/{started([ann], wild_count: each(1, 5))}").run_random_steps(60)
+  })
+}
+
+// ## A device whose clock is wrong
+
+fn timer(tab: BrowserTab) -> List<Text> { tab.texts(css("[role=timer]")) }
+fn make_devices_slow(lag: Duration) { start(["AHEAD_MS={lag.ms()}"]) }
+
+test "a phone that's 90 seconds slow still shows the time that's really left" {
+  play(() => {
+    make_devices_slow(90s)
+    (ann, bo) = (joined("ann"), joined("bo"))
+    tab = ann.open_tab("/races/{started([ann, bo], pace: :brisk)}")
+    wait(50500ms)
+    expect timer(tab) == ["0:10"]
   })
 }

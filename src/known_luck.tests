@@ -31,8 +31,20 @@ KnownLuck is Luck {
   }
 }
 
+// A scene keeps its tabs' clocks right, so to make them wrong we shift the server's.
+data ShiftedClock { ahead_by: Duration }
+
+ShiftedClock is Clock {
+  fn now(self) -> Moment { Clock.now() + @ahead_by }
+  fn monotonic(self) -> MonotonicTime { Clock.monotonic() }
+  fn monotonic_micros(self) -> Int { Clock.monotonic_micros() }
+}
+
 // A scene gives fresh rate limits at each start only to a function that has this name.
 pub fn main() {
   season = Season.from_name(Env.get("SEASON") else "usual") else panic("SEASON names a Season")
-  with Luck = KnownLuck { season } { serving.serve() }
+  ahead_ms = (Env.get("AHEAD_MS") else "0").to_int() else panic("AHEAD_MS is a number")
+  with Luck = KnownLuck { season }, Clock = ShiftedClock { ahead_by: Duration.from_ms(ahead_ms) } {
+    serving.serve()
+  }
 }
