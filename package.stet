@@ -19,5 +19,9 @@ limits src/main.stet
 limits site
   may connect to self
 
+  // A device's clock may be wrong, and it's the server's that decides. The home screen only
+  // says roughly how long ago a race ended.
+  only site/src/server_time, site/src/home_screen may use Clock.now
+
 ui site/
 shared share/  // Both the server and the page may import these files, so anyone can read them.

@@ -5,7 +5,7 @@ import ../share/moves { Choice }
 import ./account { joined }
 import ./lobby
 import ./main { play }
-import ./turns { choose_today, play_to_the_finish, started }
+import ./turns { choose_today, outlook_of, play_to_the_finish, started }
 
 with scenarios, test_tabs
 
@@ -274,5 +274,30 @@ test "a phone that's 90 seconds slow still shows the time that's really left" {
     tab = ann.open_tab("/races/{started([ann, bo], pace: :brisk)}")
     wait(50500ms)
     expect timer(tab) == ["0:10"]
+  })
+}
+
+test "the countdown ends when instinct takes over, however wrong the device's clock is" {
+  play(() => {
+    make_devices_slow(each(-25h, -90s, -5s, 0s, 5s, 1h))
+    (ann, bo) = (joined("ann"), joined("bo"))
+    code = started([ann, bo], pace: :brisk)
+    choose_today(bo, code, :walk)
+    tab = ann.open_tab("/races/{code}")
+    expect becomes_true(1m, () => timer(tab) == ["0:01"])
+    expect outlook_of(ann, code).today == 0
+    wait(3s)
+    expect outlook_of(ann, code).today == 1
+  })
+}
+
+test "the countdown recovers if the two clocks move apart during a day" {
+  play(() => {
+    (ann, bo) = (joined("ann"), joined("bo"))
+    tab = ann.open_tab("/races/{started([ann, bo], pace: :by_post)}")
+    wait(5s)
+    make_devices_slow(1h)
+    wait(30s)
+    expect timer(tab) == ["22 h 59 min"]
   })
 }
