@@ -59,7 +59,8 @@ The race:
 - A sleep has to end within the season.
 - A choice that was made for a day that has since passed is refused.
 - Each day on which a person has a choice has a clock, of 1 minute, 10 minutes or 24 hours. When it
-  runs out, instinct chooses for whoever hasn't.
+  runs out, instinct chooses for whoever hasn't. The countdown goes by the server's time, even on a
+  device whose clock is wrong.
 - Instinct also plays the wild tardigrades, and anyone who leaves a race that has started. It knows
   only what that racer would know.
 - Someone who has left can still watch and chat, but the race isn't a win in their record.

@@ -1,5 +1,5 @@
 // A race as it's shown to one person.
-import server/backend { User }
+import server/backend { Now, User }
 import ../share/courses { Course, Pace }
 import ../share/outlook { Outlook }
 import ./access
@@ -55,3 +55,6 @@ export query look(user: User, db: State, code: Text) -> RaceView {
       .map(((_, it)) => account.name_of(db, it.host_id)),
   }
 }
+
+// For counting down to a deadline on a device whose own clock may be wrong.
+export query time(_user: User, now: Now) -> Moment { now }

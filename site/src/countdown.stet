@@ -1,23 +1,33 @@
-// The time that's left to choose in. It goes by this device's clock, and the server's decides.
+// The time that's left to choose in.
 import icons { Icon }
+import tab
+import ./server_time
 
 pub view Countdown(deadline: Moment) {
-  var now = Clock.now()
-  live seconds = max(0, (deadline - @now).ms().ceil_div(1000))
+  var now = server_time.now()
+
+  task keep_in_step {
+    run while tab.visible
+
+    await server_time.keep_in_step()
+  }
 
   task tick {
-    restart on deadline
+    restart on deadline, server_time.lead
 
     loop {
-      @now = Clock.now()
+      @now = server_time.now()
       await sleep(1s)
     }
   }
 
-  <span class="badge" class.danger={@seconds <= 15} role="timer" aria-label="Time left to choose">
-    <Icon name={icons.timer}/>
-    {spelled(@seconds)}
-  </span>
+  if @now is some(now) {
+    seconds = max(0, (deadline - now).ms().ceil_div(1000))
+    <span class="badge" class.danger={seconds <= 15} role="timer" aria-label="Time left to choose">
+      <Icon name={icons.timer}/>
+      {spelled(seconds)}
+    </span>
+  }
 }
 
 fn spelled(seconds: Int) -> Text {
