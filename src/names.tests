@@ -1,9 +1,12 @@
 // People choose their own names, which then appear on their rivals' screens.
-import test_tabs { css }
+import test_tabs { BrowserTab, css }
 import server/scenarios
-import ./account { joined }
+import ../share/moves { Choice }
+import ./account { joined, signed_in }
 import ./main { play }
-import ./turns { choose_today, started }
+import ./turns { choose_today, line_up, outlook_of, started }
+import ./lobby
+import ./chatter
 
 with scenarios, test_tabs
 
@@ -16,5 +19,54 @@ test "a rival's long name doesn't push your waking day off a phone's screen" {
     tab.resize(360, 740)
     heading = tab.bounding_box(css("h2", text: "Curled up until day 3"))
     expect heading.x + heading.width <= 360
+  })
+}
+
+// Takes Ann through every screen that can show her rival's name, and checks each one.
+fn on_every_screen(name: Str, check: fn(BrowserTab)) {
+  (ann, bo) = (joined("ann"), joined("bo", called: name))
+  code = bo.send(Server.lobby.host(:pebble, :by_post))
+  bo.send(Server.chatter.say(code, "3 is wet."))
+  (tab, address) = (ann.open_tab("/races/{code}"), "/races/{code}")
+  check(tab)
+
+  ann.send(Server.lobby.join(code))
+  tab.visit(address)
+  check(tab)
+
+  bo.send(Server.turns.start(code, line_up(bo, code)))
+  choose_today(ann, code, :sleep(1))
+  choose_today(bo, code, :walk)
+  tab.visit(address)
+  check(tab)
+
+  // Bo wins, and asks for a rematch.
+  for choice in [Choice.sleep(3), :sleep(4)] {
+    choose_today(bo, code, choice)
+    while outlook_of(ann, code).is_my_turn() and not outlook_of(bo, code).is_my_turn() {
+      choose_today(ann, code, :walk)
+    }
+  }
+
+  _ = bo.send(Server.lobby.rematch(code))
+  for path in [address, "/"] {
+    tab.visit(path)
+    check(tab)
+  }
+
+  check(signed_in("admin").open_tab("/people"))
+}
+
+test "any name fits on every screen" {
+  set_time_limit(2m)
+  name = each("W".repeat(100), "Maria Fernanda de los Angeles Gutierrez-Villanueva")
+  play(() => {
+    on_every_screen(name, tab => {
+      expect tab.has_text(css("main"), name)
+      for width in [320, 1280] {
+        tab.resize(width, 740)
+        expect not tab.overflows_horizontally(css("html, main, .card"))
+      }
+    })
   })
 }
