@@ -51,12 +51,20 @@
 .seat-5 { --skin: #ffb8e0; --outline: #9a3d70 }
 
 body, .shell { background: var(--paper) }
+
+/* Any heading or sentence may have someone's name in it, which may be one long word. */
+h1, h2, p { overflow-wrap: anywhere }
+
 .brand { font-family: var(--font-heading); font-size: 1.1rem; white-space: nowrap }
 .shell > header > .row { flex-wrap: nowrap }
 
 @media (max-width: 30rem) {
   .brand { font-size: 0.95rem }
   .shell > header > .row { gap: 0.1rem }
+}
+
+@media (max-width: 22rem) {
+  .brand { font-size: 0.85rem }
 }
 
 .sign-in { width: 100%; max-width: 24rem; margin-inline: auto }

@@ -18,6 +18,7 @@
 
 .passing { display: grid; justify-items: center; gap: 0.5rem; margin-block: auto; padding-block: 2.5rem }
 .passing > :global(svg) { width: 3rem; height: 3rem; color: var(--raindrop) }
+.rematch { height: auto; max-width: 100%; padding-block: 0.3rem; white-space: normal; overflow-wrap: anywhere }
 footer p { margin: 0 }
 footer { grid-column: 1 / -1; display: flex; flex-wrap: wrap; align-items: center; justify-content: center; gap: 0 0.5rem }
 

@@ -116,7 +116,7 @@ view DaysPassing(on.skip) {
 
 view RematchButton(race: RaceView) {
   <button
-    class="primary"
+    class="primary rematch"
     on.click={
       code = await Server.lobby.rematch(race.code)
       router.push("/races/{code}")

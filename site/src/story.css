@@ -3,7 +3,7 @@
 
 li { display: grid; grid-template-columns: 7.75rem minmax(0, 1fr); align-items: baseline; gap: 0.75rem; margin: 0; padding-block: 0.45rem }
 li + li { border-top: 1px solid var(--border) }
-p { margin: 0; overflow-wrap: anywhere }
+p { margin: 0 }
 
 .when { padding: 0.15rem 0.5rem; border-radius: 0.5rem; font-size: 0.85rem; font-weight: 600; white-space: nowrap }
 .when :global(svg) { display: inline; margin-right: 0.35rem; vertical-align: -0.15em }
