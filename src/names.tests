@@ -70,3 +70,15 @@ test "any name fits on every screen" {
     })
   })
 }
+
+// ## Writing that runs from right to left
+
+test "a name in Arabic stays in front of what its owner said" {
+  play(() => {
+    (ann, bo) = (joined("ann"), joined("bo", called: "مريم"))
+    code = started([ann, bo])
+    bo.send(Server.chatter.say(code, "3 is wet."))
+    tab = ann.open_tab("/races/{code}")
+    expect tab.bounding_box(css(".remarks b")).x == tab.bounding_box(css(".remarks p")).x
+  })
+}
