@@ -1,5 +1,6 @@
 // People choose their own names, which then appear on their rivals' screens.
 import test_tabs { BrowserTab, css }
+import unicode
 import server/scenarios
 import ../share/moves { Choice }
 import ./account { joined, signed_in }
@@ -80,5 +81,40 @@ test "a name in Arabic stays in front of what its owner said" {
     bo.send(Server.chatter.say(code, "3 is wet."))
     tab = ann.open_tab("/races/{code}")
     expect tab.bounding_box(css(".remarks b")).x == tab.bounding_box(css(".remarks p")).x
+  })
+}
+
+// What a browser lays out as part of the sentence itself. It leaves out whatever is isolated, which
+// is drawn as one block, but an isolate ends with its paragraph.
+fn outside_isolates(line: Str) -> Text {
+  var outside = "", depth = 0
+  for letter in line.chars {
+    match letter {
+      '\u{2066}'..='\u{2068}' => depth += 1
+      '\u{2069}' => depth = max(0, depth - 1)
+      '\u{2029}' => depth = 0
+      else => if depth == 0 { outside.push_char(letter) }
+    }
+  }
+
+  expect depth == 0
+  outside
+}
+
+fn runs_left_to_right(line: Str) -> Bool {
+  every letter in outside_isolates(line).chars {
+    letter is not '\u{202A}'..='\u{202E}' | '\u{200F}'
+      and unicode.script(letter) is :latin | :common | :inherited
+  }
+}
+
+test "no name changes the order of the words around it, on any screen" {
+  set_time_limit(2m)
+  name = each("Bo مريم", "Bo יעל", "Bo\u{202E}", "\u{2067}Bo", "Bo\u{2069}יעל", "Bo\u{2029}יעל")
+  play(() => {
+    on_every_screen(name, tab => {
+      expect tab.has_text(css("main"), "Bo")
+      for line in tab.screen().lines() { expect runs_left_to_right(line) }
+    })
   })
 }
