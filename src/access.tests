@@ -120,6 +120,29 @@ test "even the host can't tell two seasons apart, before or after days have pass
   })
 }
 
+// Here the host's next choice would make days pass, so an export that tried one on a copy of the
+// State would show their weather. Making it for real rightly does, so those calls are left out.
+test "the last to choose can't tell two seasons apart until they commit" with scenarios {
+  set_time_limit(5m)
+  two_worlds.run(
+    play,
+    worlds => {
+      (ann, bo) = (joined("ann"), joined("bo"))
+      _ = worlds.secretly_either(
+        owner: bo,
+        outsiders: [copy ann],
+        () => restart_with(:usual),
+        () => restart_with(:other_from_day_1),
+      )
+
+      code = started([copy ann, copy bo], pace: :by_post)
+      choose_today(bo, code, :sleep(4))
+      _ = started([copy ann], wild_count: 1, pace: :by_post)
+    },
+    except: ["POST /_calls/turns/choose", "POST /_calls/turns/give_up"],
+  )
+}
+
 fn restart_with(season: Season) -> scenarios.Reply {
   start(["SEASON={season.name}"])
   anonymous().get("/healthz")
