@@ -96,6 +96,10 @@ pub fn play_for_others(edit played: Game, saved: Race) {
     }
   }
 
+  claim every seat, player in saved.players {
+    player is :person(_) or played.refusal_for(seat, :walk) is not none
+  }
+
   play(edit played, saved.seats_without_people())
 }
 

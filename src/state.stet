@@ -157,6 +157,12 @@ pub State is saved_state.Stored {
     )
     proved require kept_instincts
 
+    kept_moving = tx.keeps_rule(
+      "a game isn't saved waiting for a wild racer, or for someone who has left",
+      rules.all_changed_games(before, after, code => rules.waits_only_for_people(after, code)),
+    )
+    proved require kept_moving
+
     kept_clocks = tx.keeps_rule(
       "each day gets a full clock, which then never moves",
       rules.all_changed_races(

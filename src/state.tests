@@ -313,6 +313,14 @@ test "only instinct plays for a wild racer, or for someone who has left" {
     == "only instinct plays for a wild racer, or for someone who has left"
 }
 
+test "a game isn't saved waiting for a wild racer, or for someone who has left" {
+  var before = running()
+  put_game(edit before, game_after([]))
+  edit_race(edit before, it => it.players[1] = each(Player.left("bo"), :wild("Lichen")))
+  expect broken_by(before, "ann", db => play_on(edit db, game_after_bo([])))
+    == "a game isn't saved waiting for a wild racer, or for someone who has left"
+}
+
 fn may_say(user_id: Str, author_id: Str) -> Bool {
   is_allowed(running(), user_id, db => db.remarks.put(("R", 0), Remark { author_id, text: "Hi" }))
 }

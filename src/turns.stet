@@ -138,6 +138,7 @@ fn play_on(
   claim rules.only_goes_on(old db, db, code)
   claim rules.has_only_own_choices(old db, db, code, user_id, now)
   claim rules.leaves_others_to_instinct(old db, db, code)
+  claim rules.waits_only_for_people(db, code)
   claim rules.has_fair_clock(old db, db, code, now)
   claim rules.has_true_stage(old db, db, code)
 
