@@ -12,7 +12,19 @@
 4. **Do the secrets last after the race?** We show its racers the whole season's weather, and who
    had seen which days. The length of a sleep that never ended stays secret. But instinct
    always chooses alike, so someone who knew its method could work out such a sleep of instinct's
-   from the glimpses that are shown. We accept that.
+   from the glimpses that are shown. It can't change a result. Hiding the glimpses would stop it.
+5. **May two people have the same name?** They can. So someone with a race's code can sign up as its
+   host's name and talk in its lobby, and only the color of the name differs. The story and the
+   record don't tell two Sams apart at all. Names could be made unique, or numbered within a race.
+6. **How much may one account store?** Finished races are kept for good, with no limit. A script
+   made 8,500 in two minutes, which took 16 MB of disk. There could be a daily limit, or old races
+   could go.
+7. **Should a host be able to keep someone out?** Someone whom they remove can join again with the
+   code, so the only cure is to call the race off and share a new one.
+8. **What if a rematch is full?** Its host can fill the seats, and a racer who is left out is then
+   told that it's full. They can host a race from their home screen, but it isn't a rematch.
+9. **Does a race that someone left count in their head-to-heads?** It does, by where instinct
+   finished, though it's never one of their wins.
 
 ## Rules that must always hold
 
@@ -25,7 +37,7 @@ Who may see and do what:
   look after accounts, and see no more of a race than anyone else.
 - Only the host can start a race, call it off, add a wild tardigrade or remove someone else, and
   only before it starts.
-- Nobody is put in a race by someone else, and nobody says anything in someone else's name.
+- Nobody is put in a race by someone else, and nobody says anything from someone else's account.
 - A race has two to six racers. Nobody is in it twice, and its line-up is fixed once it starts.
   So are its course and its clock. Someone who has left can't come back.
 
@@ -42,6 +54,7 @@ The race:
 - Walking or waking on a dry day moves me back one step, but never behind the start.
 - A day doesn't pass until everyone who is awake has chosen. When everyone is asleep, the race skips
   ahead to the next day on which someone has a choice.
+- A race never waits for a wild tardigrade, or for someone who has left.
 - Nobody chooses for me but instinct, and only if my time has run out or I've left the race.
 - Each day's clock gives the full time, and nobody can move its deadline.
 - A race is finished just when its game is over, and its places are that game's.
@@ -64,8 +77,9 @@ The race:
 - Instinct also plays the wild tardigrades, and anyone who leaves a race that has started. It knows
   only what that racer would know.
 - Someone who has left can still watch and chat, but the race isn't a win in their record.
-- Someone whom the host removes before the start can join again with the code.
 - Nobody hosts more than 10 unfinished races at once.
+- The home screen lists all of someone's unfinished races, and their latest eight results.
+- A name is shown to others without any control characters or direction marks that it has.
 - A race keeps its latest 100 remarks, of up to 200 characters each.
 - Any racer can ask for a rematch, and hosts it. It has the same course, clock and wild tardigrades,
   and the others choose whether to join.

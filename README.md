@@ -23,10 +23,10 @@ For every mutation and job, including any that's added later:
 
 - **The weather never changes, and no sleep is shortened or choice taken back.** Nothing changes in a race that's over, apart from its chatter.
 - **A race is marked finished just when its game is over, with that game's places.** A new release also tests this on the rows that it starts with.
-- **Only instinct chooses for someone else.** It plays for wild racers and those who have left. For anyone else it makes one choice, once their time has run out. Each day gets a full clock, which nobody can move.
+- **Only instinct chooses for someone else.** A game is never saved waiting for a wild racer or someone who has left. For anyone else, instinct can make just one choice, once their time has run out. Each day gets a full clock, which nobody can move.
 - **Only its host starts a race or calls it off.** It starts with two to six racers, on the course that it names. People join by themselves, only the host removes others, and nobody is in a race twice. The code that adds a seat checks that last rule on every call, and the proof rests on that.
 - **Once a race has started, all that can happen to a seat is that its own racer leaves,** and they can't come back.
-- **Nobody speaks in someone else's name, or in a race that they aren't in,** or replaces a remark, or removes one of a race's latest 100.
+- **Nobody speaks from someone else's account, or in a race that they aren't in,** or replaces a remark, or removes one of a race's latest 100. Two accounts can have the same name, though.
 
 Secrets:
 
@@ -34,11 +34,11 @@ Secrets:
 - **A race's screen and the list of races get the same replies** whatever the coming days that you haven't glimpsed hold, and whatever your rivals have committed to. So does an attempt to choose or to leave, even if it's refused. After the race, that still holds of a sleep that never ended. For someone who isn't in the race, it holds whatever is in the game. Instinct's choice doesn't depend on those secrets either.
 - **The compiler checks that no other export opens a saved game,** unless it goes through one of those calls, the clock's job or the caller's own outlook.
 
-Those proofs compare one call at a time, and say nothing of how long it takes. They don't cover the reply to starting a race, or a new export that plays on a copy of the State from inside src/turns.stet, or takes an outlook from a copy that it has edited. Those are only tested, by playing scenes twice, in different seasons or with different choices, and comparing what every export replies. What rivals do still hints at what they've glimpsed, which is the game. Whoever runs the server can read its secrets from the disk.
+Those proofs compare one call at a time, and say nothing of how long it takes. They don't cover the reply to starting a race. Nor would they stop new code that saved a secret outside its game, played on a copy of the State from inside src/turns.stet, or took an outlook from a copy that it had edited. Those are only tested, by playing a few scenes twice, in different seasons or with different choices, and comparing what the exports reply. What rivals do still hints at what they've glimpsed, which is the game. Whoever runs the server can read its secrets from the disk.
 
 One rule is only checked on every change, which isn't saved if it breaks it: only staff can set someone else's name.
 
-Everything else is only tested. That includes the fairness of the deal, the odds, how well instinct plays, that the clock's job runs and moves the race on, that requests other than a choice are accepted, that a reply passes on the outlook and the result, the record, what strangers are refused and who can read chatter, and all that the page shows.
+Everything else is only tested. That includes the fairness of the deal, the odds, how well instinct plays, that the clock's job runs and moves the race on, that a late choice is refused, that requests other than a choice are accepted, that a reply passes on the outlook and the result, the record, whose name is shown beside what, what strangers are refused and who can read chatter, and all that the page shows.
 
 ## Reading the code
 - share/ has what both sides use: how a tardigrade moves, the courses, what one racer knows, and the odds.
