@@ -167,9 +167,7 @@ pub fn leaves_others_to_instinct(before: State, after: State, code: Str) -> Bool
 
 pub fn waits_only_for_people(db: State, code: Str) -> Bool {
   (some(played), some(saved)) = (game_in(db, code), db.races.get(code)) else return true
-  every seat, player in saved.players {
-    player is :person(_) or not played.is_waiting_for(seat)
-  }
+  every seat, player in saved.players { player is :person(_) or not played.is_waiting_for(seat) }
 }
 
 pub fn has_fair_clock(before: State, after: State, code: Str, time: Moment) -> Bool {
