@@ -2,29 +2,14 @@
 
 ## Open questions about the spec
 
-1. **Is today's weather known when you choose?** We say no, since nobody would ever walk on a dry
-   day otherwise. Everyone who is awake chooses in secret, and then the day's weather is shown.
-2. **Does waking take up the day?** We say yes. Someone who chooses a sleep of 3 on day 5 sleeps
-   through days 5, 6 and 7, wakes on day 8, and next chooses on day 9. So each choice is a bet on
-   one day, from today to four days on.
-3. **How does a race end?** The spec doesn't say. We gave the course a finish line and the season a
-   last day (see below).
-4. **Do the secrets last after the race?** We show its racers the whole season's weather, and who
-   had seen which days. The length of a sleep that never ended stays secret. But instinct
-   always chooses alike, so someone who knew its method could work out such a sleep of instinct's
-   from the glimpses that are shown. It can't change a result. Hiding the glimpses would stop it.
-5. **May two people have the same name?** They can. So someone with a race's code can sign up as its
+1. **May two people have the same name?** They can. So someone with a race's code can sign up as its
    host's name and talk in its lobby, and only the color of the name differs. The story and the
    record don't tell two Sams apart at all. Names could be made unique, or numbered within a race.
-6. **How much may one account store?** Finished races are kept for good, with no limit. A script
+2. **How much may one account store?** Finished races are kept for good, with no limit. A script
    made 8,500 in two minutes, which took 16 MB of disk. There could be a daily limit, or old races
    could go.
-7. **Should a host be able to keep someone out?** Someone whom they remove can join again with the
+3. **Should a host be able to keep someone out?** Someone whom they remove can join again with the
    code, so the only cure is to call the race off and share a new one.
-8. **What if a rematch is full?** Its host can fill the seats, and a racer who is left out is then
-   told that it's full. They can host a race from their home screen, but it isn't a rematch.
-9. **Does a race that someone left count in their head-to-heads?** It does, by where instinct
-   finished, though it's never one of their wins.
 
 ## Rules that must always hold
 
@@ -62,6 +47,10 @@ The race:
 
 ## Other rules that a racer would notice
 
+- Today's weather isn't known when you choose, unless you've glimpsed it. Everyone who is awake
+  chooses in secret, and then the day's weather is shown.
+- Waking takes up the day. Someone who chooses a sleep of 3 on day 5 sleeps through days 5, 6 and 7,
+  wakes on day 8, and next chooses on day 9.
 - Every week of a season has exactly three wet days, in a random order.
 - Each racer glimpses two days of every week, or one if there are more than three racers.
 - The Pebble is 14 steps and 3 weeks, the Log is 20 steps and 4 weeks, and the Old Wall is 30 steps
@@ -69,6 +58,9 @@ The race:
 - The race ends on the first day that someone reaches the finish, or else after the season's last
   day. Whoever is furthest wins, counting steps past the finish, and racers who are level share a
   place.
+- Once a race is over, its racers are shown the whole season's weather, and who had glimpsed which
+  days. The length of a sleep that never ended isn't shown, though someone who knew instinct's
+  method could work out one of instinct's from those glimpses.
 - A sleep has to end within the season.
 - A choice that was made for a day that has since passed is refused.
 - Each day on which a person has a choice has a clock, of 1 minute, 10 minutes or 24 hours. When it
@@ -76,10 +68,13 @@ The race:
   device whose clock is wrong.
 - Instinct also plays the wild tardigrades, and anyone who leaves a race that has started. It knows
   only what that racer would know.
-- Someone who has left can still watch and chat, but the race isn't a win in their record.
+- Someone who has left can still watch and chat, but the race isn't a win in their record. It
+  counts in their head-to-heads, by where instinct finished.
 - Nobody hosts more than 10 unfinished races at once.
 - The home screen lists all of someone's unfinished races, and their latest eight results.
 - A name is shown to others without any control characters or direction marks that it has.
 - A race keeps its latest 100 remarks, of up to 200 characters each.
 - Any racer can ask for a rematch, and hosts it. It has the same course, clock and wild tardigrades,
   and the others choose whether to join.
+- A rematch keeps no seats for the first race's racers. If its host fills it, whoever is left out is
+  told that it's full. They can host a race from their home screen, but that isn't a rematch.
