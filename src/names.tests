@@ -1,13 +1,14 @@
 // People choose their own names, which then appear on their rivals' screens.
-import test_tabs { BrowserTab, css }
+import test_tabs { BrowserTab, css, open_tab }
 import unicode
-import server/scenarios
+import server/scenarios { Checkpoint, anonymous, checkpoint, wait }
 import ../share/moves { Choice }
-import ./account { joined, signed_in }
+import ./account { UserName, joined, mailed_code, signed_in }
 import ./main { play }
 import ./turns { choose_today, line_up, outlook_of, started }
 import ./lobby
 import ./chatter
+import ./people
 
 with scenarios, test_tabs
 
@@ -116,5 +117,95 @@ test "no name changes the order of the words around it, on any screen" {
       expect tab.has_text(css("main"), "Bo")
       for line in tab.screen().lines() { expect runs_left_to_right(line) }
     })
+  })
+}
+
+// ## Names that are alike
+
+const taken = "That name is taken. Try adding an initial."
+
+fn joining(address: Str, name: UserName, code: Text? = none) -> Text? {
+  anonymous()
+      .send(Server.account.join(name, "{address}@example.com", "a-password", code)) catch refusal {
+    return refusal.message
+  }
+
+  none
+}
+
+fn has_no_mail(since: Checkpoint) -> Bool {
+  wait(1m)
+  since.outgoing_calls("MAIL").is_empty()
+}
+
+test "nobody joins as a second Sam, or as You, Admin or a wild tardigrade" {
+  play(() => {
+    (_, since) = (joined("sam", called: "Sam"), checkpoint())
+    name = each("Sam", "sam", " S a m ", "Sam\u{200B}", "you", "ADMIN", "Lichen")
+    for address in ["other", "sam"] { expect joining(address, name) == taken }
+    expect has_no_mail(since)
+    for (address, free) in [("k", "Sam K"), ("e", "Samé")] {
+      expect joined(address, called: free).send(Server.account.my_name()) == free
+    }
+  })
+}
+
+test "a name that shows as nothing is refused as an empty one is" {
+  play(() => {
+    (tab, since) = (open_tab("/"), checkpoint())
+    ask_for_code(tab, "bo", each(" ", "\u{200F}"))
+    expect tab.is_visible("Enter a name of up to 100 characters.") and has_no_mail(since)
+  })
+}
+
+fn ask_for_code(tab: BrowserTab, address: Str, name: Str) {
+  tab.click("Create an account")
+  tab.type("Email", "{address}@example.com")
+  tab.type("Name", name)
+  tab.type("Password", "a-password")
+  tab.click("Join")
+}
+
+test "asking for a code doesn't reserve a name" {
+  play(() => {
+    (tab, since) = (open_tab("/"), checkpoint())
+    ask_for_code(tab, "first", "Kit")
+    code = mailed_code("first", since)
+    expect joined("second", called: "Kit").send(Server.account.my_name()) == "Kit"
+
+    tab.type("Code", code)
+    tab.click("Join")
+    expect tab.is_visible(taken) and tab.value("Name") == "Kit"
+    expect emails() == ["admin@example.com", "second@example.com"]
+
+    tab.type("Name", "Kit B")
+    tab.click("Join")
+    expect signed_in("first").send(Server.account.my_name()) == "Kit B"
+  })
+}
+
+fn emails() -> List<Text> {
+  signed_in("admin").send(Server.people.list()).map(it => it.email).sorted()
+}
+
+test "an invitation holds its name, even once the account is disabled" {
+  play(() => {
+    admin = signed_in("admin")
+    for _ in 0..2 {
+      since = checkpoint()
+      admin.send(Server.people.invite("Lee", "lee@example.com", :member))
+      _ = mailed_code("lee", since)
+    }
+
+    lee = admin.send(Server.people.list()).first_where(it => it.name == "Lee") else panic("invited")
+    for is_disabled in [false, true] {
+      admin.send(Server.people.set_disabled(lee.id, is_disabled))
+      since = checkpoint()
+      expect admin.send(Server.people.invite("LEE", "other@example.com", :member)) fails e
+        and e.message == taken
+      expect joining("other", "lee") == taken and has_no_mail(since)
+    }
+
+    expect emails() == ["admin@example.com", "lee@example.com"]
   })
 }
