@@ -1,10 +1,30 @@
 // The tests behind `State.rules`, which names each one. They compare the State before a change with
 // the State after it. `user_id` is who made the change, and is "" for the clock.
 import server/private_rows
+import ../share/name_key
 import ./game { Game }
 import ./instinct
 import ./race { Player, Race, Stage }
+import ./roles { Role }
 import ./state { State }
+
+// ## Names
+
+// A name that's left as it was isn't tested, so older accounts keep theirs. An admin who is added
+// from the settings names themselves.
+pub fn gives_distinct_names(before: State, after: State, user_id: Str, role: Int) -> Bool {
+  after.names.all_changes(before.names, (id, was, now) => {
+    name = now else return true
+    if was is none and name == "Admin" and id == user_id and role == Role.admin.rank() { return true }
+    key = name_key.of(name)
+    not is_nobodys_key(key) and after.names.count_by(it => it.alike, key) == 1
+  })
+}
+
+// These are written out, and don't come from the list that joining goes by.
+fn is_nobodys_key(key: Str) -> Bool {
+  key is "" | "you" | "admin" | "sphagnum" | "lichen" | "sorrel" | "bracken" | "liverwort"
+}
 
 // ## Races
 

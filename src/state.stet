@@ -4,6 +4,7 @@ import server/members
 import server/private_rows { Private }
 import server/saved_state
 import server/store
+import ../share/name_key
 import ./game { Game }
 import ./race { Race }
 import ./roles { Role }
@@ -17,6 +18,13 @@ pub type RemarkText = Text
   where not it.is_blank() and it.char_count() <= 200, "Say something, in up to 200 characters."
 
 pub data Remark { author_id: Text, text: RemarkText }
+
+// This isn't a unique index, since older accounts may have names that are alike.
+pub data NameIndexes { alike: store.Index<Text> }
+
+pub NameIndexes is store.Indexes<Text, UserName> {
+  fn add_keys(edit self, _user_id: Text, name: UserName) { @alike.add(name_key.of(name)) }
+}
 
 pub data RaceIndexes {
   racer: store.Index<Text>,
@@ -36,7 +44,7 @@ pub RaceIndexes is store.Indexes<Text, Race> {
 
 pub type State {
   // By user id. Show these to others, and not email addresses.
-  pub names: store.Table<Text, UserName> = store.Table(),
+  pub names: store.Table<Text, UserName, store.InMemory, NameIndexes> = store.Table(),
   pub races: store.Table<Text, Race, store.InMemory, RaceIndexes> = store.Table(),  // by code
   // A race gets its game when it starts. The race's code is the row's key and its owner.
   pub games: store.Table<Text, Private<Game>> = store.Table(),
@@ -76,6 +84,12 @@ pub State is saved_state.Stored {
     )
 
     // The rest are also proved for every mutation and job, including any that's added later.
+    kept_names = tx.keeps_rule(
+      "nobody is given a name that could be taken for someone else's",
+      rules.gives_distinct_names(before, after, tx.user_id, tx.role),
+    )
+    proved require kept_names
+
     kept_hosts = tx.keeps_rule(
       "a race's host is whoever opened it",
       rules.keeps_hosts(before, after, tx.user_id),

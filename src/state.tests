@@ -37,6 +37,38 @@ test "only staff can set someone else's name" {
   expect is_allowed(State {}, "bo", Role.staff.rank(), db => db.names.put("ann", "Ann"))
 }
 
+const name_rule = "nobody is given a name that could be taken for someone else's"
+
+// These were saved before names had to differ.
+fn two_sams() -> State {
+  var sample = State {}
+  for id in ["sam", "other"] { sample.names.insert(id, "Sam") }
+  sample
+}
+
+test "nobody is given a name that could be taken for someone else's" {
+  name = each("Sam", " s A m\u{200B}", "YOU", "Admin", "Liver wort", "\u{200F}")
+  expect broken_by(two_sams(), "bo", db => db.names.put("bo", name)) == name_rule
+  expect broken_by(two_sams(), "ann", Role.admin.rank(), db => db.names.put("bo", name))
+    == name_rule
+  expect is_allowed(two_sams(), "bo", db => db.names.put("bo", "Sam K"))
+
+  both_at_once = broken_by(State {}, "ann", Role.staff.rank(), db => {
+    for id in ["bo", "cy"] { db.names.put(id, "Kit") }
+  })
+
+  expect both_at_once == name_rule
+}
+
+test "older accounts keep names that are alike, and each admin from the settings is Admin" {
+  expect is_allowed(two_sams(), "sam", db => db.names.put("sam", "Sam"))
+  expect broken_by(two_sams(), "sam", db => db.names.put("sam", "SAM")) == name_rule
+
+  var before = State {}
+  before.names.insert("first", "Admin")
+  expect is_allowed(before, "second", Role.admin.rank(), db => db.names.put("second", "Admin"))
+}
+
 test "a race's host is whoever opened it" {
   expect is_allowed(State {}, "ann", db => db.races.put("R", race_of([:person("ann")])))
   expect not is_allowed(State {}, "bo", db => db.races.put("R", race_of([:person("bo")])))
