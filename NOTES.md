@@ -2,13 +2,10 @@
 
 ## Open questions about the spec
 
-1. **May two people have the same name?** They can. So someone with a race's code can sign up as its
-   host's name and talk in its lobby, and only the color of the name differs. The story and the
-   record don't tell two Sams apart at all. Names could be made unique, or numbered within a race.
-2. **How much may one account store?** Finished races are kept for good, with no limit. A script
+1. **How much may one account store?** Finished races are kept for good, with no limit. A script
    made 8,500 in two minutes, which took 16 MB of disk. There could be a daily limit, or old races
    could go.
-3. **Should a host be able to keep someone out?** Someone whom they remove can join again with the
+2. **Should a host be able to keep someone out?** Someone whom they remove can join again with the
    code, so the only cure is to call the race off and share a new one.
 
 ## Rules that must always hold
@@ -23,6 +20,11 @@ Who may see and do what:
 - Only the host can start a race, call it off, add a wild tardigrade or remove someone else, and
   only before it starts.
 - Nobody is put in a race by someone else, and nobody says anything from someone else's account.
+- Nobody can join, or be invited, under a name that's alike to another account's, even an invited or
+  disabled one's, or to "You", "Admin" or a wild tardigrade's. Two names are alike if they're the
+  same apart from the capitals A to Z, spaces, characters that aren't shown and zero-width ones.
+  README.md gives this rule's three limits.
+- A visitor may learn that a name is in use, but nothing else about its account.
 - A race has two to six racers. Nobody is in it twice, and its line-up is fixed once it starts.
   So are its course and its clock. Someone who has left can't come back.
 
@@ -72,6 +74,11 @@ The race:
   counts in their head-to-heads, by where instinct finished.
 - Nobody hosts more than 10 unfinished races at once.
 - The home screen lists all of someone's unfinished races, and their latest eight results.
+- A name that's taken is refused before any mail is sent, and again with the code, since asking for
+  a code doesn't reserve it. The code can then be used with another name.
+- An address can be invited again under the name that it has, even if an older account shares it.
+  Withdrawing an invitation frees its name.
+- A name that has only spaces and invisible characters is refused as an empty one is.
 - A name is shown to others without any control characters or direction marks that it has.
 - A race keeps its latest 100 remarks, of up to 200 characters each.
 - Any racer can ask for a rematch, and hosts it. It has the same course, clock and wild tardigrades,

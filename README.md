@@ -26,7 +26,8 @@ For every mutation and job, including any that's added later:
 - **Only instinct chooses for someone else.** A game is never saved waiting for a wild racer or someone who has left. For anyone else, instinct can make just one choice, once their time has run out. Each day gets a full clock, which nobody can move.
 - **Only its host starts a race or calls it off.** It starts with two to six racers, on the course that it names. People join by themselves, only the host removes others, and nobody is in a race twice. The code that adds a seat checks that last rule on every call, and the proof rests on that.
 - **Once a race has started, all that can happen to a seat is that its own racer leaves,** and they can't come back.
-- **Nobody speaks from someone else's account, or in a race that they aren't in,** or replaces a remark, or removes one of a race's latest 100. Two accounts can have the same name, though.
+- **Nobody is given a name that's alike to another account's,** or to "You", "Admin" or one of the five wild tardigrades', or that shows as nothing. "Accounts" below has the limits. Which names count as alike, or as nothing, is only tested, and so is that every account keeps a saved name.
+- **Nobody speaks from someone else's account, or in a race that they aren't in,** or replaces a remark, or removes one of a race's latest 100.
 
 Secrets:
 
@@ -50,6 +51,11 @@ The page uses Stet's look, icons, avatar, dialog, toasts, relative_time and data
 
 ## Accounts
 Anyone can join, with a code that's mailed to their address, unless share/joining.stet says otherwise. Invitations and forgotten passwords go by mail too. Races need no admin. If there is one, they give roles at /people, and admins can demote or disable each other. Staff can invite members and disable them. Neither role sees any more of a race.
+
+Nobody can join or be invited under a name that's alike to another account's, as NOTES.md defines it. That has three limits:
+- Accounts that were saved before this rule keep their names and work as before, even if those are alike.
+- An admin who is added from the settings is always named "Admin", so there can be several.
+- Lookalike letters from other alphabets aren't caught, such as a Cyrillic "а" in "Sam". Nor is an accented letter that's typed as a letter and a separate accent.
 
 ## Putting it online
 For a hosting service, run `stet release --verify --target x86_64-linux-gnu` and then `stet deploy docker`, which adds a Dockerfile and out/backup. Ship everything in out/, and give it these settings. `stet doc DEPLOY BACKUPS` has the rest.

@@ -1,12 +1,29 @@
 // Joining, signing in, and a user's own account.
 import calls
+import error
 import server/backend { Password, Session, User }
 import ../share/joining { anyone_may_join }
+import ../share/name_key
 import ./account_mail
+import ./race { wild_names }
 import ./roles { Role }
 import ./state { database, State }
 
-pub type UserName = state.UserName
+// A name for a new account. One that's saved may be older, and have nothing to show.
+pub type UserName = Text
+  where not it.is_blank() and it.char_count() <= 100 and not name_key.of(it).is_empty(),
+    "Enter a name of up to 100 characters."
+
+// The story calls its reader "You", and an admin who is added from the settings is "Admin".
+const reserved_keys: List<Text> = ["you", "admin"] + wild_names.map(it => name_key.of(it))
+
+// Every account has a row in `names`, even if it's only invited, or is disabled.
+pub fn check_name_is_free(db: State, name: Str) {
+  key = name_key.of(name)
+  if reserved_keys.has(key) or db.names.count_by(it => it.alike, key) > 0 {
+    fail error.with_field(error.bad_request("That name is taken. Try adding an initial."), "name")
+  }
+}
 
 // Someone's name, ready to go in a sentence.
 pub fn name_of(db: State, user_id: Str) -> Text { set_apart(db.names.get(user_id) else "") }
@@ -58,7 +75,12 @@ export mutation join(
 
   if not anyone_may_join { fail calls.forbidden("You need an invitation to join.") }
   account_mail.check_can_send()
+
+  // No mail goes out for a name that's taken. A call with a code is only checked as it's saved,
+  // since it may repeat one that has joined, and whose own account now has the name.
+  if code is none { check_name_is_free(database.state(), name) }
   backend.sign_up_with_code(edit session, email, password, code, database, (draft, user) => {
+    check_name_is_free(draft.state, name)
     draft.state.names.insert(user.id, name)
   })
 }

@@ -5,12 +5,11 @@ import server/backend { After, Tx, User }
 import ../share/courses { Course, Pace, max_racers }
 import ../share/race_code
 import ./access
-import ./race { Player, Race }
+import ./race { Player, Race, wild_names }
 import ./rules
 import ./state { State }
 
 const max_hosted = 10
-const wild_names: List<Text> = ["Sphagnum", "Lichen", "Sorrel", "Bracken", "Liverwort"]
 
 fn new_code() -> Text {
   var code = ""

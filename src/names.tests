@@ -1,4 +1,5 @@
 // People choose their own names, which then appear on their rivals' screens.
+import tasks
 import test_tabs { BrowserTab, css, open_tab }
 import unicode
 import server/scenarios { Checkpoint, anonymous, checkpoint, wait }
@@ -8,7 +9,7 @@ import ./main { play }
 import ./turns { choose_today, line_up, outlook_of, started }
 import ./lobby
 import ./chatter
-import ./people
+import ./people { invited }
 
 with scenarios, test_tabs
 
@@ -207,5 +208,90 @@ test "an invitation holds its name, even once the account is disabled" {
     }
 
     expect emails() == ["admin@example.com", "lee@example.com"]
+  })
+}
+
+test "someone who is invited again can be renamed, and a withdrawn invitation frees its name" {
+  play(() => {
+    (admin, _) = (signed_in("admin"), joined("sam"))
+    for name in ["lee", "Lee"] {
+      admin.send(Server.people.invite(name, "lee@example.com", :member))
+    }
+
+    tab = admin.open_tab("/people")
+    tab.type("Their name", "Sam")
+    tab.type("Their email", "lee@example.com")
+    tab.click("Invite")
+    expect tab.is_visible(taken) and tab.value("Their name") == "Sam"
+    expect joining("other", "lee") == taken
+
+    tab.click("Delete lee@example.com")
+    expect joined("other", called: "Lee").send(Server.account.my_name()) == "Lee"
+  })
+}
+
+test "the form says that a name is taken at that field, and keeps what was typed" {
+  play(() => {
+    (_, tab) = (joined("sam"), open_tab("/"))
+    ask_for_code(tab, "bo", "S am")
+    expect tab.is_visible(taken) and tab.attribute("Name", "aria-invalid") == "true"
+    expect ["Email", "Name", "Password"].map(it => tab.value(it))
+      == ["bo@example.com", "S am", "a-password"]
+    expect not tab.is_visible("Code")
+  })
+}
+
+test "a refusal says nothing about the account that has the name" {
+  play(() => {
+    (_, (_, gone)) = (joined("sam"), invited("gone", :staff))
+    admin = signed_in("admin")
+    admin.send(Server.people.set_disabled(gone, true))
+    admin.send(Server.people.invite("lee", "lee@example.com", :member))
+    replies = ["sam", "gone", "lee", "you"].flat_map(name => [name, "other"].map(address => {
+      reply = anonymous()
+        .post_call(Server.account.join(name, "{address}@example.com", "a-password", none))
+      (reply.status(), reply.body)
+    }))
+
+    expect Set.of(replies).size == 1 and replies[0].1.contains(taken)
+  })
+}
+
+test "a blank code doesn't get a mail sent for a name that's taken" {
+  play(() => {
+    (_, since) = (joined("sam"), checkpoint())
+    expect joining("other", "Sam", each("", " ")) is not none and has_no_mail(since)
+  })
+}
+
+test "someone whose joining is sent twice isn't told that their own name is taken" {
+  play(() => {
+    since = checkpoint()
+    expect joining("sam", "Sam") is none
+    code = mailed_code("sam", since)
+    expect joining("sam", "Sam", code) is none
+    expect joining("sam", "Sam", code) != taken
+  })
+}
+
+test "of three people who enter their codes for one name at once, one joins" {
+  play(() => {
+    (addresses, since) = (["kit", "kit2", "kit3"], checkpoint())
+    for address in addresses { expect joining(address, "Kit") is none }
+    codes = addresses.map(it => mailed_code(it, since))
+    refusals = tasks.map_index(3, i => joining(addresses[i], "Kit", codes[i]))
+    expect refusals.count(it => it is none) == 1 and refusals.count(it => it == taken) == 2
+    expect emails().size == 2
+  })
+}
+
+test "the server refuses a name that shows as nothing, whatever the page lets through" {
+  play(() => {
+    for (client, path) in [(anonymous(), "account/join"), (signed_in("admin"), "people/invite")] {
+      rest = if path == "account/join" { `"password":"a-password"` } else { `"role":"member"` }
+      reply = client.with_header("idempotency-key", "k1")
+        .post("/_calls/{path}", `{"name":"\u200f ","email":"bo@example.com",` + rest + "}")
+      expect reply.contains("Enter a name of up to 100 characters.")
+    }
   })
 }

@@ -5,6 +5,8 @@ import ../share/courses { Course, Pace, max_racers }
 // `left` is a person who has handed their tardigrade over to instinct, partway through a race.
 pub type Player = person(id: Text) | left(id: Text) | wild(name: Text)
 
+pub const wild_names: List<Text> = ["Sphagnum", "Lichen", "Sorrel", "Bracken", "Liverwort"]
+
 pub fn Player.user_id(self) -> Str? {
   match self {
     :person(id) | :left(id) => id

@@ -15,7 +15,10 @@ import ./state { State }
 pub fn gives_distinct_names(before: State, after: State, user_id: Str, role: Int) -> Bool {
   after.names.all_changes(before.names, (id, was, now) => {
     name = now else return true
-    if was is none and name == "Admin" and id == user_id and role == Role.admin.rank() { return true }
+    if was is none and name == "Admin" and id == user_id and role == Role.admin.rank() {
+      return true
+    }
+
     key = name_key.of(name)
     not is_nobodys_key(key) and after.names.count_by(it => it.alike, key) == 1
   })
