@@ -3,9 +3,10 @@ import test_tabs { css, open_tab }
 import server/scenarios { TestClient, anonymous, becomes_true, kill, start, wait }
 import ./account { join_by_form, joined }
 import ./main { play }
-import ./turns { started }
+import ./turns { line_up, play_to_the_finish, started }
 import ./home
 import ./races
+import ./chatter
 
 with scenarios
 
@@ -170,5 +171,60 @@ test "a visitor who follows a link reads the rules, signs up and lands in that r
     expect tab.is_visible("You're in")
     tab.click("How to play")
     expect tab.is_visible("Wake in the rain")
+  })
+}
+
+// ## Removals
+
+const removed = "The host has removed you from this race."
+
+fn remove_seat(host: TestClient, code: Str, seat: Int) {
+  host.send(Server.lobby.remove(code, host.send(Server.races.look(code)).racers[seat].id))
+}
+
+test "someone who is removed stays out of that race, and only that one" with test_tabs {
+  play(() => {
+    (ann, bo, cy) = (joined("ann"), joined("bo"), joined("cy"))
+    code = ann.send(Server.lobby.host(:pebble, :by_post))
+    for guest in [copy bo, copy cy] { guest.send(Server.lobby.join(code)) }
+    cy.send(Server.lobby.leave(code))
+    cy.send(Server.lobby.join(code))
+
+    (anns, bos) = (ann.open_tab("/races/{code}"), bo.open_tab("/races/{code}"))
+    anns.click("Remove bo")
+    anns.click("Cancel")
+    expect names_in(ann, code) == ["ann", "bo", "cy"]
+    anns.click("Remove bo")
+    anns.click("Remove")
+    expect becomes_true(2s, () => bos.is_visible(removed))
+    expect not bos.is_visible("Join the race") and not bos.is_visible("Moss chatter")
+
+    expect bo.send(Server.lobby.join(code)) fails e and e.message == removed
+    kill()
+    start([])
+    expect bo.send(Server.lobby.join(code)) fails e and e.message == removed
+    expect bo.send(Server.chatter.say(code, "I'm back.")) fails e and e.kind is :forbidden
+
+    ann.send(Server.turns.start(code, line_up(ann, code)))
+    play_to_the_finish(ann, cy, code)
+    rematch = ann.send(Server.lobby.rematch(code))
+    bo.send(Server.lobby.join(rematch))
+    expect names_in(ann, rematch) == ["ann", "bo"]
+  })
+}
+
+test "the rematch button doesn't let someone back into a rematch" with test_tabs {
+  play(() => {
+    people = ["ann", "bo", "cy"].map(name => joined(name))
+    code = started(people)
+    for racer in people { racer.send(Server.turns.give_up(code)) }
+    rematch = people[0].send(Server.lobby.rematch(code))
+    people[1].send(Server.lobby.join(rematch))
+    remove_seat(people[0], rematch, 1)
+
+    (bo, cy) = (people[1].open_tab("/races/{code}"), people[2].open_tab("/races/{code}"))
+    for tab in [copy bo, copy cy] { tab.click("Join ann's rematch") }
+    expect bo.has_text(css("body"), removed) and cy.is_visible("You're in")
+    expect names_in(people[0], rematch) == ["ann", "cy"]
   })
 }
