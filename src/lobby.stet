@@ -77,6 +77,7 @@ Rematch is backend.Change {
       opened_at: tx.now,
       players: [:person(tx.user_id)],
       rematch_of: @old_code,
+      removed_ids: [],  // A removal doesn't carry over.
     }
 
     for player in earlier.players {

@@ -33,6 +33,7 @@ pub data Race {
   players: List<Player>,
   stage: Stage = :gathering,
   rematch_of: Text? = none,  // an earlier race's code
+  removed_ids: List<Text> = [],  // the people whom the host has removed
 } where players.size <= max_racers
 
 pub fn Race.seat_of(self, user_id: Str) -> Int? {

@@ -61,6 +61,38 @@ pub fn seats_are_own_choice(before: State, after: State, user_id: Str) -> Bool {
   })
 }
 
+// A race lists just the people whose seat someone else took away, and never forgets one.
+pub fn remembers_removals(before: State, after: State, user_id: Str) -> Bool {
+  after.races.all_changes(before.races, (_, was, now) => {
+    later = now else return true
+    earlier = was else return later.removed_ids.is_empty()
+    keeps_earlier_ones = earlier.removed_ids.all(id => later.removed_ids.has(id))
+    lists_new_ones = earlier.players.all(player => {
+      :person(id) = player else return true
+      id == user_id or later.seat_of(id) is not none or later.removed_ids.has(id)
+    })
+
+    lists_no_others = later.removed_ids.all(id => {
+      earlier.removed_ids.has(id) or (id != user_id and earlier.players.has(:person(id)))
+    })
+
+    keeps_earlier_ones and lists_new_ones and lists_no_others
+  })
+}
+
+// A proof starts from any rows at all, so this skips one that was already wrong. None can be saved,
+// since a start tests each row as a new one.
+pub fn seats_nobody_removed(before: State, after: State) -> Bool {
+  after.races.all_changes(before.races, (_, was, now) => {
+    later = now else return true
+    has_nobody_removed(later) or (was is some(earlier) and not has_nobody_removed(earlier))
+  })
+}
+
+fn has_nobody_removed(saved: Race) -> Bool {
+  saved.removed_ids.all(id => saved.seat_of(id) is none)
+}
+
 pub fn seats_nobody_twice(before: State, after: State) -> Bool {
   after.races.all_new_values(before.races, it => it.players, players => has_nobody_twice(players))
 }

@@ -145,6 +145,12 @@ pub State is saved_state.Stored {
     )
     proved require kept_races
 
+    kept_removals = tx.keeps_rule(
+      "a race remembers just whom its host has removed",
+      rules.remembers_removals(before, after, tx.user_id),
+    )
+    proved require kept_removals
+
     kept_games = tx.keeps_rule(
       "the weather never changes, and no choice is taken back",
       rules.all_changed_games(before, after, code => rules.only_goes_on(before, after, code)),
@@ -200,12 +206,18 @@ pub State is saved_state.Stored {
     proved require kept_chatter
   }
 
-  // This is proved too, and a release tests it on the rows that it starts with.
+  // These are proved too, and a release tests them on the rows that it starts with.
   fn invariants(before: State, after: State, edit checks: saved_state.Checks) {
     kept_stages = checks.keeps_rule(
       "a race is finished just when its game is over, with that game's places",
       rules.all_changed_races(before, after, code => rules.has_true_stage(before, after, code)),
     )
     proved require kept_stages
+
+    kept_out = checks.keeps_rule(
+      "someone whom the host has removed isn't in that race",
+      rules.seats_nobody_removed(before, after),
+    )
+    proved require kept_out
   }
 }

@@ -86,8 +86,12 @@ test "only its host calls a race off, or changes its course or its clock" {
   }
 }
 
+// If someone else takes Bo's seat away, this lists him as removed, so that isn't what's refused.
 fn may_seat(before: State, user_id: Str, players: List<Player>) -> Bool {
-  is_allowed(before, user_id, db => _ = db.races.update("R", it => it.players = players))
+  is_allowed(before, user_id, db => edit_race(edit db, it => {
+    it.players = players
+    if user_id != "bo" and it.seat_of("bo") is none { it.removed_ids.push("bo") }
+  }))
 }
 
 test "people join by themselves, and only the host removes others" {
@@ -103,6 +107,37 @@ test "people join by themselves, and only the host removes others" {
 
   expect is_allowed(gathering(), "ann", db => db.races.remove("R"))
   expect not is_allowed(gathering(), "bo", db => db.races.remove("R"))
+}
+
+fn unseat_bo(edit db: State, removed_ids: List<Text>) {
+  edit_race(edit db, it => {
+    it.players.truncate(1)
+    it.removed_ids = removed_ids
+  })
+}
+
+test "a race remembers just whom its host has removed" {
+  rule = "a race remembers just whom its host has removed"
+  expect is_allowed(gathering(), "ann", db => unseat_bo(edit db, ["bo"]))
+  expect broken_by(gathering(), "ann", db => unseat_bo(edit db, each([], ["bo", "cy"]))) == rule
+
+  // Leaving isn't being removed, and a new race starts afresh.
+  expect broken_by(gathering(), "bo", db => unseat_bo(edit db, ["bo"])) == rule
+  inheriting = Race { ..race_of([:person("ann")]), removed_ids: ["bo"] }
+  expect broken_by(State {}, "ann", db => db.races.put("R", inheriting)) == rule
+
+  var without_bo = gathering()
+  unseat_bo(edit without_bo, ["bo"])
+  expect broken_by(without_bo, each("ann", "bo"), db => unseat_bo(edit db, [])) == rule
+}
+
+test "someone whom the host has removed isn't in that race" {
+  var before = gathering()
+  unseat_bo(edit before, ["bo"])
+  expect is_allowed(before, "cy", db => edit_race(edit db, it => it.players.push(:person("cy"))))
+  seat = each(Player.person("bo"), :left("bo"))
+  expect broken_by(before, "bo", db => edit_race(edit db, it => it.players.push(seat)))
+    == "someone whom the host has removed isn't in that race"
 }
 
 test "nobody is in a race twice" {
