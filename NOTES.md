@@ -5,8 +5,6 @@
 1. **How much may one account store?** Finished races are kept for good, with no limit. A script
    made 8,500 in two minutes, which took 16 MB of disk. There could be a daily limit, or old races
    could go.
-2. **Should a host be able to keep someone out?** Someone whom they remove can join again with the
-   code, so the only cure is to call the race off and share a new one.
 
 ## Rules that must always hold
 
@@ -14,7 +12,7 @@ Who may see and do what:
 
 - A visitor sees only the welcome page and how to play.
 - Anyone who is signed in can host a race. Anyone who has its code can see who is in it and join
-  it, until it starts.
+  it, until it starts, but someone whom its host has removed is never in that race again.
 - Only its racers can see a race once it has started, or read or write its chatter. Staff and admins
   look after accounts, and see no more of a race than anyone else.
 - Only the host can start a race, call it off, add a wild tardigrade or remove someone else, and
@@ -26,7 +24,7 @@ Who may see and do what:
   README.md gives this rule's three limits.
 - A visitor may learn that a name is in use, but nothing else about its account.
 - A race has two to six racers. Nobody is in it twice, and its line-up is fixed once it starts.
-  So are its course and its clock. Someone who has left can't come back.
+  So are its course and its clock. Someone who leaves after that can't come back.
 
 The race:
 
@@ -72,6 +70,10 @@ The race:
   only what that racer would know.
 - Someone who has left can still watch and chat, but the race isn't a win in their record. It
   counts in their head-to-heads, by where instinct finished.
+- The host is asked to confirm before removing a person, but not a wild tardigrade. The lobby then
+  tells that person so, in place of the button to join. Once the race starts, they're a stranger to
+  it like any other. A removal doesn't carry over to any other race, even this one's rematch.
+- Someone who leaves a lobby by themselves may come back, even if the host was about to remove them.
 - Nobody hosts more than 10 unfinished races at once.
 - The home screen lists all of someone's unfinished races, and their latest eight results.
 - A name that's taken is refused before any mail is sent, and again with the code, since asking for

@@ -15,6 +15,9 @@ pub fn standing_in(saved: Race, user: User) -> Standing {
   if saved.host_id == user.id { :host } else { :racer }
 }
 
+// Such a person is an outsider who can't join.
+pub fn is_removed_from(saved: Race, user: User) -> Bool { saved.removed_ids.has(user.id) }
+
 // The races that the user is in, by code.
 pub fn own_races(db: State, user: User) -> List<(Text, Race)> {
   db.races.all_with_key(it => it.racer, user.id).to_list()

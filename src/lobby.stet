@@ -115,6 +115,10 @@ fn check_is_not_host(gathering: Race, id: Str) {
 // Joining a second time changes nothing.
 fn take_seat(edit db: State, user: User, code: Str) {
   var gathering = access.race_to_join(db, user, code)
+  if access.is_removed_from(gathering, user) {
+    fail calls.forbidden("The host has removed you from this race.")
+  }
+
   if access.standing_in(gathering, user) is not :outsider { return }
   add_player(edit gathering, :person(user.id))
   db.races.put(code, gathering)
@@ -136,9 +140,11 @@ export mutation add_wild(user: User, edit db: State, code: Text) {
   db.races.put(code, gathering)
 }
 
+// A person can't come back after this. If they've just left by themselves, it changes nothing.
 export mutation remove(user: User, edit db: State, code: Text, racer_id: Text) {
   var gathering = access.race_to_arrange(db, user, code)
   check_is_not_host(gathering, racer_id)
+  if gathering.players.has(:person(racer_id)) { gathering.removed_ids.push(racer_id) }
   gathering.players.retain(player => player.id() != racer_id)
   db.races.put(code, gathering)
 }

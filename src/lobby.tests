@@ -228,3 +228,55 @@ test "the rematch button doesn't let someone back into a rematch" with test_tabs
     expect names_in(people[0], rematch) == ["ann", "cy"]
   })
 }
+
+test "a wild tardigrade is removed without a question, and can be added again" with test_tabs {
+  play(() => {
+    ann = joined("ann")
+    tab = ann.open_tab("/races/{ann.send(Server.lobby.host(:log, :brisk))}")
+    for _ in 0..2 {
+      tab.click("Add a wild one")
+      tab.click("Remove Sphagnum")
+      expect tab.texts(css(".seats strong")) == ["ann"]
+    }
+  })
+}
+
+test "someone who is removed isn't promised a seat in a full race" with test_tabs {
+  play(() => {
+    (ann, bo) = (joined("ann"), joined("bo"))
+    code = ann.send(Server.lobby.host(:log, :brisk))
+    bo.send(Server.lobby.join(code))
+    remove_seat(ann, code, 1)
+    for _ in 0..5 { ann.send(Server.lobby.add_wild(code)) }
+    expect bo.open_tab("/races/{code}").is_visible(removed)
+    expect bo.send(Server.lobby.join(code)) fails e and e.message == removed
+  })
+}
+
+test "someone who leaves before the host's removal arrives may come back" {
+  play(() => {
+    (ann, bo) = (joined("ann"), joined("bo"))
+    code = ann.send(Server.lobby.host(:log, :brisk))
+    bo.send(Server.lobby.join(code))
+    removing = Server.lobby.remove(code, ann.send(Server.races.look(code)).racers[1].id)
+    bo.send(Server.lobby.leave(code))
+    ann.send(removing)
+    bo.send(Server.lobby.join(code))
+    expect names_in(ann, code) == ["ann", "bo"]
+  })
+}
+
+test "joining again just as the host removes you doesn't keep your seat" {
+  play(() => {
+    (ann, bo) = (joined("ann"), joined("bo"))
+    code = ann.send(Server.lobby.host(:log, :brisk))
+    bo.send(Server.lobby.join(code))
+    removing = Server.lobby.remove(code, ann.send(Server.races.look(code)).racers[1].id)
+    host_turn = each(0..3)
+    _ = tasks.map_index(3, i => {
+      if i == host_turn { ann.post_call(removing) } else { bo.post_call(Server.lobby.join(code)) }
+    })
+
+    expect names_in(ann, code) == ["ann"]
+  })
+}

@@ -57,6 +57,14 @@ fn on_every_screen(name: Str, check: fn(BrowserTab)) {
     check(tab)
   }
 
+  // She's asked whether to remove him from a race of her own.
+  own = ann.send(Server.lobby.host(:pebble, :by_post))
+  bo.send(Server.lobby.join(own))
+  tab.visit("/races/{own}")
+  tab.click(css(".taken button"))
+  expect tab.is_visible("They won't be able to join this race again.")
+  check(tab)
+
   check(signed_in("admin").open_tab("/people"))
 }
 
@@ -68,7 +76,7 @@ test "any name fits on every screen" {
       expect tab.has_text(css("main"), name)
       for width in [320, 1280] {
         tab.resize(width, 740)
-        expect not tab.overflows_horizontally(css("html, main, .card"))
+        expect not tab.overflows_horizontally(css("html, main, .card, dialog"))
       }
     })
   })

@@ -16,6 +16,7 @@ pub data RaceView {
   pace: Pace,
   stage: Stage,
   standing: access.Standing,
+  is_removed: Bool,
   racers: List<Racer>,
   outlook: Outlook?,    // This is none until the race starts.
   rematch_host: Text?,  // This is a name, if a rematch is gathering.
@@ -49,6 +50,7 @@ export query look(user: User, db: State, code: Text) -> RaceView {
     pace: saved.pace,
     stage: saved.stage,
     standing: access.standing_in(saved, user),
+    is_removed: access.is_removed_from(saved, user),
     racers: racers_of(db, user, saved),
     outlook: access.own_outlook(db, user, code),
     rematch_host: access.open_rematch(db, user, code)

@@ -43,6 +43,16 @@ pub view Lobby(race: RaceView) {
 }
 
 view Seat(race: RaceView, racer: Racer) {
+  action remove() {
+    skip if running
+
+    detail = "They won't be able to join this race again."
+    if racer.kind is :wild
+        or await dialog.confirm("Remove {racer.name}?", detail, accept: "Remove", is_destructive: true) {
+      await Server.lobby.remove(race.code, racer.id)
+    }
+  }
+
   <li class="taken seat-{racer.seat}">
     <Tardigrade seat={racer.seat}/>
     <strong>{racer.name}</strong>
@@ -51,7 +61,7 @@ view Seat(race: RaceView, racer: Racer) {
       <button
         class="icon ghost small"
         aria-label="Remove {racer.name}"
-        on.click={await Server.lobby.remove(race.code, racer.id)}
+        on.click={remove()}
       >
         <Icon name={icons.x}/>
       </button>
@@ -107,7 +117,10 @@ view ForRacer(code: Str, host_name: Str) {
 }
 
 view ForOutsider(race: RaceView) {
-  if race.racers.size < max_racers {
+  if race.is_removed {
+    <h2>"You can't join"</h2>
+    <p class="muted">"The host has removed you from this race."</p>
+  } else if race.racers.size < max_racers {
     <h2>"You're invited"</h2>
     <p class="muted">"Take a seat before the host starts the weather."</p>
     <div class="row">
