@@ -234,3 +234,61 @@ test "a choice is saved once, even if the server crashes or its disk fails" {
     expect seen.today == 3 and seen.position(0) == 4 and seen.is_my_turn()
   })
 }
+
+// ## The daily limit
+
+const over_the_limit = "You've started 200 races in 24 hours. Try again later."
+
+// Starts a race that's gathering, and returns the reason if that's refused.
+fn refusal_to_start(host: TestClient, code: Str) -> Text? {
+  host.send(Server.turns.start(code, line_up(host, code))) catch refusal { return refusal.message }
+  none
+}
+
+fn lobby_with_a_wild_one(host: TestClient) -> Text {
+  code = host.send(Server.lobby.host(:pebble, :by_post))
+  host.send(Server.lobby.add_wild(code))
+  code
+}
+
+// Starts and finishes this many races, each a rematch of the one before.
+fn play_alone(host: TestClient, count: Int) {
+  var code = lobby_with_a_wild_one(host)
+  for number in 0..count {
+    if number > 0 { code = host.send(Server.lobby.rematch(code)) }
+    expect refusal_to_start(host, code) is none
+    host.send(Server.turns.give_up(code))
+  }
+}
+
+test "a host starts at most 200 races in any 24 hours" {
+  set_time_limit(2m)
+  play(() => {
+    (ann, bo) = (joined("ann"), joined("bo"))
+    play_alone(ann, 1)
+    nine = ann.send(Server.races.time())
+    wait(1h)
+    play_alone(ann, 199)
+
+    (code, next) = (lobby_with_a_wild_one(ann), lobby_with_a_wild_one(ann))
+    lobby_before = ann.send(Server.races.look(code))
+    expect refusal_to_start(ann, code) == over_the_limit
+    kill()
+    start([])
+    expect refusal_to_start(ann, code) == over_the_limit
+    expect ann.send(Server.races.look(code)) == lobby_before
+    play_to_the_finish(bo, ann, started([copy bo, copy ann]))
+
+    wait_until(ann, nine + 23h + 59m)
+    expect refusal_to_start(ann, code) == over_the_limit
+    wait_until(ann, nine + 24h)
+    expect refusal_to_start(ann, code) is none
+    expect refusal_to_start(ann, next) == over_the_limit
+    wait_until(ann, nine + 24h + 59m)
+    expect refusal_to_start(ann, next) == over_the_limit
+    wait_until(ann, nine + 25h + 1s)
+    expect refusal_to_start(ann, next) is none
+  })
+}
+
+fn wait_until(client: TestClient, time: Moment) { wait(time - client.send(Server.races.time())) }
