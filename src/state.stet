@@ -49,6 +49,9 @@ pub type State {
   // A race gets its game when it starts. The race's code is the row's key and its owner.
   pub games: store.Table<Text, Private<Game>> = store.Table(),
   pub remarks: store.Table<(Text, Int), Remark> = store.Table(),  // by race and number
+  // When each host's latest races started, by host and code. Their next start clears out those that
+  // are 24 hours old.
+  pub starts: store.Table<(Text, Text), Moment> = store.Table(),
 }
 
 pub State is store.Tables
@@ -75,7 +78,7 @@ pub State is saved_state.Stored {
   // nothing is saved. state.tests breaks each of them on purpose.
   fn rules(before: State, after: State, edit tx: saved_state.Tx) {
     // A new table won't compile until it's listed here.
-    State { names, races: _, games: _, remarks: _ } = after
+    State { names, races: _, games: _, remarks: _, starts: _ } = after
 
     only_own_name = names.all_changes(before.names, (member_id, _, _) => member_id == tx.user_id)
     tx.guard_rule(
@@ -128,6 +131,16 @@ pub State is saved_state.Stored {
       ),
     )
     proved require kept_starts
+
+    kept_limits = tx.keeps_rule(
+      "nobody starts more than 200 races in 24 hours",
+      rules.all_changed_games(
+        before,
+        after,
+        code => rules.is_start_counted(before, after, code, tx.user_id, tx.now),
+      ) and rules.limits_starts(before, after, tx.now),
+    )
+    proved require kept_limits
 
     kept_courses = tx.keeps_rule(
       "a game has its race's course and racers",

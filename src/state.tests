@@ -148,7 +148,12 @@ test "nobody is in a race twice" {
 
 const forecast = "w.w.w..w.w.w..w.w.w.."
 
-fn put_game(edit db: State, take played: Game) { db.games.put("R", Private("R", played)) }
+// A new game counts as one of Ann's starts.
+fn put_game(edit db: State, take played: Game) {
+  if not db.games.has("R") { db.starts.put(("ann", "R"), Moment.epoch()) }
+  db.games.put("R", Private("R", played))
+}
+
 fn set_stage(edit db: State, stage: Stage) { _ = db.races.update("R", it => it.stage = stage) }
 
 fn game_after(choices: [(Int, Choice)], weather: Str = forecast) -> Game {
@@ -189,6 +194,55 @@ test "only its host starts a race" {
   expect is_allowed(gathering(), "ann", db => play_on(edit db, game_after([])))
   expect broken_by(gathering(), "bo", db => play_on(edit db, game_after([])))
     == "only its host starts a race"
+}
+
+const limit_rule = "nobody starts more than 200 races in 24 hours"
+
+// Ann is about to start a race, and someone has started this many others.
+fn after_starts(host_id: Str, count: Int, age: Duration) -> State {
+  var sample = gathering()
+  for number in 0..count {
+    sample.starts.insert((host_id, "{number}"), Moment.epoch() - age)
+  }
+
+  sample
+}
+
+test "nobody starts more than 200 races in 24 hours" {
+  for (host_id, count, broken) in [
+    ("ann", 199, none),
+    ("ann", 200, some(limit_rule)),
+    ("anna", 200, none),
+  ] {
+    expect broken_by(
+      after_starts(host_id, count, 1h),
+      "ann",
+      db => play_on(edit db, game_after([])),
+    ) == broken
+  }
+}
+
+test "each start is counted, at its true time, and nothing else is" {
+  for (key, time) in [(("ann", "R"), Moment.epoch() - 1ms), (("bo", "R"), Moment.epoch())] {
+    miscounted = broken_by(gathering(), "ann", db => {
+      play_on(edit db, game_after([]))
+      db.starts.remove(("ann", "R"))
+      db.starts.put(key, time)
+    })
+
+    expect miscounted == limit_rule
+  }
+
+  expect broken_by(gathering(), "ann", db => db.starts.put(("ann", "R"), Moment.epoch()))
+    == limit_rule
+}
+
+test "a start counts until it's 24 hours old" {
+  (old_enough, too_new) = (after_starts("ann", 1, 24h), after_starts("ann", 1, 24h - 1ms))
+  key: (Text, Text) = ("ann", "0")
+  expect is_allowed(old_enough, "ann", db => db.starts.remove(key))
+  expect broken_by(too_new, "ann", db => db.starts.remove(key)) == limit_rule
+  expect broken_by(too_new, "ann", db => db.starts.put(key, Moment.epoch() - 24h)) == limit_rule
 }
 
 test "a game has its race's course and racers" {
