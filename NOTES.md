@@ -2,9 +2,7 @@
 
 ## Open questions about the spec
 
-1. **How much may one account store?** Finished races are kept for good, with no limit. A script
-   made 8,500 in two minutes, which took 16 MB of disk. There could be a daily limit, or old races
-   could go.
+None.
 
 ## Rules that must always hold
 
@@ -17,6 +15,7 @@ Who may see and do what:
   look after accounts, and see no more of a race than anyone else.
 - Only the host can start a race, call it off, add a wild tardigrade or remove someone else, and
   only before it starts.
+- Nobody starts more than 200 races in any 24 hours, rematches included.
 - Nobody is put in a race by someone else, and nobody says anything from someone else's account.
 - Nobody can join, or be invited, under a name that's alike to another account's, even an invited or
   disabled one's, or to "You", "Admin" or a wild tardigrade's. Two names are alike if they're the
@@ -75,6 +74,9 @@ The race:
   it like any other. A removal doesn't carry over to any other race, even this one's rematch.
 - Someone who leaves a lobby by themselves may come back, even if the host was about to remove them.
 - Nobody hosts more than 10 unfinished races at once.
+- A start stops counting toward the 200 when it's 24 hours old, and those from before there was a
+  limit don't count. A start that's refused leaves its lobby as it was, and its host can still open
+  races, and join and play other people's. Finished races are kept for good.
 - The home screen lists all of someone's unfinished races, and their latest eight results.
 - A name that's taken is refused before any mail is sent, and again with the code, since asking for
   a code doesn't reserve it. The code can then be used with another name.

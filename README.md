@@ -25,6 +25,7 @@ For every mutation and job, including any that's added later:
 - **A race is marked finished just when its game is over, with that game's places.** A new release also tests this on the rows that it starts with.
 - **Only instinct chooses for someone else.** A game is never saved waiting for a wild racer or someone who has left. For anyone else, instinct can make just one choice, once their time has run out. Each day gets a full clock, which nobody can move.
 - **Only its host starts a race or calls it off.** It starts with two to six racers, on the course that it names. People join by themselves, only the host removes others, and nobody is in a race twice. The code that adds a seat checks that last rule on every call, and the proof rests on that.
+- **Nobody starts more than 200 races in 24 hours,** by the server's clock. That a start is accepted below that limit is only tested.
 - **Someone whom the host has removed is never in that race again.** A race lists just those people as removed, so not someone who left by themselves, or was removed from another race.
 - **Once a race has started, all that can happen to a seat is that its own racer leaves,** and they can't come back.
 - **Nobody is given a name that's alike to another account's,** or to "You", "Admin" or one of the five wild tardigrades', or that shows as nothing. "Accounts" below has the limits. Which names count as alike, or as nothing, is only tested, and so is that every account keeps a saved name.

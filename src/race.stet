@@ -32,7 +32,7 @@ pub data Race {
   opened_at: Moment,
   players: List<Player>,
   stage: Stage = :gathering,
-  rematch_of: Text? = none,  // an earlier race's code
+  rematch_of: Text? = none,      // an earlier race's code
   removed_ids: List<Text> = [],  // the people whom the host has removed
 } where players.size <= max_racers
 

@@ -159,15 +159,22 @@ pub fn is_started_by_host(before: State, after: State, code: Str, user_id: Str) 
   before.games.has(code) or after.races.get(code)?.host_id == user_id
 }
 
-pub fn is_start_counted(before: State, after: State, code: Str, user_id: Str, time: Moment) -> Bool {
+pub fn is_start_counted(
+  before: State,
+  after: State,
+  code: Str,
+  user_id: Str,
+  time: Moment,
+) -> Bool {
   before.games.has(code) or after.starts.get((user_id, code)) == time
 }
 
 // Only a real start is counted, it stays for 24 hours, and a host never has more than 200.
 pub fn limits_starts(before: State, after: State, time: Moment) -> Bool {
   after.starts.all_changes(before.starts, ((host_id, code), was, now) => {
-    if was is some(started_at) { return now is none and time >= started_at + 24h }
-    after.games.has(code) and not before.games.has(code) and after.starts.count_under(host_id) <= 200
+    if was is some(started_at) and time < started_at + 24h { return false }
+    is_new_game = after.games.has(code) and not before.games.has(code)
+    now is none or (is_new_game and after.starts.count_under(host_id) <= 200)
   })
 }
 

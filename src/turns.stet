@@ -2,6 +2,7 @@
 import calls { Seen }
 import server/backend { After, Tx, User }
 import server/private_rows { Private }
+import server/store
 import ../share/courses { min_racers }
 import ../share/moves { Choice }
 import ./access { Place }
@@ -11,6 +12,8 @@ import ./race { Race, Stage }
 import ./rules
 import ./season { Lot }
 import ./state { State }
+
+const max_daily_starts = 200
 
 // `line_up` has the ids of the racers that the host was looking at.
 export mutation start(_user: User, code: Text, line_up: Seen<List<Text>>) -> After<Start, ()> {
@@ -33,6 +36,7 @@ Start is backend.Change {
     }
 
     if db.games.has(@code) { panic("a race that's gathering has no game") }
+    count_start(edit db.starts, user.id, @code, tx.now)
     days = season.deal(@lots, gathered.course, racer_count)
     play_on(
       edit db,
@@ -44,6 +48,37 @@ Start is backend.Change {
       none,
     )
   }
+}
+
+// A race that has started is kept for good, so this limits how fast one account can fill the disk.
+fn count_start(
+  edit starts: store.Table<(Text, Text), Moment>,
+  host_id: Str,
+  code: Str,
+  now: Moment,
+) {
+  claim if succeeds {
+    starts.row((host_id, code)) == now and starts.count_under(host_id) <= 200
+  }
+
+  // Nothing else is added, and only what's 24 hours old goes.
+  claim every key: (Text, Text) {
+    if (old starts).row(key) is some(started_at) and now < started_at + 24h {
+      starts.row(key) == started_at
+    } else {
+      key == (host_id, code) or starts.row(key) is none or starts.row(key) == (old starts).row(key)
+    }
+  }
+
+  for key in starts.all().under(host_id).keys() {
+    if starts.get(key) is some(started_at) and now >= started_at + 24h { starts.remove(key) }
+  }
+
+  if starts.count_under(host_id) >= max_daily_starts {
+    fail calls.invalid("You've started {max_daily_starts} races in 24 hours. Try again later.")
+  }
+
+  starts.insert((host_id, code), now)
 }
 
 // `day` is the one that the racer was looking at, so a late call can't choose for a later day.
@@ -132,6 +167,7 @@ fn play_on(
   proved require is_ready_to_play_on(db, user_id, now, code, saved, played, clock_day)
   claim db.races.differs_only_at(old db.races, code)
     and db.games.differs_only_at(old db.games, code)
+  claim identical(db.starts, old db.starts)
   claim db.races.row(code) is some(row)
     and row.stage is not :gathering
     and identical(row, Race { ..old saved, stage: row.stage })
@@ -142,7 +178,8 @@ fn play_on(
   claim rules.has_fair_clock(old db, db, code, now)
   claim rules.has_true_stage(old db, db, code)
 
-  // It saves what people chose.
+  // It saves the game that it was given, with what people chose.
+  claim rules.game_in(db, code) is some(later) and later.follows(old played)
   claim rules.game_in(db, code) is some(later) and every seat, player in (old saved).players {
     player is not :person(_) or later.diary(seat) == (old played).diary(seat)
   }

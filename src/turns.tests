@@ -292,3 +292,25 @@ test "a host starts at most 200 races in any 24 hours" {
 }
 
 fn wait_until(client: TestClient, time: Moment) { wait(time - client.send(Server.races.time())) }
+
+test "a start stops counting at the moment that it's 24 hours old" {
+  var db = State {}
+  for number in 0..200 {
+    count_start(edit db.starts, "ann", "{number}", Moment.epoch())
+  }
+
+  expect count_start(edit db.starts, "ann", "R", Moment.epoch() + 24h - 1ms) fails _
+  count_start(edit db.starts, "ann", "R", Moment.epoch() + 24h)
+  expect db.starts.size() == 1
+}
+
+test "of three starts that are sent at once with one left, one is made" {
+  set_time_limit(2m)
+  play(() => {
+    ann = joined("ann")
+    play_alone(ann, 199)
+    codes = List.filled_by(3, _ => lobby_with_a_wild_one(ann))
+    refusals = tasks.map_index(3, i => refusal_to_start(ann, codes[i]))
+    expect refusals.count(it => it is none) == 1 and refusals.count(it => it == over_the_limit) == 2
+  })
+}

@@ -48,7 +48,12 @@ view Seat(race: RaceView, racer: Racer) {
 
     detail = "They won't be able to join this race again."
     if racer.kind is :wild
-        or await dialog.confirm("Remove {racer.name}?", detail, accept: "Remove", is_destructive: true) {
+        or await dialog.confirm(
+          "Remove {racer.name}?",
+          detail,
+          accept: "Remove",
+          is_destructive: true,
+        ) {
       await Server.lobby.remove(race.code, racer.id)
     }
   }
@@ -58,11 +63,7 @@ view Seat(race: RaceView, racer: Racer) {
     <strong>{racer.name}</strong>
     <small>{caption(racer)}</small>
     if race.standing is :host and not racer.is_host {
-      <button
-        class="icon ghost small"
-        aria-label="Remove {racer.name}"
-        on.click={remove()}
-      >
+      <button class="icon ghost small" aria-label="Remove {racer.name}" on.click={remove()}>
         <Icon name={icons.x}/>
       </button>
     }
