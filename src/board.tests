@@ -301,3 +301,16 @@ test "the countdown recovers if the two clocks move apart during a day" {
     expect timer(tab) == ["22 h 59 min"]
   })
 }
+
+// ## How each racer ended
+
+test "the winner is awake at the end, and a rival who is well short is asleep at the end" {
+  play(() => {
+    (ann, bo) = (joined("ann"), joined("bo"))
+    code = started([ann, bo])
+    play_to_the_finish(ann, bo, code)
+    tab = bo.open_tab("/races/{code}")
+    expect tab.is_visible("Finished on day 10") and scores(tab) == ["16", "9"]
+    expect statuses(tab) == ["Awake at the end", "Asleep at the end"]
+  })
+}
