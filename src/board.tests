@@ -314,3 +314,21 @@ test "the winner is awake at the end, and a rival who is well short is asleep at
     expect statuses(tab) == ["Awake at the end", "Asleep at the end"]
   })
 }
+
+test "however a race ends, each racer is said to be just awake or asleep on its last day" {
+  play(() => {
+    ann = joined("ann")
+    code = started([ann], wild_count: each(1, 5))
+    choice = each(Choice.walk, :sleep(2), :sleep(4))
+    while outlook_of(ann, code).is_my_turn() {
+      fits = outlook_of(ann, code).has_time_for(choice)
+      choose_today(ann, code, if fits { choice } else { :walk })
+    }
+
+    labels = statuses(ann.open_tab("/races/{code}"))
+    for seat, lane in outlook_of(ann, code).lanes {
+      state = if lane.deeds.last() == :sleep { "Asleep" } else { "Awake" }
+      expect labels[seat] == "{state} at the end"
+    }
+  })
+}
