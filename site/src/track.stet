@@ -74,7 +74,7 @@ fn status(seen: Outlook, seat: Int) -> Text {
   lane = seen.lanes[seat]
   slept = days_slept(lane.deeds)
   if seen.is_over {
-    return if slept > 0 { "Slept through the finish" } else { "Awake at the finish" }
+    return if slept > 0 { "Asleep at the end" } else { "Awake at the end" }
   }
 
   if seat == seen.seat and seen.plan.last() != :walk and seen.settling_day() is some(day) {
