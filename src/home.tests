@@ -1,4 +1,4 @@
-import test_tabs { css }
+import test_tabs { BrowserTab, css }
 import server/scenarios { becomes_true, wait }
 import ./account { joined }
 import ./lobby
@@ -67,5 +67,27 @@ test "a hidden tab's title says when it's your move" with test_tabs {
     expect tab.title() == "Wake Me When It Rains"
     choose_today(bo, code, :walk)
     expect becomes_true(12s, () => tab.title().starts_with("Your move!"))
+  })
+}
+
+// ## The record's columns
+
+// The gaps between the right edges of the three columns of numbers, where their figures are.
+fn gaps_between_numbers(tab: BrowserTab) -> List<F64> {
+  edges = ["Races", "Ahead", "Behind"].map(label => {
+    heading = tab.bounding_box(css("th", text: label))
+    heading.x + heading.width
+  })
+
+  [edges[1] - edges[0], edges[2] - edges[1]]
+}
+
+test "on a wide screen, Behind is beside Races and Ahead" with test_tabs {
+  play(() => {
+    (ann, bo) = (joined("ann"), joined("bo"))
+    play_to_the_finish(ann, bo, started([ann, bo]))
+    tab = ann.open_tab("/")
+    tab.resize(1280, 800)
+    expect gaps_between_numbers(tab)[1] <= 80.0
   })
 }
