@@ -91,3 +91,23 @@ test "on a wide screen, Behind is beside Races and Ahead" with test_tabs {
     expect gaps_between_numbers(tab)[1] <= 80.0
   })
 }
+
+test "the three numbers stay together, and a name has room, whatever the screen and the name"
+    with test_tabs {
+  set_time_limit(2m)
+  name = each("bo", "W".repeat(100))
+  play(() => {
+    (ann, bo) = (joined("ann"), joined("bo", called: name))
+    play_to_the_finish(ann, bo, started([ann, bo]))
+    tab = ann.open_tab("/")
+    for width in [320, 375, 390, 700, 950, 1000, 1920] {
+      tab.resize(width, 800)
+      expect gaps_between_numbers(tab).all(gap => 48.0 <= gap <= 80.0)
+      expect tab.bounding_box(css("th", text: "Rival")).width >= 80.0
+
+      // The narrowest phones scroll the table sideways.
+      (last, table) = (tab.bounding_box(css("th", text: "Behind")), tab.bounding_box(css(".stats")))
+      expect width < 375 or last.x + last.width <= table.x + table.width + 1.0
+    }
+  })
+}
