@@ -3,11 +3,12 @@ import extra/data_table
 import ../../src/home { Record }
 
 pub view RecordView(record: Record) {
+  // The name has no width, so it takes the spare room. Otherwise the last column would.
   live columns = [
-    data_table.column("name", "Rival", sortable: false, width: 100),
-    data_table.column("races", "Races", sortable: false, width: 72, numeric: true),
-    data_table.column("ahead", "Ahead", sortable: false, width: 72, numeric: true),
-    data_table.column("behind", "Behind", sortable: false, width: 72, numeric: true),
+    data_table.column("name", "Rival", sortable: false),
+    data_table.column("races", "Races", sortable: false, width: 65, numeric: true),
+    data_table.column("ahead", "Ahead", sortable: false, width: 65, numeric: true),
+    data_table.column("behind", "Behind", sortable: false, width: 65, numeric: true),
   ]
   live table = data_table.table(record.rivals, rival => rival.id, @columns, is_paged: false)
 
