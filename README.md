@@ -2,10 +2,10 @@
 
 A race through moss, for two to six tardigrades. The host starts a hidden season of wet and dry days, and each racer glimpses a different few of them. Whenever you're awake, you walk one step or secretly commit to a sleep of one to four days. Wake in the rain, and you surge twice the days that you slept. Wake or walk on a dry day, and you slip back one.
 
-Friends join by a link or a code, and play together or over several days. There's an almanac of what you know and the odds that follow from it, chatter to bluff in, replays, rematches and a head-to-head record. Wild tardigrades fill the empty seats, so you can try it alone. NOTES.md has all the rules, and the questions that the brief left open.
+Friends join by a link or a code, and play together or over several days. There's an almanac of what you know and the odds that follow from it, chatter to bluff in, replays, rematches and a head-to-head record. Wild tardigrades fill the empty seats, so you can try it alone. NOTES.md has all the rules.
 
     stet run --watch    # serves it at http://127.0.0.1:8081
-    stet test           # needs Node 22.15 or later, and Chromium
+    stet test           # needs Node 22.15 or later and Chromium, and Python 3 for --scripts
     stet prove
 
 It starts with no settings and no data. Create an account, and `stet run` prints the code that would be mailed to you. A built server also starts without settings, but nobody can join it until SMTP is set, as below, or to `log` to print the mail.
@@ -41,13 +41,13 @@ Those proofs compare one call at a time, and say nothing of how long it takes. T
 
 One rule is only checked on every change, which isn't saved if it breaks it: only staff can set someone else's name.
 
-Everything else is only tested. That includes the fairness of the deal, the odds, how well instinct plays, that the clock's job runs and moves the race on, that a late choice is refused, that requests other than a choice are accepted, that a reply passes on the outlook and the result, the record, whose name is shown beside what, what strangers are refused and who can read chatter, and all that the page shows.
+Everything else is only tested. That includes the fairness of the deal, the odds, how well instinct plays, that the clock's job runs and moves the race on, that a late choice is refused, that requests other than a choice are accepted, that a reply passes on the outlook and the result, the record, whose name is shown beside what, that a name which is taken gets no mail and gives nothing else away, what strangers are refused and who can read chatter, and all that the page shows.
 
 ## Reading the code
-- share/ has what both sides use: how a tardigrade moves, the courses, what one racer knows, and the odds.
+- share/ has what both sides use: how a tardigrade moves, the courses, what one racer knows, the odds, and which names are alike.
 - src/game.stet is the game, and is the place to start. src/state.stet has what's saved and its rules, src/access.stet says who may see and do what, and src/privacy.stet proves that replies keep the secrets. lobby, turns, races, chatter and home.stet export what the page calls.
 - site/src/ is the page. A race's screen is board.stet.
-- The .tests files are the tests. Their scenes are played in the weather of src/known_luck.tests.
+- The .tests files are the tests. Their scenes are played in the weather of src/known_luck.tests. test/older_data.py starts the built server on data that an earlier build saved.
 
 The page uses Stet's look, icons, avatar, dialog, toasts, relative_time and data_table. The almanac is a calendar and the result is a short ranked list, with no columns to head or sort, so neither is a data_table. The clock counts seconds down to a deadline, which relative_time's words don't.
 
