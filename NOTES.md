@@ -14,8 +14,9 @@ Who may see and do what:
 - Only its racers can see a race once it has started, or read or write its chatter. Staff and admins
   look after accounts, and see no more of a race than anyone else.
 - Only the host can start a race, call it off, add a wild tardigrade or remove someone else, and
-  only before it starts.
-- Nobody starts more than 200 races in any 24 hours, rematches included.
+  only before it starts. A cup's later races follow from that one start.
+- Nobody starts more than 200 races in any 24 hours, rematches included. A cup counts as all 3 or 5
+  of its races at the moment that it starts, even if it ends early.
 - Nobody is put in a race by someone else, and nobody says anything from someone else's account.
 - Nobody can join, or be invited, under a name that's alike to another account's, even an invited or
   disabled one's, or to "You", "Admin" or a wild tardigrade's. Two names are alike if they're the
@@ -27,7 +28,7 @@ Who may see and do what:
 
 The race:
 
-- The weather is settled when the host starts the race, and never changes.
+- The weather is settled when the host starts the race or its cup, and never changes.
 - Until the race is over, nobody, even the host, is told a coming day's weather unless it's one of
   their own glimpses. No two racers glimpse the same day.
 - Whenever I'm awake, I walk or I sleep for one to four days. While I'm asleep, I can't choose.
@@ -43,6 +44,15 @@ The race:
 - Each day's clock gives the full time, and nobody can move its deadline.
 - A race is finished just when its game is over, and its places are that game's.
 - Once a race is over, its story and its result never change.
+
+A cup, each of whose races has all the rules above:
+
+- The standings are exactly what the cup's finished races give, each counted once.
+- A cup's races run one at a time, with the same racers, seats, course and clock, and none starts
+  after it has ended.
+- No break ends before everyone still racing is ready or its time is up.
+- A break never waits for a wild tardigrade, or for someone who has left.
+- Ready is final, and counts only for the break that it was pressed in.
 
 ## Other rules that a racer would notice
 
@@ -61,7 +71,7 @@ The race:
   days. The length of a sleep that never ended isn't shown, though someone who knew instinct's
   method could work out one of instinct's from those glimpses.
 - A sleep has to end within the season.
-- A choice that was made for a day that has since passed is refused.
+- A choice that was made for a day that has since passed, or for a cup's earlier race, is refused.
 - Each day on which a person has a choice has a clock, of 1 minute, 10 minutes or 24 hours. When it
   runs out, instinct chooses for whoever hasn't. The countdown goes by the server's time, even on a
   device whose clock is wrong.
@@ -73,7 +83,7 @@ The race:
   tells that person so, in place of the button to join. Once the race starts, they're a stranger to
   it like any other. A removal doesn't carry over to any other race, even this one's rematch.
 - Someone who leaves a lobby by themselves may come back, even if the host was about to remove them.
-- Nobody hosts more than 10 unfinished races at once.
+- Nobody hosts more than 10 unfinished races at once. An unfinished cup is one, also in a break.
 - A start stops counting toward the 200 when it's 24 hours old, and those from before there was a
   limit don't count. A start that's refused leaves its lobby as it was, and its host can still open
   races, and join and play other people's. Finished races are kept for good.
@@ -85,7 +95,30 @@ The race:
 - A name that has only spaces and invisible characters is refused as an empty one is.
 - A name is shown to others without any control characters or direction marks that it has.
 - A race keeps its latest 100 remarks, of up to 200 characters each.
-- Any racer can ask for a rematch, and hosts it. It has the same course, clock and wild tardigrades,
-  and the others choose whether to join.
+- Any racer can ask for a rematch, and hosts it. It has the same course, clock, number of races and
+  wild tardigrades, and the others choose whether to join. A cup has none until it's over.
 - A rematch keeps no seats for the first race's racers. If its host fills it, whoever is left out is
   told that it's full. They can host a race from their home screen, but that isn't a rematch.
+
+Cups:
+
+- A host chooses one race, a cup of 3 or a cup of 5. The lobby shows which, and joining is joining
+  all of its races. Each begins at step 0, with its own weather and glimpses.
+- A finished race gives a racer, wild or not, 2 points for each rival that they placed ahead of, and
+  1 for each that they were level with.
+- Standings go by points, and then by the total of each race's final steps, counting those past the
+  finish. Racers who are level on both share a place.
+- A cup ends after its last race, or sooner once the leader is ahead of every rival by more points
+  than one racer could score in the races left. Everyone who is first wins it.
+- After any other race there's a break. The next race starts once everyone is ready, or when the
+  break has lasted the time for one choice. A Ready for a break that's over is refused.
+- Leaving, in a race or a break, is leaving the whole cup, even for the host. Instinct plays on and
+  scores. Races won before leaving stay wins in the record, but later ones and the cup aren't,
+  though the screen still announces whoever is first. If everyone has left, the rest is played at
+  once.
+- A cup's link leads to its latest race, and it has one chatter. Its racers can look back at its
+  earlier races. Every open screen moves on when the next race starts, even one that's looking back.
+- A cup that doesn't fit in its host's 200 starts is refused. Its later races never are.
+- A cup is one row on the home screen, and one of the eight results. A break that's waiting for
+  someone sorts with their moves, and the tab's title says "Your move!".
+- The record counts each of a cup's races as soon as that race is finished, and the cup when it ends.
