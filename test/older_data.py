@@ -1,10 +1,16 @@
 #!/usr/bin/env python3
-"""Starts the built server on data that was saved before names had to differ.
+"""Starts the built server on data that earlier builds saved.
 
-The build of commit d8b4a66 wrote data/two_sams.tar.gz. Every address in it is at example.com, with
-the password "a-password". sam1 and sam2 are both named Sam, and are in a race that's running.
-`invited` is a third Sam, who hasn't accepted. `lichen` is named Lichen, and `blank` is named U+200F.
+Every address in it is at example.com, with the password "a-password".
+
+The build of commit d8b4a66 wrote data/two_sams.tar.gz, before names had to differ. sam1 and sam2 are
+both named Sam, and are in a race that's running. `invited` is a third Sam, who hasn't accepted.
+`lichen` is named Lichen, and `blank` is named U+200F.
+
+The build of commit 9bb2609 wrote data/before_cups.tar.gz. ann and bo are in her lobby, in a race
+that's running, and in a finished one that she won.
 """
+import contextlib
 import json
 import os
 import subprocess
@@ -61,37 +67,67 @@ def check_names():
     admin.call("people/invite", name="Sam", email="invited@example.com", role="member")
 
 
-def play_to_the_end():
+def play_to_the_end(racers, code):
+    # The saved deadline may have passed, in which case instinct makes the first day's last choice.
+    give_up_at = time.monotonic() + 30
+    while "finished" not in racers[0].call("races/look", code=code)["stage"]:
+        assert time.monotonic() < give_up_at, "the race is stuck"
+        for racer in racers:
+            seen = racer.call("races/look", code=code)["outlook"]
+            if not seen["is_over"] and not seen["plan"]:
+                refusal = racer.refusal("turns/choose", code=code, day=seen["today"], choice="walk")
+                assert refusal is None or seen["today"] == 0, refusal
+
+
+def check_the_sams_race():
     sams = [Client("sam1"), Client("sam2")]
     [race] = sams[0].call("home/list")
     assert [racer["name"] for racer in race["racers"]] == ["Sam", "Sam"]
     assert "finished" not in race["progress"]
 
-    # The saved deadline may have passed, in which case instinct first chooses for sam2.
-    give_up_at = time.monotonic() + 30
-    while "finished" not in sams[0].call("races/look", code=race["code"])["stage"]:
-        assert time.monotonic() < give_up_at, "the race is stuck"
-        for sam in sams:
-            seen = sam.call("races/look", code=race["code"])["outlook"]
-            if not seen["is_over"] and not seen["plan"]:
-                refusal = sam.refusal(
-                    "turns/choose", code=race["code"], day=seen["today"], choice="walk"
-                )
-                assert refusal is None or seen["today"] == 0, refusal
-
+    play_to_the_end(sams, race["code"])
     for sam in sams:
         assert sam.call("home/record")["races"] == 1
 
 
-with tarfile.open(os.path.join(os.path.dirname(__file__), "data", "two_sams.tar.gz")) as archive:
-    archive.extractall()
+def check_single_races():
+    ann, bo = Client("ann"), Client("bo")
+    for racer, wins in [(ann, 1), (bo, 0)]:
+        record = racer.call("home/record")
+        [rival] = record.pop("rivals")
+        assert record == {"races": 1, "wins": wins}
+        assert (rival["races"], rival["ahead"], rival["behind"]) == (1, wins, 1 - wins)
 
-settings = {**os.environ, "DATA": "data", "DATA_THERE": "1", "SMTP": "log"}
-server = subprocess.Popen([os.environ["PROGRAM"]], env=settings)
-try:
-    wait_until_ready(server)
+    codes = ["TFN4A56M", "55VJMB5P", "BZ38M8Y9"]
+    lobby, running, finished = [ann.call("races/look", code=code) for code in codes]
+    assert lobby["stage"] == "gathering" and "running" in running["stage"]
+    assert finished["stage"]["finished"][1] == [1, 2] and finished["outlook"]["today"] == 21
+
+    ann.call("turns/start", code=lobby["code"], line_up=[it["id"] for it in lobby["racers"]])
+    for race in [lobby, running]:
+        play_to_the_end([ann, bo], race["code"])
+
+    assert ann.call("home/record")["races"] == 3
+
+
+@contextlib.contextmanager
+def serving(archive_name):
+    with tarfile.open(os.path.join(os.path.dirname(__file__), "data", archive_name)) as archive:
+        archive.extractall(archive_name)
+
+    settings = {**os.environ, "DATA": f"{archive_name}/data", "DATA_THERE": "1", "SMTP": "log"}
+    server = subprocess.Popen([os.environ["PROGRAM"]], env=settings)
+    try:
+        wait_until_ready(server)
+        yield
+    finally:
+        server.terminate()
+        server.wait()
+
+
+with serving("two_sams.tar.gz"):
     check_names()
-    play_to_the_end()
-finally:
-    server.terminate()
-    server.wait()
+    check_the_sams_race()
+
+with serving("before_cups.tar.gz"):
+    check_single_races()
