@@ -75,7 +75,7 @@ pub fn place_in(db: State, user: User, code: Str) -> Place? {
 
   saved = try db.races.get(code)
   seat = try saved.seat_of(user.id)
-  stored = try db.games.get(code)
+  stored = try db.games.get((code, saved.round()))
   Place { race: saved, seat, game: try stored.read(private_rows.read_as(code)) }
 }
 
@@ -100,7 +100,7 @@ pub fn overdue_game(db: State, code: Str, now: Moment) -> (Race, Game)? {
 
   saved = try db.races.get(code)
   if not saved.is_overdue(now) { return none }
-  stored = try db.games.get(code)
+  stored = try db.games.get((code, saved.round()))
   (saved, try stored.read(private_rows.read_as(code)))
 }
 

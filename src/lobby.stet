@@ -2,7 +2,7 @@
 import calls { CallError }
 import clock
 import server/backend { After, Tx, User }
-import ../share/courses { Course, Pace, max_racers }
+import ../share/courses { Course, Format, Pace, max_racers }
 import ../share/race_code
 import ./access
 import ./race { Player, Race, wild_names }
@@ -21,11 +21,16 @@ fn new_code() -> Text {
 }
 
 // Opens a race that has only its host in it, and returns its code.
-export mutation host(_user: User, course: Course, pace: Pace) -> After<Opening, Text> {
-  After(Opening { code: new_code(), course, pace })
+export mutation host(
+  _user: User,
+  course: Course,
+  pace: Pace,
+  format: Format = :one_race,
+) -> After<Opening, Text> {
+  After(Opening { code: new_code(), course, pace, format })
 }
 
-data Opening { code: Text, course: Course, pace: Pace }
+data Opening { code: Text, course: Course, pace: Pace, format: Format }
 
 Opening is backend.Change {
   fn save(self, user: User, edit db: State, edit tx: Tx) -> Text {
@@ -33,6 +38,7 @@ Opening is backend.Change {
       host_id: tx.user_id,
       course: @course,
       pace: @pace,
+      format: @format,
       opened_at: tx.now,
       players: [:person(tx.user_id)],
     })
@@ -74,10 +80,12 @@ Rematch is backend.Change {
       host_id: tx.user_id,
       course: earlier.course,
       pace: earlier.pace,
+      format: earlier.format,
       opened_at: tx.now,
       players: [:person(tx.user_id)],
       rematch_of: @old_code,
       removed_ids: [],  // A removal doesn't carry over.
+      results: [],
     }
 
     for player in earlier.players {

@@ -13,8 +13,8 @@ import ./races
 import ./state { State }
 import ./turns
 
-// Two games that one race might have.
-pub data Twins { code: Text, one: Game, other: Game }
+// Two games that one round of a race might have.
+pub data Twins { code: Text, round: Int, one: Game, other: Game }
 
 // Whether this user mustn't be able to tell the twins apart. That's true of any two games, unless
 // they're in that race. This doesn't call `seat_of`, so a slip there can't change the rule too.
@@ -117,8 +117,8 @@ fn worlds(db: State, user: User, twins: Twins) -> (State, State) {
   }
 
   var first = copy db, second = copy db
-  first.games.put(twins.code, Private(twins.code, twins.one))
-  second.games.put(twins.code, Private(twins.code, twins.other))
+  first.games.put((twins.code, twins.round), Private(twins.code, twins.one))
+  second.games.put((twins.code, twins.round), Private(twins.code, twins.other))
   if db.races.get(twins.code)?.seat_of(user.id) is some(seat) {
     proof game.keeps_secrets(twins.one, twins.other, seat)
   }

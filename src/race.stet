@@ -1,6 +1,10 @@
 // A race as it's saved: who is in it, and how far along it is. Nothing here is a secret from its
 // racers.
-import ../share/courses { Course, Pace, max_racers }
+//
+// A cup is saved as one Race too, so its races share a code, racers and chatter. The code calls
+// each of them a round, counting from 0, and a single race has just round 0.
+import ../share/courses { Course, Format, Pace, max_racers }
+import ./cup { Result }
 
 // `left` is a person who has handed their tardigrade over to instinct, partway through a race.
 pub type Player = person(id: Text) | left(id: Text) | wild(name: Text)
@@ -34,7 +38,16 @@ pub data Race {
   stage: Stage = :gathering,
   rematch_of: Text? = none,      // an earlier race's code
   removed_ids: List<Text> = [],  // the people whom the host has removed
-} where players.size <= max_racers
+  format: Format = :one_race,
+  results: List<Result> = [],  // a cup's finished rounds
+}
+  where players.size <= max_racers
+    and (results.is_empty() or (format.is_cup() and stage is not :gathering))
+
+// The round that's running, or else the last that was played.
+pub fn Race.round(self) -> Size {
+  if @stage is :running(_) or @results.is_empty() { @results.size } else { @results.size - 1 }
+}
 
 pub fn Race.seat_of(self, user_id: Str) -> Int? {
   // Access and the rules both call this, so only this claim would notice a mistake in it.

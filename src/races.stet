@@ -1,6 +1,6 @@
 // A race as it's shown to one person.
 import server/backend { Now, User }
-import ../share/courses { Course, Pace }
+import ../share/courses { Course, Format, Pace }
 import ../share/outlook { Outlook }
 import ./access
 import ./account
@@ -14,6 +14,7 @@ pub data RaceView {
   code: Text,
   course: Course,
   pace: Pace,
+  format: Format,
   stage: Stage,
   standing: access.Standing,
   is_removed: Bool,
@@ -48,6 +49,7 @@ export query look(user: User, db: State, code: Text) -> RaceView {
     code,
     course: saved.course,
     pace: saved.pace,
+    format: saved.format,
     stage: saved.stage,
     standing: access.standing_in(saved, user),
     is_removed: access.is_removed_from(saved, user),

@@ -40,7 +40,10 @@ pub fn keeps_hosts(before: State, after: State, user_id: Str) -> Bool {
 pub fn is_arranged_by_host(before: State, after: State, user_id: Str) -> Bool {
   after.races.all_changes(before.races, (_, was, now) => {
     earlier = was else return true
-    earlier.host_id == user_id or (now?.course == earlier.course and now?.pace == earlier.pace)
+    earlier.host_id == user_id
+      or (now?.course == earlier.course
+        and now?.pace == earlier.pace
+        and now?.format == earlier.format)
   })
 }
 
@@ -128,6 +131,7 @@ pub fn keeps_started_races(before: State, after: State, user_id: Str) -> Bool {
     later.stage is not :gathering
       and later.course == earlier.course
       and later.pace == earlier.pace
+      and later.format == earlier.format
       and later.players.size == earlier.players.size
       and every seat, player in earlier.players {
         later.players[seat] == player
@@ -137,67 +141,76 @@ pub fn keeps_started_races(before: State, after: State, user_id: Str) -> Bool {
 }
 
 // ## Games
-// Most of these test one race, by its code, so that `turns.play_on` can claim them too.
+// Most of these test one game or one race, so that `turns.play_on` can claim them too.
 
-// Tests each race whose game has changed.
-pub inline fn all_changed_games(before: State, after: State, rule: fn(Str) -> Bool) -> Bool {
-  after.games.all_changes(before.games, (code, _, _) => rule(code))
+// Tests each game that has changed, by its code and round.
+pub inline fn all_changed_games(before: State, after: State, rule: fn(Str, Int) -> Bool) -> Bool {
+  after.games.all_changes(before.games, ((code, round), _, _) => rule(code, round))
 }
 
 // Tests each race whose row or whose game has changed, since either can without the other.
 pub inline fn all_changed_races(before: State, after: State, rule: fn(Str) -> Bool) -> Bool {
   after.races.all_changes(before.races, (code, _, _) => rule(code))
-    and after.games.all_changes(before.games, (code, _, _) => rule(code))
+    and after.games.all_changes(before.games, ((code, _), _, _) => rule(code))
 }
 
-pub fn game_in(db: State, code: Str) -> Game? {
-  stored = try db.games.get(code)
+pub fn game_in(db: State, code: Str, round: Int) -> Game? {
+  stored = try db.games.get((code, round))
   stored.read(private_rows.read_as(code))
 }
 
-pub fn is_started_by_host(before: State, after: State, code: Str, user_id: Str) -> Bool {
-  before.games.has(code) or after.races.get(code)?.host_id == user_id
+pub fn is_started_by_host(
+  before: State,
+  after: State,
+  code: Str,
+  round: Int,
+  user_id: Str,
+) -> Bool {
+  before.games.has((code, round)) or after.races.get(code)?.host_id == user_id
 }
 
 pub fn is_start_counted(
   before: State,
   after: State,
   code: Str,
+  round: Int,
   user_id: Str,
   time: Moment,
 ) -> Bool {
-  before.games.has(code) or after.starts.get((user_id, code)) == time
+  before.games.has((code, round)) or after.starts.get((user_id, code, round)) == time
 }
 
 // Only a real start is counted, it stays for 24 hours, and a host never has more than 200.
 pub fn limits_starts(before: State, after: State, time: Moment) -> Bool {
-  after.starts.all_changes(before.starts, ((host_id, code), was, now) => {
+  after.starts.all_changes(before.starts, ((host_id, code, round), was, now) => {
     if was is some(started_at) and time < started_at + 24h { return false }
-    is_new_game = after.games.has(code) and not before.games.has(code)
+    is_new_game = after.games.has((code, round)) and not before.games.has((code, round))
     now is none or (is_new_game and after.starts.count_under(host_id) <= 200)
   })
 }
 
-pub fn starts_on_its_course(before: State, after: State, code: Str) -> Bool {
-  if before.games.has(code) { return true }
-  (some(played), some(saved)) = (game_in(after, code), after.races.get(code)) else return false
+pub fn starts_on_its_course(before: State, after: State, code: Str, round: Int) -> Bool {
+  if before.games.has((code, round)) { return true }
+  (some(played), some(saved)) =
+    (game_in(after, code, round), after.races.get(code)) else return false
   played.fits(saved.course) and played.racer_count() == saved.players.size
 }
 
-pub fn only_goes_on(before: State, after: State, code: Str) -> Bool {
-  earlier = game_in(before, code) else return true
-  game_in(after, code)?.follows(earlier) else false
+pub fn only_goes_on(before: State, after: State, code: Str, round: Int) -> Bool {
+  earlier = game_in(before, code, round) else return true
+  game_in(after, code, round)?.follows(earlier) else false
 }
 
 pub fn has_only_own_choices(
   before: State,
   after: State,
   code: Str,
+  round: Int,
   user_id: Str,
   time: Moment,
 ) -> Bool {
-  (some(later), some(saved)) = (game_in(after, code), after.races.get(code)) else return true
-  earlier = game_in(before, code) else return has_no_choices_but(user_id, saved, later)
+  (some(later), some(saved)) = (game_in(after, code, round), after.races.get(code)) else return true
+  earlier = game_in(before, code, round) else return has_no_choices_but(user_id, saved, later)
   is_overdue = before.races.get(code)?.stage is some(:running(deadline)) and time >= deadline
   are_own_choices(saved.players, earlier, later, user_id, is_overdue)
 }
@@ -230,25 +243,26 @@ pub fn has_one_choice_by_instinct(earlier: Game, later: Game, seat: Int) -> Bool
       == earlier.diary(seat) + instinct.choice_on(earlier, seat, earlier.today).deeds()
 }
 
-pub fn leaves_others_to_instinct(before: State, after: State, code: Str) -> Bool {
-  (some(later), some(saved)) = (game_in(after, code), after.races.get(code)) else return true
-  earlier = game_in(before, code)
+pub fn leaves_others_to_instinct(before: State, after: State, code: Str, round: Int) -> Bool {
+  (some(later), some(saved)) = (game_in(after, code, round), after.races.get(code)) else return true
+  earlier = game_in(before, code, round)
   every seat, player in saved.players {
     first_new_day = if earlier is some(it) { it.diary(seat).size } else { 0 }
     player is :person(_) or instinct.has_played_since(later, seat, first_new_day)
   }
 }
 
-pub fn waits_only_for_people(db: State, code: Str) -> Bool {
-  (some(played), some(saved)) = (game_in(db, code), db.races.get(code)) else return true
+pub fn waits_only_for_people(db: State, code: Str, round: Int) -> Bool {
+  (some(played), some(saved)) = (game_in(db, code, round), db.races.get(code)) else return true
+  if round > saved.round() { return true }
   every seat, player in saved.players { player is :person(_) or not played.is_waiting_for(seat) }
 }
 
 pub fn has_fair_clock(before: State, after: State, code: Str, time: Moment) -> Bool {
   saved = after.races.get(code) else return true
   :running(deadline) = saved.stage else return true
-  day_before = game_in(before, code)?.today
-  if day_before is not none and day_before == game_in(after, code)?.today {
+  day_before = game_in(before, code, saved.round())?.today
+  if day_before is not none and day_before == game_in(after, code, saved.round())?.today {
     before.races.get(code)?.stage == saved.stage
   } else {
     deadline == time + saved.pace.limit
@@ -257,9 +271,11 @@ pub fn has_fair_clock(before: State, after: State, code: Str, time: Moment) -> B
 
 // A race that has started has a game, and says of it just what's so. No other race has one.
 pub fn has_true_stage(before: State, after: State, code: Str) -> Bool {
-  stage = after.races.get(code)?.stage else :gathering
-  if stage is :gathering { return after.games.get(code) == before.games.get(code) }
-  game_in(after, code) is some(played) and matches_game(stage, played)
+  if after.races.get(code) is some(saved) and saved.stage is not :gathering {
+    return game_in(after, code, saved.round()) is some(played) and matches_game(saved.stage, played)
+  }
+
+  after.games.get((code, 0)) == before.games.get((code, 0))
 }
 
 pub fn matches_game(stage: Stage, played: Game) -> Bool {

@@ -1,6 +1,6 @@
 // Dealing a season: which days are wet, and who glimpses each one.
 import clock
-import ../share/courses { Course, days_per_week, glimpses_per_week, wet_days_per_week }
+import ../share/courses { Course, Format, days_per_week, glimpses_per_week, wet_days_per_week }
 import ../share/moves { Weather }
 
 // A day has room for just one racer's seat, so no two racers can glimpse the same one.
@@ -36,6 +36,12 @@ pub fn draw_lots() -> List<Lot> {
   var lots = List<Lot>()
   for _ in 0..most_weeks { lots.append(Luck.draw_week()) }
   lots
+}
+
+// Likewise, this draws a season for each race of the longest cup.
+pub fn draw_seasons() -> List<List<Lot>> {
+  most_races = Format.all.map(it => it.race_count).max() else panic("there are formats")
+  List.filled_by(most_races, _ => draw_lots())
 }
 
 pub fn deal(lots: [Lot], course: Course, racer_count: Int) -> List<Day> {

@@ -46,15 +46,22 @@ pub type State {
   // By user id. Show these to others, and not email addresses.
   pub names: store.Table<Text, UserName, store.InMemory, NameIndexes> = store.Table(),
   pub races: store.Table<Text, Race, store.InMemory, RaceIndexes> = store.Table(),  // by code
-  // A race gets its game when it starts. The race's code is the row's key and its owner.
-  pub games: store.Table<Text, Private<Game>> = store.Table(),
+  // By race and round. A race gets all of its games when it starts, and its code is their owner.
+  pub games: store.Table<(Text, Int), Private<Game>> = store.Table(),
   pub remarks: store.Table<(Text, Int), Remark> = store.Table(),  // by race and number
-  // When each host's latest races started, by host and code. Their next start clears out those that
-  // are 24 hours old.
-  pub starts: store.Table<(Text, Text), Moment> = store.Table(),
+  // When each host's latest races started, by host, code and round. Their next start clears out
+  // those that are 24 hours old.
+  pub starts: store.Table<(Text, Text, Int), Moment> = store.Table(),
 }
 
-pub State is store.Tables
+// Before there were cups, these keys had no round.
+pub State is store.Tables {
+  games as store.key_version(2, by: first_game)
+  starts as store.key_version(2, by: first_start)
+}
+
+fn first_game(code: Text) -> (Text, Int)? { (code, 0) }
+fn first_start(key: (Text, Text)) -> (Text, Text, Int)? { (key.0, key.1, 0) }
 
 pub const database = saved_state.Database<State>.new()
 
@@ -100,7 +107,7 @@ pub State is saved_state.Stored {
     proved require kept_hosts
 
     kept_arrangements = tx.keeps_rule(
-      "only its host calls a race off, or changes its course or its clock",
+      "only its host calls a race off, or changes its course, its clock or its length",
       rules.is_arranged_by_host(before, after, tx.user_id),
     )
     proved require kept_arrangements
@@ -127,7 +134,7 @@ pub State is saved_state.Stored {
       rules.all_changed_games(
         before,
         after,
-        code => rules.is_started_by_host(before, after, code, tx.user_id),
+        (code, round) => rules.is_started_by_host(before, after, code, round, tx.user_id),
       ),
     )
     proved require kept_starts
@@ -137,7 +144,7 @@ pub State is saved_state.Stored {
       rules.all_changed_games(
         before,
         after,
-        code => rules.is_start_counted(before, after, code, tx.user_id, tx.now),
+        (code, round) => rules.is_start_counted(before, after, code, round, tx.user_id, tx.now),
       ) and rules.limits_starts(before, after, tx.now),
     )
     proved require kept_limits
@@ -147,7 +154,7 @@ pub State is saved_state.Stored {
       rules.all_changed_games(
         before,
         after,
-        code => rules.starts_on_its_course(before, after, code),
+        (code, round) => rules.starts_on_its_course(before, after, code, round),
       ),
     )
     proved require kept_courses
@@ -166,7 +173,11 @@ pub State is saved_state.Stored {
 
     kept_games = tx.keeps_rule(
       "the weather never changes, and no choice is taken back",
-      rules.all_changed_games(before, after, code => rules.only_goes_on(before, after, code)),
+      rules.all_changed_games(
+        before,
+        after,
+        (code, round) => rules.only_goes_on(before, after, code, round),
+      ),
     )
     proved require kept_games
 
@@ -175,7 +186,7 @@ pub State is saved_state.Stored {
       rules.all_changed_games(
         before,
         after,
-        code => rules.has_only_own_choices(before, after, code, tx.user_id, tx.now),
+        (code, round) => rules.has_only_own_choices(before, after, code, round, tx.user_id, tx.now),
       ),
     )
     proved require kept_choices
@@ -185,14 +196,18 @@ pub State is saved_state.Stored {
       rules.all_changed_games(
         before,
         after,
-        code => rules.leaves_others_to_instinct(before, after, code),
+        (code, round) => rules.leaves_others_to_instinct(before, after, code, round),
       ),
     )
     proved require kept_instincts
 
     kept_moving = tx.keeps_rule(
       "a game isn't saved waiting for a wild racer, or for someone who has left",
-      rules.all_changed_games(before, after, code => rules.waits_only_for_people(after, code)),
+      rules.all_changed_games(
+        before,
+        after,
+        (code, round) => rules.waits_only_for_people(after, code, round),
+      ),
     )
     proved require kept_moving
 

@@ -75,13 +75,15 @@ test "a race's host is whoever opened it" {
   expect not is_allowed(gathering(), "bo", db => _ = db.races.update("R", it => it.host_id = "bo"))
 }
 
-test "only its host calls a race off, or changes its course or its clock" {
-  rule = "only its host calls a race off, or changes its course or its clock"
+test "only its host calls a race off, or changes its course, its clock or its length" {
+  rule = "only its host calls a race off, or changes its course, its clock or its length"
   for (user_id, broken) in [("ann", none), ("bo", some(rule)), ("cy", some(rule))] {
     expect broken_by(gathering(), user_id, db => db.races.remove("R")) == broken
     expect broken_by(gathering(), user_id, db => edit_race(edit db, it => it.course = :log))
       == broken
     expect broken_by(gathering(), user_id, db => edit_race(edit db, it => it.pace = :by_post))
+      == broken
+    expect broken_by(gathering(), user_id, db => edit_race(edit db, it => it.format = :cup_of_3))
       == broken
   }
 }
@@ -150,8 +152,8 @@ const forecast = "w.w.w..w.w.w..w.w.w.."
 
 // A new game counts as one of Ann's starts.
 fn put_game(edit db: State, take played: Game) {
-  if not db.games.has("R") { db.starts.put(("ann", "R"), Moment.epoch()) }
-  db.games.put("R", Private("R", played))
+  if not db.games.has(("R", 0)) { db.starts.put(("ann", "R", 0), Moment.epoch()) }
+  db.games.put(("R", 0), Private("R", played))
 }
 
 fn set_stage(edit db: State, stage: Stage) { _ = db.races.update("R", it => it.stage = stage) }
@@ -202,7 +204,7 @@ const limit_rule = "nobody starts more than 200 races in 24 hours"
 fn after_starts(host_id: Str, count: Int, age: Duration) -> State {
   var sample = gathering()
   for number in 0..count {
-    sample.starts.insert((host_id, "{number}"), Moment.epoch() - age)
+    sample.starts.insert((host_id, "{number}", 0), Moment.epoch() - age)
   }
 
   sample
@@ -223,23 +225,23 @@ test "nobody starts more than 200 races in 24 hours" {
 }
 
 test "each start is counted, at its true time, and nothing else is" {
-  for (key, time) in [(("ann", "R"), Moment.epoch() - 1ms), (("bo", "R"), Moment.epoch())] {
+  for (key, time) in [(("ann", "R", 0), Moment.epoch() - 1ms), (("bo", "R", 0), Moment.epoch())] {
     miscounted = broken_by(gathering(), "ann", db => {
       play_on(edit db, game_after([]))
-      db.starts.remove(("ann", "R"))
+      db.starts.remove(("ann", "R", 0))
       db.starts.put(key, time)
     })
 
     expect miscounted == limit_rule
   }
 
-  expect broken_by(gathering(), "ann", db => db.starts.put(("ann", "R"), Moment.epoch()))
+  expect broken_by(gathering(), "ann", db => db.starts.put(("ann", "R", 0), Moment.epoch()))
     == limit_rule
 }
 
 test "a start counts until it's 24 hours old" {
   (old_enough, too_new) = (after_starts("ann", 1, 24h), after_starts("ann", 1, 24h - 1ms))
-  key: (Text, Text) = ("ann", "0")
+  key: (Text, Text, Int) = ("ann", "0", 0)
   expect is_allowed(old_enough, "ann", db => db.starts.remove(key))
   expect broken_by(too_new, "ann", db => db.starts.remove(key)) == limit_rule
   expect broken_by(too_new, "ann", db => db.starts.put(key, Moment.epoch() - 24h)) == limit_rule
@@ -327,6 +329,7 @@ test "a race that has started keeps its racers and its result" {
   expect not is_allowed(running(), "ann", db => set_stage(edit db, :gathering))
   expect not is_allowed(running(), "ann", db => edit_race(edit db, it => it.course = :log))
   expect not is_allowed(running(), "ann", db => edit_race(edit db, it => it.pace = :by_post))
+  expect not is_allowed(running(), "ann", db => edit_race(edit db, it => it.format = :cup_of_3))
 
   var finished = nearly_finished()
   finish_race(edit finished, [1, 2])
@@ -349,7 +352,7 @@ test "the weather never changes, and no choice is taken back" {
     expect broken_by(running(), "ann", db => put_game(edit db, other)) == rule
   }
 
-  expect not is_allowed(running(), "ann", db => db.games.remove("R"))
+  expect not is_allowed(running(), "ann", db => db.games.remove(("R", 0)))
 }
 
 // Ann has chosen, and Bo has ten seconds left.

@@ -3,7 +3,7 @@ import calls { Seen }
 import server/backend { After, Tx, User }
 import server/private_rows { Private }
 import server/store
-import ../share/courses { min_racers }
+import ../share/courses { Format, min_racers }
 import ../share/moves { Choice }
 import ./access { Place }
 import ./game { Game, Refusal }
@@ -17,10 +17,10 @@ const max_daily_starts = 200
 
 // `line_up` has the ids of the racers that the host was looking at.
 export mutation start(_user: User, code: Text, line_up: Seen<List<Text>>) -> After<Start, ()> {
-  After(Start { code, line_up, lots: season.draw_lots() })
+  After(Start { code, line_up, seasons: season.draw_seasons() })
 }
 
-data Start { code: Text, line_up: Seen<List<Text>>, lots: List<Lot> }
+data Start { code: Text, line_up: Seen<List<Text>>, seasons: List<List<Lot>> }
 
 Start is backend.Change {
   fn save(self, user: User, edit db: State, edit tx: Tx) {
@@ -35,38 +35,42 @@ Start is backend.Change {
       fail calls.invalid("You need a rival. Invite a friend, or add a wild one.")
     }
 
-    if db.games.has(@code) { panic("a race that's gathering has no game") }
-    count_start(edit db.starts, user.id, @code, tx.now)
-    days = season.deal(@lots, gathered.course, racer_count)
-    play_on(
-      edit db,
-      user.id,
-      tx.now,
-      @code,
-      gathered,
-      Game(gathered.course.finish, days, racer_count),
-      none,
-    )
+    if db.games.has((@code, 0)) { panic("a race that's gathering has no game") }
+    count_starts(edit db.starts, user.id, @code, gathered.format, tx.now)
+
+    // The clock's job can't draw lots, so a cup's later rounds are dealt now, and wait unseen.
+    games = @seasons[..gathered.format.race_count].map(lots => {
+      Game(gathered.course.finish, season.deal(lots, gathered.course, racer_count), racer_count)
+    })
+
+    for round in 1..games.size {
+      db.games.insert((@code, round), Private(@code, games[round]))
+    }
+
+    play_on(edit db, user.id, tx.now, @code, gathered, games[0], none)
   }
 }
 
 // A race that has started is kept for good, so this limits how fast one account can fill the disk.
-fn count_start(
-  edit starts: store.Table<(Text, Text), Moment>,
+fn count_starts(
+  edit starts: store.Table<(Text, Text, Int), Moment>,
   host_id: Str,
   code: Str,
+  format: Format,
   now: Moment,
 ) {
   claim if succeeds {
-    starts.row((host_id, code)) == now and starts.count_under(host_id) <= 200
+    starts.count_under(host_id) <= 200
+      and every round in 0..format.race_count { starts.row((host_id, code, round)) == now }
   }
 
   // Nothing else is added, and only what's 24 hours old goes.
-  claim every key: (Text, Text) {
+  claim every key: (Text, Text, Int) {
     if (old starts).row(key) is some(started_at) and now < started_at + 24h {
       starts.row(key) == started_at
     } else {
-      key == (host_id, code) or starts.row(key) is none or starts.row(key) == (old starts).row(key)
+      is_new = key.0 == host_id and key.1 == code and 0 <= key.2 < format.race_count
+      is_new or starts.row(key) is none or starts.row(key) == (old starts).row(key)
     }
   }
 
@@ -74,11 +78,15 @@ fn count_start(
     if starts.get(key) is some(started_at) and now >= started_at + 24h { starts.remove(key) }
   }
 
-  if starts.count_under(host_id) >= max_daily_starts {
+  if starts.count_under(host_id) + format.race_count > max_daily_starts {
+    if format.is_cup() {
+      fail calls.invalid("That cup would take you over {max_daily_starts} races in 24 hours.")
+    }
+
     fail calls.invalid("You've started {max_daily_starts} races in 24 hours. Try again later.")
   }
 
-  starts.insert((host_id, code), now)
+  for round in 0..format.race_count { starts.insert((host_id, code, round), now) }
 }
 
 // `day` is the one that the racer was looking at, so a late call can't choose for a later day.
@@ -93,7 +101,7 @@ export mutation choose(
   // A choice that's due is accepted, and it's the one that's saved.
   claim if is_due(old db, user, tx.now, code, day, choice) { succeeds }
   claim if succeeds and access.place_in(old db, user, code) returns some(place) {
-    rules.game_in(db, code) is some(later)
+    rules.game_in(db, code, place.race.round()) is some(later)
       and later.diary(place.seat) == place.game.diary(place.seat) + choice.deeds()
   }
 
@@ -114,7 +122,8 @@ export mutation choose(
 // Whether the user is awake in this race on this day, with time left, and the choice fits the
 // season.
 spec fn is_due(db: State, user: User, now: Moment, code: Str, day: Int, choice: Choice) -> Bool {
-  (some(saved), some(played)) = (db.races.row(code), rules.game_in(db, code)) else return false
+  saved = db.races.row(code) else return false
+  played = rules.game_in(db, code, saved.round()) else return false
   :running(deadline) = saved.stage else return false
   now < deadline
     and day == played.today
@@ -165,29 +174,31 @@ fn play_on(
   clock_day: Int?,
 ) {
   proved require is_ready_to_play_on(db, user_id, now, code, saved, played, clock_day)
+  spec round = (old saved).round()
   claim db.races.differs_only_at(old db.races, code)
-    and db.games.differs_only_at(old db.games, code)
+    and db.games.differs_only_at(old db.games, (code, round))
   claim identical(db.starts, old db.starts)
   claim db.races.row(code) is some(row)
     and row.stage is not :gathering
     and identical(row, Race { ..old saved, stage: row.stage })
-  claim rules.only_goes_on(old db, db, code)
-  claim rules.has_only_own_choices(old db, db, code, user_id, now)
-  claim rules.leaves_others_to_instinct(old db, db, code)
-  claim rules.waits_only_for_people(db, code)
+  claim rules.only_goes_on(old db, db, code, round)
+  claim rules.has_only_own_choices(old db, db, code, round, user_id, now)
+  claim rules.leaves_others_to_instinct(old db, db, code, round)
+  claim rules.waits_only_for_people(db, code, round)
   claim rules.has_fair_clock(old db, db, code, now)
   claim rules.has_true_stage(old db, db, code)
 
   // It saves the game that it was given, with what people chose.
-  claim rules.game_in(db, code) is some(later) and later.follows(old played)
-  claim rules.game_in(db, code) is some(later) and every seat, player in (old saved).players {
-    player is not :person(_) or later.diary(seat) == (old played).diary(seat)
-  }
+  claim rules.game_in(db, code, round) is some(later) and later.follows(old played)
+  claim rules.game_in(db, code, round) is some(later)
+    and every seat, player in (old saved).players {
+      player is not :person(_) or later.diary(seat) == (old played).diary(seat)
+    }
 
   instinct.play_for_others(edit played, saved)
+  db.games.put((code, saved.round()), Private(code, played))
   saved.stage = stage_of(saved, played, now, clock_day)
   db.races.put(code, saved)
-  db.games.put(code, Private(code, played))
 }
 
 // Either this is a new game, or it's the saved one with only such choices as people are allowed.
@@ -200,11 +211,11 @@ spec fn is_ready_to_play_on(
   played: Game,
   clock_day: Int?,
 ) -> Bool {
-  if db.games.row(code) is none {
+  if db.games.row((code, saved.round())) is none {
     return clock_day is none and every seat: Int { played.diary(seat).size == 0 }
   }
 
-  earlier = rules.game_in(db, code) else return false
+  earlier = rules.game_in(db, code, saved.round()) else return false
   :running(deadline) = saved.stage else return false
   db.races.row(code)?.stage == saved.stage
     and clock_day == earlier.today

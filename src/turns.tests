@@ -1,7 +1,7 @@
 // known_luck.tests has the weather that these scenes are played in.
 import tasks
 import server/scenarios { TestClient, anonymous, kill, move_clock, start, wait }
-import ../share/courses { Course, Pace }
+import ../share/courses { Course, Format, Pace }
 import ../share/outlook { Outlook }
 import ./account { joined }
 import ./lobby
@@ -15,9 +15,14 @@ pub fn line_up(client: TestClient, code: Str) -> Seen<List<Text>> {
 }
 
 // Starts a race over the Pebble, which the first of these people hosts, and returns its code.
-pub fn started(people: [TestClient], wild_count: Int = 0, pace: Pace = :unhurried) -> Text {
+pub fn started(
+  people: [TestClient],
+  wild_count: Int = 0,
+  pace: Pace = :unhurried,
+  format: Format = :one_race,
+) -> Text {
   host = people[0]
-  code = host.send(Server.lobby.host(:pebble, pace))
+  code = host.send(Server.lobby.host(:pebble, pace, format))
   for guest in people[1..] { guest.send(Server.lobby.join(code)) }
   for _ in 0..wild_count { host.send(Server.lobby.add_wild(code)) }
   host.send(Server.turns.start(code, line_up(host, code)))
@@ -245,8 +250,8 @@ fn refusal_to_start(host: TestClient, code: Str) -> Text? {
   none
 }
 
-fn lobby_with_a_wild_one(host: TestClient) -> Text {
-  code = host.send(Server.lobby.host(:pebble, :by_post))
+fn lobby_with_a_wild_one(host: TestClient, format: Format = :one_race) -> Text {
+  code = host.send(Server.lobby.host(:pebble, :by_post, format))
   host.send(Server.lobby.add_wild(code))
   code
 }
@@ -296,11 +301,11 @@ fn wait_until(client: TestClient, time: Moment) { wait(time - client.send(Server
 test "a start stops counting at the moment that it's 24 hours old" {
   var db = State {}
   for number in 0..200 {
-    count_start(edit db.starts, "ann", "{number}", Moment.epoch())
+    count_starts(edit db.starts, "ann", "{number}", :one_race, Moment.epoch())
   }
 
-  expect count_start(edit db.starts, "ann", "R", Moment.epoch() + 24h - 1ms) fails _
-  count_start(edit db.starts, "ann", "R", Moment.epoch() + 24h)
+  expect count_starts(edit db.starts, "ann", "R", :one_race, Moment.epoch() + 24h - 1ms) fails _
+  count_starts(edit db.starts, "ann", "R", :one_race, Moment.epoch() + 24h)
   expect db.starts.size() == 1
 }
 
@@ -313,4 +318,34 @@ test "of three starts that are sent at once with one left, one is made" {
     refusals = tasks.map_index(3, i => refusal_to_start(ann, codes[i]))
     expect refusals.count(it => it is none) == 1 and refusals.count(it => it == over_the_limit) == 2
   })
+}
+
+const cup_over_the_limit = "That cup would take you over 200 races in 24 hours."
+
+test "a cup counts as all of its races when it starts, and never again" {
+  set_time_limit(2m)
+  play(() => {
+    ann = joined("ann")
+    play_alone(ann, 196)
+    (long, short) = (lobby_with_a_wild_one(ann, :cup_of_5), lobby_with_a_wild_one(ann, :cup_of_3))
+    lobby_before = ann.send(Server.races.look(long))
+    expect refusal_to_start(ann, long) == cup_over_the_limit
+    expect ann.send(Server.races.look(long)) == lobby_before
+
+    expect refusal_to_start(ann, short) is none
+    expect refusal_to_start(ann, lobby_with_a_wild_one(ann)) is none
+    expect refusal_to_start(ann, lobby_with_a_wild_one(ann)) == over_the_limit
+    expect refusal_to_start(ann, long) == cup_over_the_limit
+  })
+}
+
+test "a cup that just fits is counted, and all of its starts lapse together" {
+  var db = State {}
+  for number in 0..40 {
+    count_starts(edit db.starts, "ann", "{number}", :cup_of_5, Moment.epoch() + 1s * number)
+  }
+
+  expect count_starts(edit db.starts, "ann", "R", :one_race, Moment.epoch() + 1h) fails _
+  count_starts(edit db.starts, "ann", "R", :cup_of_5, Moment.epoch() + 24h)
+  expect db.starts.size() == 200
 }

@@ -8,7 +8,7 @@ pub view HostForm() {
   <form
     class="card"
     on.submit={
-      code = await Server.lobby.host(form)
+      code = await Server.lobby.host(form, format: :one_race)
       router.push("/races/{code}")
     }
   >
