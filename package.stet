@@ -12,7 +12,7 @@ limits src/main.stet
   nobody may use saved_state.Tx.skip_proof
 
   // Playing a turn on a copy of the State would show the coming weather.
-  only src/privacy may use src/turns.choose, src/turns.give_up
+  only src/privacy may use src/turns.choose, src/turns.give_up, src/turns.ready
   only src/routes may use src/turns.run_out_of_time
 
 // The sites that the page may load from or send to. It checks each address against this as it runs (stet doc NEEDS, Pages).

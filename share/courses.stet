@@ -14,10 +14,10 @@ pub table Pace | title: Str   | suits: Str         | limit: Duration {
   by_post      | "24 hours"   | "Over some days"   | 24h
 }
 
-pub table Format | title: Str | race_count: Int {
-  one_race       | "One race" | 1
-  cup_of_3       | "Cup of 3" | 3
-  cup_of_5       | "Cup of 5" | 5
+pub table Format | title: Str | noun: Str | race_count: Int {
+  one_race       | "One race" | "race"    | 1
+  cup_of_3       | "Cup of 3" | "cup"     | 3
+  cup_of_5       | "Cup of 5" | "cup"     | 5
 }
 
 pub fn Format.is_cup(self) -> Bool { self is not :one_race }

@@ -89,7 +89,7 @@ pub fn own_outlook(db: State, user: User, code: Str) -> Outlook? {
 pub fn place_to_play(db: State, user: User, code: Str) -> Place {
   _ = race_to_see(db, user, code)
   place = place_in(db, user, code) else fail calls.invalid("That race hasn't started yet.")
-  if place.race.stage is not :running(_) { fail calls.invalid("That race is over.") }
+  if place.race.stage is :finished(_, _) { fail calls.invalid("That race is over.") }
   if place.race.players[place.seat] is :left(_) { fail calls.forbidden("You've left that race.") }
   place
 }
@@ -102,6 +102,12 @@ pub fn overdue_game(db: State, code: Str, now: Moment) -> (Race, Game)? {
   if not saved.is_overdue(now) { return none }
   stored = try db.games.get((code, saved.round()))
   (saved, try stored.read(private_rows.read_as(code)))
+}
+
+// Opens the game that a cup plays after its break.
+pub fn next_game(db: State, code: Str, saved: Race) -> Game {
+  stored = db.games.get((code, saved.results.size)) else panic("a cup starts with all of its games")
+  stored.read(private_rows.read_as(code)) else panic("a race owns its games")
 }
 
 // ## Chatter

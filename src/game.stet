@@ -58,6 +58,14 @@ pub fn Game.is_over(self) -> Bool {
   @today == @days.size or has_anyone_finished(@deeds_so_far(), @weather_so_far(), @finish)
 }
 
+// Each seat's steps so far, counting any that are past the finish.
+pub fn Game.positions(self) -> List<Int> {
+  claim result == @diaries.map(diary => steps_after(diary, @days, @today))
+
+  weather = @weather_so_far()
+  @deeds_so_far().map(deeds => Int(moves.position_after(deeds, weather)))
+}
+
 // Each seat's place. It goes only by the days that have passed.
 pub fn Game.places(self) -> List<Int> {
   spec positions = @diaries.map(diary => steps_after(diary, @days, @today))
@@ -66,8 +74,7 @@ pub fn Game.places(self) -> List<Int> {
     result[seat] == 1 + positions.count(other => other > position)
   }
 
-  weather = @weather_so_far()
-  moves.places(@deeds_so_far().map(deeds => Int(moves.position_after(deeds, weather))))
+  moves.places(@positions())
 }
 
 // Whether today can't pass until this racer has chosen.

@@ -10,8 +10,10 @@ import ./state { State }
 
 pub type Progress =
   | your_move(day: Int, deadline: Moment)
+  | your_break(deadline: Moment)  // A cup is waiting for the user to be ready.
   | gathering
   | waiting(day: Int)
+  | waiting_in_break
   | finished(at: Moment, place: Int)
 
 pub data Summary { key code: Text, course: Course, racers: List<Racer>, progress: Progress }
@@ -37,8 +39,10 @@ export query list(user: User, db: State) -> List<Summary> {
 
 table urgency(progress: Progress) -> (Int, Int) {
   :your_move(_, deadline) => (0, deadline.ms())
+  :your_break(deadline)   => (0, deadline.ms())
   :gathering              => (1, 0)
   :waiting(_)             => (2, 0)
+  :waiting_in_break       => (2, 0)
   :finished(at, _)        => (3, -at.ms())
 }
 
@@ -48,6 +52,13 @@ fn progress_of(db: State, user: User, code: Str, saved: Race) -> Progress {
     :running(deadline) => {
       seen = access.own_outlook(db, user, code) else panic("a race that's running has a game")
       if seen.is_my_turn() { :your_move(seen.today, deadline) } else { :waiting(seen.today) }
+    }
+    :in_break(deadline, _) => {
+      if saved.is_break_waiting_for(own_seat(saved, user)) {
+        :your_break(deadline)
+      } else {
+        :waiting_in_break
+      }
     }
     :finished(at, places) => :finished(at, places[own_seat(saved, user)])
   }

@@ -70,7 +70,10 @@ data Rematch { old_code: Text, new_code: Text }
 Rematch is backend.Change {
   fn save(self, user: User, edit db: State, edit tx: Tx) -> Text {
     earlier = access.race_to_see(db, user, @old_code)
-    if earlier.stage is not :finished(_, _) { fail calls.invalid("That race isn't over yet.") }
+    if earlier.stage is not :finished(_, _) {
+      fail calls.invalid("That {earlier.format.noun} isn't over yet.")
+    }
+
     if access.open_rematch(db, user, @old_code) is some((code, _)) {
       take_seat(edit db, user, code)
       return code

@@ -22,10 +22,12 @@ import ./season { FairLuck, Luck }
 import ./state { database }
 import ./turns
 
-// A saved game is opened only for one of its racers, when its clock runs out, or by the rules.
+// A saved game is opened only for one of its racers, when its clock runs out, when its turn comes
+// in a cup, or by the rules.
 claim never uses private_rows.read_as except [
   access.place_in,
   access.overdue_game,
+  access.next_game,
   state.State.rules,
   state.State.invariants,
 ]
@@ -36,8 +38,9 @@ claim never uses private_rows.Private.read_for_index
 // Whoever holds a Game can try choices on a copy, and so learn the coming weather. So only these
 // get one, and privacy.stet proves that their replies give nothing away.
 claim never uses access.place_in except [access.own_outlook, access.place_to_play]
-claim never uses access.place_to_play except [turns.choose, turns.give_up]
+claim never uses access.place_to_play except [turns.choose, turns.give_up, turns.ready]
 claim never uses access.overdue_game except [turns.run_out_of_time]
+claim never uses access.next_game except [turns.end_break]
 
 // A made-up game could be compared with a saved one, to test a guess at its secrets.
 claim never uses game.Game.new except [turns.Start.save]

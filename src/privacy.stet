@@ -60,6 +60,7 @@ pub fn choose_keeps_secrets(
   asked: Text,
   day: Int,
   choice: Choice,
+  round: Int,
 ) -> ProofOnly<Bool> fails nothing {
   proved require look_alike(db, user, twins)
   claim result
@@ -68,12 +69,12 @@ pub fn choose_keeps_secrets(
   reply = tried(
     first,
     tx,
-    (state, tx_copy) => turns.choose(user, edit state, edit tx_copy, asked, day, choice),
+    (state, tx_copy) => turns.choose(user, edit state, edit tx_copy, asked, day, choice, round),
   )
   other_reply = tried(
     second,
     tx,
-    (state, tx_copy) => turns.choose(user, edit state, edit tx_copy, asked, day, choice),
+    (state, tx_copy) => turns.choose(user, edit state, edit tx_copy, asked, day, choice, round),
   )
   proof_only(identical(reply, other_reply))
 }
@@ -92,6 +93,25 @@ pub fn give_up_keeps_secrets(
   reply = tried(first, tx, (state, tx_copy) => turns.give_up(user, edit state, edit tx_copy, asked))
   other_reply =
     tried(second, tx, (state, tx_copy) => turns.give_up(user, edit state, edit tx_copy, asked))
+  proof_only(identical(reply, other_reply))
+}
+
+pub fn ready_keeps_secrets(
+  db: State,
+  tx: Tx,
+  user: User,
+  twins: Twins,
+  asked: Text,
+  round: Int,
+) -> ProofOnly<Bool> fails nothing {
+  proved require look_alike(db, user, twins)
+  claim result
+
+  (first, second) = worlds(db, user, twins)
+  reply =
+    tried(first, tx, (state, tx_copy) => turns.ready(user, edit state, edit tx_copy, asked, round))
+  other_reply =
+    tried(second, tx, (state, tx_copy) => turns.ready(user, edit state, edit tx_copy, asked, round))
   proof_only(identical(reply, other_reply))
 }
 

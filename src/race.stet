@@ -4,7 +4,7 @@
 // A cup is saved as one Race too, so its races share a code, racers and chatter. The code calls
 // each of them a round, counting from 0, and a single race has just round 0.
 import ../share/courses { Course, Format, Pace, max_racers }
-import ./cup { Result }
+import ./cup { Result, Score }
 
 // `left` is a person who has handed their tardigrade over to instinct, partway through a race.
 pub type Player = person(id: Text) | left(id: Text) | wild(name: Text)
@@ -25,8 +25,11 @@ pub fn Player.id(self) -> Str {
   }
 }
 
-// `deadline` is when today's choices are due, and `places` has one for each seat.
-pub type Stage = gathering | running(deadline: Moment) | finished(at: Moment, places: List<Int>)
+pub type Stage =
+  | gathering
+  | running(deadline: Moment)                           // when today's choices are due
+  | finished(at: Moment, places: List<Int>)             // each seat's place in the last round
+  | in_break(deadline: Moment, ready_seats: List<Int>)  // between two of a cup's rounds
 
 // A racer's seat is their position in `players`.
 pub data Race {
@@ -43,10 +46,16 @@ pub data Race {
 }
   where players.size <= max_racers
     and (results.is_empty() or (format.is_cup() and stage is not :gathering))
+    and (stage is not :in_break(_, _) or not results.is_empty())
 
 // The round that's running, or else the last that was played.
 pub fn Race.round(self) -> Size {
   if @stage is :running(_) or @results.is_empty() { @results.size } else { @results.size - 1 }
+}
+
+// A cup's standings, by seat. A single race has none.
+pub fn Race.standings(self) -> List<Score> {
+  if @format.is_cup() { cup.standings(@results, @players.size) } else { [] }
 }
 
 pub fn Race.seat_of(self, user_id: Str) -> Int? {
@@ -62,7 +71,16 @@ pub fn Race.seat_of(self, user_id: Str) -> Int? {
 }
 
 pub fn Race.is_overdue(self, now: Moment) -> Bool {
-  @stage is :running(deadline) and now >= deadline
+  @stage is :running(deadline) | :in_break(deadline, _) and now >= deadline
+}
+
+// A break doesn't wait for a wild racer, or for someone who has left.
+pub fn Race.is_break_waiting_for(self, seat: Int) -> Bool {
+  @stage is :in_break(_, ready_seats) and @players[seat] is :person(_) and not ready_seats.has(seat)
+}
+
+pub fn Race.is_everyone_ready(self) -> Bool {
+  @stage is :in_break(_, _) and every seat in 0..@players.size { not @is_break_waiting_for(seat) }
 }
 
 pub fn Race.seats_without_people(self) -> List<Int> {

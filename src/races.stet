@@ -4,6 +4,7 @@ import ../share/courses { Course, Format, Pace }
 import ../share/outlook { Outlook }
 import ./access
 import ./account
+import ./cup { Result, Score }
 import ./race { Player, Race, Stage }
 import ./state { State }
 
@@ -19,8 +20,11 @@ pub data RaceView {
   standing: access.Standing,
   is_removed: Bool,
   racers: List<Racer>,
-  outlook: Outlook?,    // This is none until the race starts.
-  rematch_host: Text?,  // This is a name, if a rematch is gathering.
+  outlook: Outlook?,      // This is none until the race starts.
+  rematch_host: Text?,    // This is a name, if a rematch is gathering.
+  round: Int,             // This is the latest, which the outlook is of.
+  results: List<Result>,  // These two are empty for a single race.
+  standings: List<Score>,
 }
 
 pub fn racers_of(db: State, user: User, saved: Race) -> List<Racer> {
@@ -57,6 +61,9 @@ export query look(user: User, db: State, code: Text) -> RaceView {
     outlook: access.own_outlook(db, user, code),
     rematch_host: access.open_rematch(db, user, code)
       .map(((_, it)) => account.name_of(db, it.host_id)),
+    round: saved.round(),
+    results: saved.results,
+    standings: saved.standings(),
   }
 }
 

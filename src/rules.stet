@@ -262,7 +262,10 @@ pub fn has_fair_clock(before: State, after: State, code: Str, time: Moment) -> B
   saved = after.races.get(code) else return true
   :running(deadline) = saved.stage else return true
   day_before = game_in(before, code, saved.round())?.today
-  if day_before is not none and day_before == game_in(after, code, saved.round())?.today {
+  is_same_round = before.races.get(code)?.round() == saved.round()
+  if is_same_round
+      and day_before is not none
+      and day_before == game_in(after, code, saved.round())?.today {
     before.races.get(code)?.stage == saved.stage
   } else {
     deadline == time + saved.pace.limit
@@ -282,6 +285,7 @@ pub fn matches_game(stage: Stage, played: Game) -> Bool {
   match stage {
     :gathering => false
     :running(_) => not played.is_over()
+    :in_break(_, _) => played.is_over()
     :finished(_, places) => played.is_over() and places == played.places()
   }
 }

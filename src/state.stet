@@ -34,7 +34,7 @@ pub data RaceIndexes {
 
 pub RaceIndexes is store.Indexes<Text, Race> {
   fn add_keys(edit self, _code: Text, saved: Race) {
-    if saved.stage is :running(deadline) { @deadline.add(deadline) }
+    if saved.stage is :running(deadline) | :in_break(deadline, _) { @deadline.add(deadline) }
     if saved.stage is :gathering and saved.rematch_of is some(code) { @open_rematch.add(code) }
     for player in saved.players {
       if player.user_id() is some(id) { @racer.add(id) }

@@ -1,11 +1,12 @@
 // Starting a race, and playing it.
-import calls { Seen }
+import calls { CallError, Seen }
 import server/backend { After, Tx, User }
 import server/private_rows { Private }
 import server/store
 import ../share/courses { Format, min_racers }
 import ../share/moves { Choice }
 import ./access { Place }
+import ./cup { Finish, Result }
 import ./game { Game, Refusal }
 import ./instinct
 import ./race { Race, Stage }
@@ -89,7 +90,8 @@ fn count_starts(
   for round in 0..format.race_count { starts.insert((host_id, code, round), now) }
 }
 
-// `day` is the one that the racer was looking at, so a late call can't choose for a later day.
+// `day` and `round` are those that the racer was looking at, so a late call can't choose for a
+// later one.
 export mutation choose(
   user: User,
   edit db: State,
@@ -97,15 +99,21 @@ export mutation choose(
   code: Text,
   day: Int,
   choice: Choice,
+  round: Int = 0,
 ) {
   // A choice that's due is accepted, and it's the one that's saved.
-  claim if is_due(old db, user, tx.now, code, day, choice) { succeeds }
+  claim if is_due(old db, user, tx.now, code, round, day, choice) { succeeds }
+  claim if succeeds { (old db).races.row(code)?.round() == round }
   claim if succeeds and access.place_in(old db, user, code) returns some(place) {
-    rules.game_in(db, code, place.race.round()) is some(later)
+    rules.game_in(db, code, round) is some(later)
       and later.diary(place.seat) == place.game.diary(place.seat) + choice.deeds()
   }
 
   place = access.place_to_play(db, user, code)
+  if round != place.race.round() or place.race.stage is :in_break(_, _) {
+    fail calls.invalid(explain(:race_is_over))
+  }
+
   if day != place.game.today {
     fail calls.invalid("The race has moved on since you chose, so that wasn't counted.")
   }
@@ -121,11 +129,20 @@ export mutation choose(
 
 // Whether the user is awake in this race on this day, with time left, and the choice fits the
 // season.
-spec fn is_due(db: State, user: User, now: Moment, code: Str, day: Int, choice: Choice) -> Bool {
+spec fn is_due(
+  db: State,
+  user: User,
+  now: Moment,
+  code: Str,
+  round: Int,
+  day: Int,
+  choice: Choice,
+) -> Bool {
   saved = db.races.row(code) else return false
-  played = rules.game_in(db, code, saved.round()) else return false
+  played = rules.game_in(db, code, round) else return false
   :running(deadline) = saved.stage else return false
   now < deadline
+    and round == saved.round()
     and day == played.today
     and rules.has_nobody_twice(saved.players)
     and any seat, player in saved.players {
@@ -140,6 +157,7 @@ table explain(refusal: Refusal) -> Str {
 }
 
 // Hands the user's tardigrade over to instinct, so that the others don't have to wait for them.
+// In a cup, that's for all the rest of it.
 export mutation give_up(user: User, edit db: State, edit tx: Tx, code: Text) {
   Place { race: saved, seat, game: played } = access.place_to_play(db, user, code)
   var without_them = copy saved
@@ -150,17 +168,34 @@ export mutation give_up(user: User, edit db: State, edit tx: Tx, code: Text) {
   play_on(edit db, user.id, tx.now, code, without_them, played, played.today)
 }
 
-// Has instinct make today's choice for everyone who hasn't. The next clock runs from now, and not
-// from the deadline, so however long the server is down, nobody misses more than one choice.
+// `round` is the one that the break follows, so a late call can't count for a later break.
+export mutation ready(user: User, edit db: State, edit tx: Tx, code: Text, round: Int) {
+  claim if succeeds {
+    (old db).races.row(code) is some(row) and row.stage is :in_break(_, _) and row.round() == round
+  }
+
+  Place { race: saved, seat, game: played } = access.place_to_play(db, user, code)
+  :in_break(deadline, ready_seats) = saved.stage else fail break_is_over()
+  if round != saved.round() { fail break_is_over() }
+  if ready_seats.has(seat) { return }
+  with_them = Race { ..saved, stage: :in_break(deadline, ready_seats + [seat]) }
+  play_on(edit db, user.id, tx.now, code, with_them, played, played.today)
+}
+
+fn break_is_over() -> CallError { calls.invalid("That break is over.") }
+
+// Ends a break, or has instinct make today's choice for everyone who hasn't. The next clock runs
+// from now, and not from the deadline, so however long the server is down, nobody misses more than
+// one choice.
 pub fn run_out_of_time(edit db: State, edit tx: Tx, code: Str) {
   (saved, overdue) = access.overdue_game(db, code, tx.now) else return
   var played = copy overdue
-  instinct.choose_for_people(edit played, saved)
+  if saved.stage is :running(_) { instinct.choose_for_people(edit played, saved) }
   play_on(edit db, tx.user_id, tx.now, code, saved, played, overdue.today)
 }
 
-// Plays until a person has a choice to make or the race is over, and saves the result. The clock
-// starts again unless it's still `clock_day`, which is the day that it was running for.
+// Plays until it has to wait for a person, or the race or its cup is over, and saves the result.
+// The clock starts again unless it's still `clock_day`, which is the day that it was running for.
 //
 // Every game is saved here, so this is where most of `State.rules` is proved. `user_id` is who made
 // the change, and is only for that proof.
@@ -180,7 +215,7 @@ fn play_on(
   claim identical(db.starts, old db.starts)
   claim db.races.row(code) is some(row)
     and row.stage is not :gathering
-    and identical(row, Race { ..old saved, stage: row.stage })
+    and identical(row, Race { ..old saved, stage: row.stage, results: row.results })
   claim rules.only_goes_on(old db, db, code, round)
   claim rules.has_only_own_choices(old db, db, code, round, user_id, now)
   claim rules.leaves_others_to_instinct(old db, db, code, round)
@@ -195,10 +230,59 @@ fn play_on(
       player is not :person(_) or later.diary(seat) == (old played).diary(seat)
     }
 
-  instinct.play_for_others(edit played, saved)
-  db.games.put((code, saved.round()), Private(code, played))
-  saved.stage = stage_of(saved, played, now, clock_day)
+  if saved.stage is not :in_break(_, _) {
+    play_round(edit db, now, code, edit saved, played, clock_day)
+  } else if saved.is_overdue(now) {
+    end_break(edit db, now, code, edit saved)
+  }
+
+  // If everyone has left, this plays the rest of the cup.
+  while saved.is_everyone_ready() { end_break(edit db, now, code, edit saved) }
   db.races.put(code, saved)
+}
+
+fn end_break(edit db: State, now: Moment, code: Str, edit saved: Race) {
+  next = access.next_game(db, code, saved)
+  play_round(edit db, now, code, edit saved, next, none)
+}
+
+// Has instinct play on in the first round that has no result, and saves that game.
+fn play_round(
+  edit db: State,
+  now: Moment,
+  code: Str,
+  edit saved: Race,
+  take played: Game,
+  clock_day: Int?,
+) {
+  round = saved.results.size
+  instinct.play_for_others(edit played, saved)
+  if played.is_over() {
+    saved = after_round(saved, played, now)
+  } else if clock_day != played.today {
+    saved.stage = :running(deadline: now + saved.pace.limit)
+  }
+
+  db.games.put((code, round), Private(code, played))
+}
+
+fn after_round(take saved: Race, played: Game, now: Moment) -> Race {
+  finished = Stage.finished(at: now, places: played.places())
+  if not saved.format.is_cup() { return Race { ..saved, stage: finished } }
+
+  results = saved.results + [result_of(saved, played)]
+  is_decided = cup.is_decided(results, saved.players.size, saved.format.race_count)
+  next_break = Stage.in_break(deadline: now + saved.pace.limit, ready_seats: [])
+  Race { ..saved, results, stage: if is_decided { finished } else { next_break } }
+}
+
+fn result_of(saved: Race, played: Game) -> Result {
+  (places, steps) = (played.places(), played.positions())
+  List.filled_by(saved.players.size, seat => Finish {
+    place: places[seat],
+    steps: steps[seat],
+    had_left: saved.players[seat] is :left(_),
+  })
 }
 
 // Either this is a new game, or it's the saved one with only such choices as people are allowed.
@@ -224,19 +308,4 @@ spec fn is_ready_to_play_on(
     and every seat, player in saved.players {
       player is :person(_) or played.diary(seat) == earlier.diary(seat)
     }
-}
-
-fn stage_of(saved: Race, played: Game, now: Moment, clock_day: Int?) -> Stage {
-  proved require saved.stage is :running(_) or clock_day is none
-  claim rules.matches_game(result, played)
-  claim if result is :running(deadline) {
-    if clock_day == played.today {
-      result == saved.stage
-    } else {
-      deadline == now + saved.pace.limit
-    }
-  }
-
-  if played.is_over() { return :finished(at: now, places: played.places()) }
-  if clock_day == played.today { saved.stage } else { :running(deadline: now + saved.pace.limit) }
 }

@@ -4,6 +4,7 @@ import server/scenarios { TestClient, anonymous, kill, move_clock, start, wait }
 import ../share/courses { Course, Format, Pace }
 import ../share/outlook { Outlook }
 import ./account { joined }
+import ./cup_play { get_ready, race_to }
 import ./lobby
 import ./main { play }
 import ./races
@@ -34,7 +35,9 @@ pub fn outlook_of(client: TestClient, code: Str) -> Outlook {
 }
 
 pub fn choose_today(client: TestClient, code: Str, choice: Choice) {
-  client.send(Server.turns.choose(code, outlook_of(client, code).today, choice))
+  race = client.send(Server.races.look(code))
+  today = race.outlook?.today else panic("the race hasn't started")
+  client.send(Server.turns.choose(code, today, choice, race.round))
 }
 
 // Ann sleeps to the wet days 5 and 10, and wins with 16. Bo has 4 after day 3, 3 after day 4 and 9
@@ -296,7 +299,9 @@ test "a host starts at most 200 races in any 24 hours" {
   })
 }
 
-fn wait_until(client: TestClient, time: Moment) { wait(time - client.send(Server.races.time())) }
+pub fn wait_until(client: TestClient, time: Moment) {
+  wait(time - client.send(Server.races.time()))
+}
 
 test "a start stops counting at the moment that it's 24 hours old" {
   var db = State {}
@@ -336,6 +341,13 @@ test "a cup counts as all of its races when it starts, and never again" {
     expect refusal_to_start(ann, lobby_with_a_wild_one(ann)) is none
     expect refusal_to_start(ann, lobby_with_a_wild_one(ann)) == over_the_limit
     expect refusal_to_start(ann, long) == cup_over_the_limit
+
+    // The wild one gets 16 each time, so the cup runs to its last race.
+    for round in 0..3 {
+      expect ann.send(Server.races.look(short)).round == round
+      race_to([copy ann], short, [16])
+      if round < 2 { get_ready([copy ann], short) }
+    }
   })
 }
 

@@ -15,7 +15,7 @@ view HomeScreen() at "/" in Shell {
   live races = await Server.home.list()
   live record = await Server.home.record()
 
-  <title>{words.title(@races.any(it => it.progress is :your_move(_, _)))}</title>
+  <title>{words.title(@races.any(it => it.progress is :your_move(_, _) | :your_break(_)))}</title>
   <main class="home">
     <div class="stack">
       <h1>"Your races"</h1>
@@ -44,7 +44,10 @@ view RaceRow(race: Summary) {
 
   <li>
     <a class="card" href="/races/{race.code}">
-      <Tardigrade seat={@seat} pose={if race.progress is :waiting(_) { :curled } else { :awake }}/>
+      <Tardigrade
+        seat={@seat}
+        pose={if race.progress is :waiting(_) | :waiting_in_break { :curled } else { :awake }}
+      />
       <span class="about">
         <strong>
           if @rivals.is_empty() { "No rivals yet" } else { "Against {locale.list(@rivals)}" }
@@ -54,6 +57,7 @@ view RaceRow(race: Summary) {
           match race.progress {
             :gathering => {}
             :your_move(day, _) | :waiting(day) => ", {words.day_name(day)}"
+            :your_break(_) | :waiting_in_break => ", on a break"
             :finished(at, _) => {
               ", "
               <RelativeTime at={at} is_past={true}/>
@@ -63,8 +67,9 @@ view RaceRow(race: Summary) {
       </span>
       match race.progress {
         :your_move(_, _) => <span class="badge primary">"Your move"</span>
+        :your_break(_) => <span class="badge primary">"Ready?"</span>
         :gathering => <span class="badge">"Gathering"</span>
-        :waiting(_) => <span class="badge">"Waiting"</span>
+        :waiting(_) | :waiting_in_break => <span class="badge">"Waiting"</span>
         :finished(_, place) => <span class="badge" class.warning={place == 1}>
           {words.ordinal(place)}
         </span>
