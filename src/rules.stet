@@ -2,6 +2,7 @@
 // the State after it. `user_id` is who made the change, and is "" for the clock.
 import server/private_rows
 import ../share/name_key
+import ./cup { Finish }
 import ./game { Game }
 import ./instinct
 import ./race { Player, Race, Stage }
@@ -211,7 +212,10 @@ pub fn has_only_own_choices(
 ) -> Bool {
   (some(later), some(saved)) = (game_in(after, code, round), after.races.get(code)) else return true
   earlier = game_in(before, code, round) else return has_no_choices_but(user_id, saved, later)
-  is_overdue = before.races.get(code)?.stage is some(:running(deadline)) and time >= deadline
+  is_overdue = before.races.get(code) is some(was)
+    and was.round() == round
+    and was.stage is :running(deadline)
+    and time >= deadline
   are_own_choices(saved.players, earlier, later, user_id, is_overdue)
 }
 
@@ -288,6 +292,103 @@ pub fn matches_game(stage: Stage, played: Game) -> Bool {
     :in_break(_, _) => played.is_over()
     :finished(_, places) => played.is_over() and places == played.places()
   }
+}
+
+// ## Cups
+// If everyone has left, one change plays several rounds, so these allow for that.
+
+fn finished_count(db: State, code: Str) -> Size { db.races.get(code)?.results.size else 0 }
+
+// A game is dealt unplayed, and stays so until each round before it has its result.
+pub fn is_played_in_turn(before: State, after: State, code: Str, round: Int) -> Bool {
+  (some(played), some(saved)) = (game_in(after, code, round), after.races.get(code)) else return false
+  if saved.stage is :gathering or round >= saved.format.race_count { return false }
+  if round <= saved.round() { return round >= finished_count(before, code) }
+  not before.games.has((code, round))
+    and every seat in 0..played.racer_count() { played.diary(seat).is_empty() }
+}
+
+// A round gets its result from its game once that's over, and then keeps it.
+pub fn keeps_true_results(before: State, after: State, code: Str) -> Bool {
+  saved = after.races.get(code) else return true
+  earlier = before.races.get(code)?.results else []
+  earlier.size <= saved.results.size and every round, finishes in saved.results {
+    if round < earlier.size {
+      finishes == earlier[round]
+    } else {
+      game_in(after, code, round) is some(played) and is_result_of(played, saved.players, finishes)
+    }
+  }
+}
+
+pub fn is_result_of(played: Game, players: [Player], finishes: [Finish]) -> Bool {
+  played.is_over()
+    and finishes.size == players.size
+    and every seat, finish in finishes {
+      played.places().get(seat) == finish.place
+        and played.positions().get(seat) == finish.steps
+        and finish.had_left == (players[seat] is :left(_))
+    }
+}
+
+// A round stops running only by getting its result, and the first that decides the cup ends it.
+pub fn ends_when_decided(before: State, after: State, code: Str) -> Bool {
+  saved = after.races.get(code) else return true
+  if not saved.format.is_cup() { return true }
+  (old_count, new_count) = (finished_count(before, code), saved.results.size)
+  if new_count == old_count {
+    return match saved.stage {
+      :gathering | :running(_) => true
+      :in_break(_, _) => before.races.get(code)?.stage is some(:in_break(_, _))
+      :finished(_, _) => before.races.get(code)?.stage is some(:finished(_, _))
+    }
+  }
+
+  every count in old_count + 1..=new_count {
+    cup.is_decided(saved.results[..count], saved.players.size, saved.format.race_count)
+      == (count == new_count and saved.stage is :finished(_, _))
+  }
+}
+
+// The user's own change can be their Ready. Nobody is ready for a break that hasn't begun.
+pub fn waits_out_breaks(before: State, after: State, code: Str, user_id: Str, time: Moment) -> Bool {
+  saved = after.races.get(code) else return true
+  next_round = finished_count(before, code)
+  if saved.round() > next_round { return saved.players.all(it => it is not :person(_)) }
+  some(:in_break(deadline, ready_seats)) = before.races.get(code)?.stage else return true
+  saved.round() < next_round or time >= deadline or every seat, player in saved.players {
+    player is not :person(_) or player == :person(user_id) or ready_seats.has(seat)
+  }
+}
+
+// A break begins with a full clock and nobody ready. After that, people only add themselves.
+pub fn has_fair_break(before: State, after: State, code: Str, user_id: Str, time: Moment) -> Bool {
+  saved = after.races.get(code) else return true
+  :in_break(deadline, ready_seats) = saved.stage else return true
+  if before.races.get(code) is some(earlier) and earlier.results.size == saved.results.size {
+    is_same_break(earlier.stage, saved, user_id)
+  } else {
+    deadline == time + saved.pace.limit and ready_seats.is_empty()
+  }
+}
+
+pub fn is_same_break(earlier: Stage, saved: Race, user_id: Str) -> Bool {
+  :in_break(old_deadline, were_ready) = earlier else return false
+  :in_break(deadline, ready_seats) = saved.stage else return false
+  deadline == old_deadline
+    and were_ready.all(seat => ready_seats.has(seat))
+    and ready_seats.all(seat => were_ready.has(seat) or saved.players.get(seat) == :person(user_id))
+}
+
+// A round that has just begun is tested here, in case its game wasn't touched.
+pub fn cup_waits_only_for_people(before: State, after: State, code: Str) -> Bool {
+  saved = after.races.get(code) else return true
+  if saved.stage is :in_break(_, ready_seats) {
+    return any seat, player in saved.players { player is :person(_) and not ready_seats.has(seat) }
+  }
+
+  saved.round() == (before.races.get(code)?.round() else 0)
+    or waits_only_for_people(after, code, saved.round())
 }
 
 // ## Remarks

@@ -221,6 +221,58 @@ pub State is saved_state.Stored {
     )
     proved require kept_clocks
 
+    kept_order = tx.keeps_rule(
+      "a cup's races run one at a time",
+      rules.all_changed_games(
+        before,
+        after,
+        (code, round) => rules.is_played_in_turn(before, after, code, round),
+      ),
+    )
+    proved require kept_order
+
+    kept_results = tx.keeps_rule(
+      "a cup's results are those of its finished races",
+      rules.all_changed_races(before, after, code => rules.keeps_true_results(before, after, code)),
+    )
+    proved require kept_results
+
+    kept_endings = tx.keeps_rule(
+      "a cup ends just when it's decided",
+      rules.all_changed_races(before, after, code => rules.ends_when_decided(before, after, code)),
+    )
+    proved require kept_endings
+
+    kept_breaks = tx.keeps_rule(
+      "no break ends before everyone still racing is ready or its time is up",
+      rules.all_changed_races(
+        before,
+        after,
+        code => rules.waits_out_breaks(before, after, code, tx.user_id, tx.now),
+      ),
+    )
+    proved require kept_breaks
+
+    kept_readiness = tx.keeps_rule(
+      "a break gets a full clock, and each Ready is its racer's own and final",
+      rules.all_changed_races(
+        before,
+        after,
+        code => rules.has_fair_break(before, after, code, tx.user_id, tx.now),
+      ),
+    )
+    proved require kept_readiness
+
+    kept_cups_moving = tx.keeps_rule(
+      "a cup isn't saved waiting for a wild racer, or for someone who has left",
+      rules.all_changed_races(
+        before,
+        after,
+        code => rules.cup_waits_only_for_people(before, after, code),
+      ),
+    )
+    proved require kept_cups_moving
+
     kept_remarks = tx.keeps_rule(
       "only a racer speaks in a race, and only as themselves",
       rules.is_own_remark(before, after, tx.user_id),

@@ -1,6 +1,7 @@
 // These tests break each rule in `State.rules` on purpose. The mutations never do, so nothing else
 // would notice if a rule were weakened or removed.
 import ../share/moves { Choice }
+import ./cup { Finish }
 import ./game { game_of }
 import ./instinct
 import ./race { Player, Stage }
@@ -444,6 +445,133 @@ test "a game isn't saved waiting for a wild racer, or for someone who has left" 
   expect broken_by(before, "ann", db => play_on(edit db, game_after_bo([])))
     == "a game isn't saved waiting for a wild racer, or for someone who has left"
 }
+
+// ## Cups
+
+fn put_round(edit db: State, round: Int, take played: Game) {
+  db.games.put(("R", round), Private("R", played))
+}
+
+// The first race of a cup of 3 is waiting for Bo's last choice.
+fn cup_in_first_race() -> State {
+  var sample = nearly_finished()
+  edit_race(edit sample, it => it.format = :cup_of_3)
+  for round in 1..3 { put_round(edit sample, round, game_after([])) }
+  sample
+}
+
+const anns_win: List<Finish> = [Finish { place: 1, steps: 16 }, Finish { place: 2, steps: 9 }]
+const new_break = Stage.in_break(Moment.epoch() + 1m, [])
+const new_day = Stage.running(Moment.epoch() + 1m)
+const cups_end = Stage.finished(Moment.epoch(), [1, 2])
+
+fn set_results(edit db: State, results: List<List<Finish>>, stage: Stage) {
+  edit_race(edit db, it => it = Race { ..it, results, stage })
+}
+
+fn end_round(edit db: State, round: Int, results: List<List<Finish>>, stage: Stage) {
+  put_round(edit db, round, game_after(to_the_finish + [(1, :sleep(4))]))
+  set_results(edit db, results, stage)
+}
+
+fn cup_in_break(ready_seats: List<Int>, time_left: Duration = 10s) -> State {
+  var sample = cup_in_first_race()
+  end_round(edit sample, 0, [anns_win], :in_break(Moment.epoch() + time_left, ready_seats))
+  sample
+}
+
+fn cup_in_second_race() -> State {
+  var sample = cup_in_break([])
+  set_stage(edit sample, new_day)
+  put_round(edit sample, 1, game_after(to_the_finish))
+  sample
+}
+
+test "a cup's races run one at a time, and none starts after it has ended" {
+  rule = "a cup's races run one at a time"
+  var ended = cup_in_second_race()
+  end_round(edit ended, 1, [anns_win, anns_win], cups_end)
+  for (before, round) in [(cup_in_first_race(), 1), (cup_in_break([]), 1), (copy ended, 2)] {
+    expect broken_by(before, "bo", db => put_round(edit db, round, game_after([(1, :walk)])))
+      == rule
+  }
+
+  expect not is_allowed(ended, "ann", db => set_stage(edit db, new_day))
+}
+
+test "a cup keeps its racers in a break" {
+  (ann, bo, before) = (Player.person("ann"), Player.person("bo"), cup_in_break([]))
+  expect may_seat(before, "bo", [ann, :left("bo")])
+  expect not may_seat(before, "ann", [bo, ann])
+  expect not may_seat(before, "cy", [ann, bo, :person("cy")])
+}
+
+test "a cup's results are those of its finished races" {
+  rule = "a cup's results are those of its finished races"
+  expect is_allowed(cup_in_first_race(), "bo", db => end_round(edit db, 0, [anns_win], new_break))
+  wrong = each<List<List<Finish>>>(
+    [anns_win, anns_win],
+    [[anns_win[0], Finish { place: 1, steps: 9 }]],
+    [[anns_win[0], Finish { place: 2, steps: 10 }]],
+    [[anns_win[0], Finish { place: 2, steps: 9, had_left: true }]],
+  )
+
+  expect broken_by(cup_in_first_race(), "bo", db => end_round(edit db, 0, wrong, new_break)) == rule
+  expect broken_by(cup_in_second_race(), "bo", db => set_results(edit db, wrong, new_day)) == rule
+}
+
+test "a cup ends just when it's decided, and no race ends without a result" {
+  rule = "a cup ends just when it's decided"
+  (first, second) = (cup_in_first_race(), cup_in_second_race())
+  expect is_allowed(second, "bo", db => end_round(edit db, 1, [anns_win, anns_win], cups_end))
+  expect broken_by(second, "bo", db => end_round(edit db, 1, [anns_win, anns_win], new_break))
+    == rule
+  expect broken_by(first, "bo", db => end_round(edit db, 0, [anns_win], cups_end)) == rule
+  expect broken_by(first, "bo", db => end_round(edit db, 0, [], cups_end)) == rule
+  expect broken_by(second, "bo", db => set_stage(edit db, new_break)) == rule
+}
+
+test "no break ends before everyone still racing is ready or its time is up" {
+  rule = "no break ends before everyone still racing is ready or its time is up"
+  expect is_allowed(cup_in_break([0]), "bo", db => set_stage(edit db, new_day))
+  expect is_allowed(cup_in_break([], time_left: 0s), "", db => set_stage(edit db, new_day))
+  for (before, user_id) in [
+    (cup_in_break([0]), "ann"),
+    (cup_in_break([]), "bo"),
+    (cup_in_break([0], time_left: 1ms), ""),
+  ] {
+    expect broken_by(before, user_id, db => set_stage(edit db, new_day)) == rule
+  }
+
+  expect broken_by(cup_in_first_race(), "bo", db => end_round(edit db, 0, [anns_win], new_day))
+    == rule
+}
+
+test "a break gets a full clock, and each Ready is its racer's own and final" {
+  rule = "a break gets a full clock, and each Ready is its racer's own and final"
+  soon = Moment.epoch() + 10s
+  for stage in [Stage.in_break(soon, []), :in_break(Moment.epoch() + 1m, [1])] {
+    expect broken_by(cup_in_first_race(), "bo", db => end_round(edit db, 0, [anns_win], stage))
+      == rule
+  }
+
+  expect is_allowed(cup_in_break([]), "bo", db => set_stage(edit db, :in_break(soon, [1])))
+  expect broken_by(cup_in_break([]), "ann", db => set_stage(edit db, :in_break(soon, [1]))) == rule
+  expect broken_by(cup_in_break([1]), "bo", db => set_stage(edit db, :in_break(soon, []))) == rule
+  expect broken_by(cup_in_break([]), "ann", db => set_stage(edit db, new_break)) == rule
+}
+
+test "a cup isn't saved waiting for a wild racer, or for someone who has left" {
+  starts_next_race = each(false, true)
+  broken = broken_by(cup_in_break([0]), "bo", db => {
+    edit_race(edit db, it => it.players[1] = :left("bo"))
+    if starts_next_race { set_stage(edit db, new_day) }
+  })
+
+  expect broken == "a cup isn't saved waiting for a wild racer, or for someone who has left"
+}
+
+// ## Remarks
 
 fn may_say(user_id: Str, author_id: Str) -> Bool {
   is_allowed(running(), user_id, db => db.remarks.put(("R", 0), Remark { author_id, text: "Hi" }))
