@@ -67,28 +67,29 @@ pub fn open_rematch(db: State, user: User, code: Str) -> (Text, Race)? {
 // Someone's place in a race that has started.
 pub data Place { race: Race, seat: Int, game: Game }
 
-// Returns none unless the race has started with this user in it.
-pub fn place_in(db: State, user: User, code: Str) -> Place? {
+// Returns none unless this round of the race has started, with this user in it.
+pub fn place_in(db: State, user: User, code: Str, round: Int) -> Place? {
   claim if result is some(place) {
     db.races.row(code) is some(row) and row.players[place.seat].user_id() == user.id
   }
 
   saved = try db.races.get(code)
   seat = try saved.seat_of(user.id)
-  stored = try db.games.get((code, saved.round()))
+  if round > saved.round() { return none }
+  stored = try db.games.get((code, round))
   Place { race: saved, seat, game: try stored.read(private_rows.read_as(code)) }
 }
 
 // What the user knows of a race that they're in.
-pub fn own_outlook(db: State, user: User, code: Str) -> Outlook? {
-  place = try place_in(db, user, code)
+pub fn own_outlook(db: State, user: User, code: Str, round: Int) -> Outlook? {
+  place = try place_in(db, user, code, round)
   place.game.outlook(place.seat)
 }
 
-// Returns the user's place if they still have a tardigrade to play there.
+// Returns the user's place in the latest round, if they still have a tardigrade to play there.
 pub fn place_to_play(db: State, user: User, code: Str) -> Place {
-  _ = race_to_see(db, user, code)
-  place = place_in(db, user, code) else fail calls.invalid("That race hasn't started yet.")
+  round = race_to_see(db, user, code).round()
+  place = place_in(db, user, code, round) else fail calls.invalid("That race hasn't started yet.")
   if place.race.stage is :finished(_, _) { fail calls.invalid("That race is over.") }
   if place.race.players[place.seat] is :left(_) { fail calls.forbidden("You've left that race.") }
   place

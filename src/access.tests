@@ -3,6 +3,7 @@ import server/request_search
 import server/scenarios { TestClient, anonymous, start }
 import server/two_worlds
 import ./account { joined, signed_in }
+import ./cup_play { get_ready, race_to }
 import ./known_luck { Season }
 import ./main { play }
 import ./people { invited }
@@ -10,6 +11,7 @@ import ./turns { choose_today, outlook_of, play_to_the_last_choice, started }
 import ./lobby
 import ./chatter
 import ./home
+import ./races
 
 // This fails if a user can see or change what's another's, or use what's only for staff. It finds
 // each export by itself. What the app is meant to share is listed here.
@@ -93,6 +95,24 @@ test "a rival can't tell how long a sleep was to be, if the race ended first" wi
     )
 
     expect outlook_of(ann, code).is_over
+  })
+}
+
+test "nor can they tell that by looking back from a cup's next race" with scenarios {
+  set_time_limit(5m)
+  two_worlds.run(play, worlds => {
+    (ann, bo) = (joined("ann"), joined("bo"))
+    code = started([copy ann, copy bo], pace: :by_post, format: :cup_of_3)
+    play_to_the_last_choice(ann, bo, code)
+    _ = worlds.secretly_either(
+      owner: bo,
+      outsiders: [copy ann],
+      () => bo.post_call(Server.turns.choose(code, 8, :sleep(2))),
+      () => bo.post_call(Server.turns.choose(code, 8, :sleep(4))),
+    )
+
+    get_ready([copy ann, copy bo], code)
+    expect ann.send(Server.races.look_back(code, 0)).is_over
   })
 }
 
@@ -187,6 +207,11 @@ fn set_up_races(name: Str, host: TestClient, friend: TestClient, leaver: TestCli
 
   running = started([copy host, copy friend, copy leaver], pace: :by_post)
   choose_today(friend, running, :sleep(2))
+
+  in_break = started([copy host, copy friend], pace: :by_post, format: :cup_of_3)
+  race_to([copy host, copy friend], in_break, [16, 16])
+  get_ready([copy friend], in_break)
+  _ = host.send(Server.races.look_back(in_break, 0))
 
   gathering = host.send(Server.lobby.host(:log, :unhurried))
   friend.send(Server.lobby.join(gathering))

@@ -3,6 +3,7 @@ import tasks
 import server/scenarios { TestClient, kill, start, wait }
 import ../share/moves { Choice }
 import ./account { joined }
+import ./chatter
 import ./lobby
 import ./main { play }
 import ./races { RaceView }
@@ -235,6 +236,49 @@ test "if everyone has left, the rest of the cup is played at once" {
     race = look(ann, code)
     expect race.stage is :finished(_, _) and race.results.size >= 3
     expect race.standings.sum(it => it.points) == 30 * race.results.size
+  })
+}
+
+// ## Secrets
+
+test "a racer can look back at a cup's earlier races, but not ahead" {
+  play(() => {
+    people = ["ann", "bo", "cy"].map(name => joined(name))
+    (ann, code) = (copy people[0], started(people, format: :cup_of_3))
+    race_to(people, code, [16, 14, 9])
+    first = outlook_of(ann, code)
+    expect ann.send(Server.races.look_back(code, 1)) fails e and e.kind is :not_found
+
+    get_ready(people, code)
+    expect ann.send(Server.races.look_back(code, 0)) == first
+    expect first.days.all(it => it.weather is not none)
+    expect first.lanes[2].deeds[8..] == [:sleep, :sleep]
+    expect outlook_of(ann, code).days.count(it => it.weather is not none) == 6
+    expect ann.send(Server.races.look_back(code, each(2, 3, -1))) fails e and e.kind is :not_found
+  })
+}
+
+fn expect_kept_out(stranger: TestClient, code: Str) {
+  expect stranger.send(Server.lobby.join(code)) fails e and e.kind is :not_found
+  expect stranger.send(Server.lobby.rematch(code)) fails e and e.kind is :not_found
+  expect stranger.send(Server.races.look(code)) fails e and e.kind is :not_found
+  expect stranger.send(Server.chatter.list(code)) fails e and e.kind is :not_found
+  for round in 0..3 {
+    expect stranger.send(Server.turns.ready(code, round)) fails e and e.kind is :not_found
+    expect stranger.send(Server.races.look_back(code, round)) fails e and e.kind is :not_found
+  }
+}
+
+test "a stranger with the link is kept out in a race, in a break and afterwards" {
+  play(() => {
+    (people, di) = ([joined("ann"), joined("bo")], joined("di"))
+    code = started(people, format: :cup_of_3)
+    for round in 0..2 {
+      if round > 0 { get_ready(people, code) }
+      expect_kept_out(di, code)
+      race_to(people, code, [16, 9])
+      expect_kept_out(di, code)
+    }
   })
 }
 

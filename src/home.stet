@@ -50,7 +50,7 @@ fn progress_of(db: State, user: User, code: Str, saved: Race) -> Progress {
   match saved.stage {
     :gathering => :gathering
     :running(deadline) => {
-      seen = access.own_outlook(db, user, code) else panic("a race that's running has a game")
+      seen = access.own_outlook(db, user, code, saved.round()) else panic("a race that's running has a game")
       if seen.is_my_turn() { :your_move(seen.today, deadline) } else { :waiting(seen.today) }
     }
     :in_break(deadline, _) => {

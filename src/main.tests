@@ -2,6 +2,7 @@
 import server/scenarios
 import ./account { joined }
 import ./known_luck
+import ./races
 import ./turns { outlook_of, started }
 
 // Starts the server and runs a scene.
@@ -31,5 +32,18 @@ test "the real server deals each race its own weather" with scenarios {
 
     expect seasons.all(days => days.count(it => it is some(:wet)) == 9)
     expect Set.of(seasons).size == 3
+  })
+}
+
+test "the real server deals each of a cup's races its own weather and glimpses" with scenarios {
+  scenarios.run(main, settings: scene_settings(), () => {
+    ann = joined("ann")
+    code = started([ann], wild_count: 1, format: :cup_of_5)
+    ann.send(Server.turns.give_up(code))
+    count = ann.send(Server.races.look(code)).results.size
+    seasons = List.filled_by(count, round => ann.send(Server.races.look_back(code, round)).days)
+    expect count >= 3
+    expect Set.of(seasons.map(days => days.map(it => it.weather))).size == count
+    expect Set.of(seasons.map(days => days.map(it => it.glimpsed_by))).size == count
   })
 }

@@ -17,9 +17,11 @@ import ./turns
 pub data Twins { code: Text, round: Int, one: Game, other: Game }
 
 // Whether this user mustn't be able to tell the twins apart. That's true of any two games, unless
-// they're in that race. This doesn't call `seat_of`, so a slip there can't change the rule too.
+// they're in that race and that round has begun. This doesn't call `seat_of` or `round`, so a slip there can't change the rule too.
 spec fn look_alike(db: State, user: User, twins: Twins) -> Bool {
   saved = db.races.row(twins.code) else return true
+  is_running = twins.round == saved.results.size and saved.stage is :running(_)
+  if twins.round > 0 and twins.round >= saved.results.size and not is_running { return true }
   every seat, player in saved.players {
     is_mine = player == :person(user.id) or player == :left(user.id)
     not is_mine or game.differ_only_in_secrets(twins.one, twins.other, seat)
@@ -116,9 +118,9 @@ pub fn ready_keeps_secrets(
 }
 
 spec fn have_same_outlooks(first: State, second: State, user: User) -> Bool {
-  every asked: Text {
-    if access.own_outlook(first, user, asked) returns seen
-        and access.own_outlook(second, user, asked) returns twin {
+  every asked: Text, round: Int {
+    if access.own_outlook(first, user, asked, round) returns seen
+        and access.own_outlook(second, user, asked, round) returns twin {
       identical(seen, twin)
     }
   }
@@ -128,9 +130,9 @@ spec fn have_same_outlooks(first: State, second: State, user: User) -> Bool {
 fn worlds(db: State, user: User, twins: Twins) -> (State, State) {
   proved require look_alike(db, user, twins)
   claim have_same_outlooks(result.0, result.1, user)
-  claim every asked: Text, choice: Choice {
-    if access.place_in(result.0, user, asked) returns some(mine)
-        and access.place_in(result.1, user, asked) returns some(twin) {
+  claim every asked: Text, round: Int, choice: Choice {
+    if access.place_in(result.0, user, asked, round) returns some(mine)
+        and access.place_in(result.1, user, asked, round) returns some(twin) {
       mine.game.today == twin.game.today
         and mine.game.refusal_for(mine.seat, choice) == twin.game.refusal_for(twin.seat, choice)
     }
@@ -139,7 +141,7 @@ fn worlds(db: State, user: User, twins: Twins) -> (State, State) {
   var first = copy db, second = copy db
   first.games.put((twins.code, twins.round), Private(twins.code, twins.one))
   second.games.put((twins.code, twins.round), Private(twins.code, twins.other))
-  if db.races.get(twins.code)?.seat_of(user.id) is some(seat) {
+  if db.races.get(twins.code) is some(saved) and twins.round <= saved.round() and saved.seat_of(user.id) is some(seat) {
     proof game.keeps_secrets(twins.one, twins.other, seat)
   }
 

@@ -1,4 +1,5 @@
 // A race as it's shown to one person.
+import calls
 import server/backend { Now, User }
 import ../share/courses { Course, Format, Pace }
 import ../share/outlook { Outlook }
@@ -58,13 +59,18 @@ export query look(user: User, db: State, code: Text) -> RaceView {
     standing: access.standing_in(saved, user),
     is_removed: access.is_removed_from(saved, user),
     racers: racers_of(db, user, saved),
-    outlook: access.own_outlook(db, user, code),
+    outlook: access.own_outlook(db, user, code, saved.round()),
     rematch_host: access.open_rematch(db, user, code)
       .map(((_, it)) => account.name_of(db, it.host_id)),
     round: saved.round(),
     results: saved.results,
     standings: saved.standings(),
   }
+}
+
+// One of a cup's earlier races.
+export query look_back(user: User, db: State, code: Text, round: Int) -> Outlook {
+  access.own_outlook(db, user, code, round) else fail calls.not_found()
 }
 
 // For counting down to a deadline on a device whose own clock may be wrong.

@@ -104,7 +104,7 @@ export mutation choose(
   // A choice that's due is accepted, and it's the one that's saved.
   claim if is_due(old db, user, tx.now, code, round, day, choice) { succeeds }
   claim if succeeds { (old db).races.row(code)?.round() == round }
-  claim if succeeds and access.place_in(old db, user, code) returns some(place) {
+  claim if succeeds and access.place_in(old db, user, code, round) returns some(place) {
     rules.game_in(db, code, round) is some(later)
       and later.diary(place.seat) == place.game.diary(place.seat) + choice.deeds()
   }
