@@ -1,7 +1,7 @@
 // What someone sees first: the races that they're in, and how they've done.
 import fields
 import server/backend { User }
-import ../share/courses { Course }
+import ../share/courses { Course, Format }
 import ./access
 import ./account
 import ./race { Race }
@@ -16,7 +16,14 @@ pub type Progress =
   | waiting_in_break
   | finished(at: Moment, place: Int)
 
-pub data Summary { key code: Text, course: Course, racers: List<Racer>, progress: Progress }
+pub data Summary {
+  key code: Text,
+  course: Course,
+  format: Format,
+  round: Int,
+  racers: List<Racer>,
+  progress: Progress,
+}
 
 const finished_shown = 8
 
@@ -28,6 +35,8 @@ export query list(user: User, db: State) -> List<Summary> {
     .map(((code, it)) => Summary {
       code,
       course: it.course,
+      format: it.format,
+      round: it.round(),
       racers: races.racers_of(db, user, it),
       progress: progress_of(db, user, code, it),
     })
@@ -50,7 +59,8 @@ fn progress_of(db: State, user: User, code: Str, saved: Race) -> Progress {
   match saved.stage {
     :gathering => :gathering
     :running(deadline) => {
-      seen = access.own_outlook(db, user, code, saved.round()) else panic("a race that's running has a game")
+      seen = access.own_outlook(db, user, code, saved.round())
+        else panic("a race that's running has a game")
       if seen.is_my_turn() { :your_move(seen.today, deadline) } else { :waiting(seen.today) }
     }
     :in_break(deadline, _) => {
@@ -60,7 +70,10 @@ fn progress_of(db: State, user: User, code: Str, saved: Race) -> Progress {
         :waiting_in_break
       }
     }
-    :finished(at, places) => :finished(at, places[own_seat(saved, user)])
+    :finished(at, places) => {
+      own = own_seat(saved, user)
+      :finished(at, if saved.format.is_cup() { saved.standings()[own].place } else { places[own] })
+    }
   }
 }
 
@@ -73,27 +86,50 @@ pub data Rival { key id: Text, name: Text, races: Int = 0, ahead: Int = 0, behin
 
 pub Rival is fields.Fields
 
-pub data Record { races: Int = 0, wins: Int = 0, rivals: List<Rival> = [] }
+pub data Record {
+  races: Int = 0,
+  wins: Int = 0,
+  cups: Int = 0,
+  cups_won: Int = 0,
+  rivals: List<Rival> = [],
+}
 
-// Counts the user's finished races. The most frequent rival comes first, and wild ones are left
-// out.
+// Counts the user's finished races, even in a cup that's still on. The most frequent rival comes
+// first, and wild ones are left out.
 export query record(user: User, db: State) -> Record {
   var total = Record {}, rivals = Map<Text, Rival>()
   for (_, saved) in access.own_races(db, user) {
-    :finished(_, places) = saved.stage else continue
     own = own_seat(saved, user)
-    total.races += 1
-    if places[own] == 1 and saved.players[own] is :person(_) { total.wins += 1 }
-    for seat, player in saved.players {
-      id = player.user_id() else continue
-      if seat == own { continue }
-      edit rival = rivals.get_or_insert(id, Rival { id, name: account.name_of(db, id) })
-      rival.races += 1
-      if places[own] < places[seat] { rival.ahead += 1 }
-      if places[own] > places[seat] { rival.behind += 1 }
+    for (places, had_left) in finished_races(saved, own) {
+      total.races += 1
+      if places[own] == 1 and not had_left { total.wins += 1 }
+      for seat, player in saved.players {
+        id = player.user_id() else continue
+        if seat == own { continue }
+        edit rival = rivals.get_or_insert(id, Rival { id, name: account.name_of(db, id) })
+        rival.races += 1
+        if places[own] < places[seat] { rival.ahead += 1 }
+        if places[own] > places[seat] { rival.behind += 1 }
+      }
+    }
+
+    if saved.format.is_cup() and saved.stage is :finished(_, _) {
+      total.cups += 1
+      if saved.standings()[own].place == 1 and saved.players[own] is :person(_) {
+        total.cups_won += 1
+      }
     }
   }
 
   total.rivals = rivals.values().sorted_by(it => (-it.races, it.name[..]))
   total
+}
+
+// Each one's places, and whether this racer had left by its end.
+fn finished_races(saved: Race, seat: Int) -> List<(List<Int>, Bool)> {
+  if not saved.format.is_cup() and saved.stage is :finished(_, places) {
+    return [(places, saved.players[seat] is :left(_))]
+  }
+
+  saved.results.map(finishes => (finishes.map(it => it.place), finishes[seat].had_left))
 }

@@ -1,6 +1,8 @@
 import test_tabs { BrowserTab, css }
-import server/scenarios { becomes_true, wait }
+import server/scenarios { TestClient, becomes_true, wait }
+import ../share/courses { Pace }
 import ./account { joined }
+import ./cup_play { get_ready, play_races, race_to }
 import ./lobby
 import ./main { play }
 import ./turns { choose_today, outlook_of, play_to_the_finish, started }
@@ -42,7 +44,7 @@ test "a record counts wins and head-to-heads, but not a win after leaving" with 
     while not outlook_of(cy, abandoned).is_over { choose_today(cy, abandoned, :walk) }
 
     tab = ann.open_tab("/")
-    expect tab.texts(css(".stats dd")) == ["4", "2"]
+    expect tab.texts(css(".stats dd")) == ["4", "2", "0", "0"]
     expect tab.texts(css("tbody td")) == ["bo", "3", "2", "1", "cy", "1", "1", "0"]
   })
 }
@@ -67,6 +69,77 @@ test "a hidden tab's title says when it's your move" with test_tabs {
     expect tab.title() == "Wake Me When It Rains"
     choose_today(bo, code, :walk)
     expect becomes_true(12s, () => tab.title().starts_with("Your move!"))
+  })
+}
+
+// ## Cups
+
+// Races finished and won, and then cups finished and won.
+fn totals(client: TestClient) -> List<Int> {
+  record = client.send(Server.home.record())
+  [record.races, record.wins, record.cups, record.cups_won]
+}
+
+test "a finished cup is one row, and it and each of its races count in the record" with test_tabs {
+  play(() => {
+    people = ["ann", "bo", "cy"].map(name => joined(name))
+    play_races(people, started(people, format: :cup_of_3), [[16, 14, 9], [9, 16, 16], [16, 1, 14]])
+    expect totals(people[0]) == [3, 2, 1, 1]
+
+    tab = people[1].open_tab("/")
+    expect tab.texts(css(".races .badge")) == ["3rd"]
+    expect tab.has_text(css(".races small"), "Cup of 3 · The Pebble")
+    expect tab.texts(css(".stats dt")) == ["Races finished", "Wins", "Cups finished", "Cups won"]
+    expect tab.texts(css(".stats dd")) == ["3", "1", "1", "0"]
+    expect tab.texts(css("tbody td")) == ["ann", "3", "1", "2", "cy", "3", "1", "1"]
+  })
+}
+
+test "a cup is won by everyone who is first in its standings, whoever won its last race" {
+  (anns_steps, anns_place) = each((9, 1), (1, 2))
+  play(() => {
+    people = [joined("ann"), joined("bo")]
+    play_races(people, started(people, format: :cup_of_3), [[16, 9], [16, 16], [anns_steps, 16]])
+    expect totals(people[0]) == [3, 2, 1, if anns_place == 1 { 1 } else { 0 }]
+    expect totals(people[1]) == [3, 2, 1, 1]
+    expect people[0].send(Server.home.list())[0].progress is :finished(_, place)
+      and place == anns_place
+  })
+}
+
+test "a race won before leaving stays a win, but a later one and the cup aren't" {
+  play(() => {
+    (ann, bo) = (joined("ann"), joined("bo"))
+    code = started([ann, bo], format: :cup_of_3)
+    race_to([ann, bo], code, [9, 16])
+    expect totals(bo) == [1, 1, 0, 0]
+    get_ready([ann], code)
+    bo.send(Server.turns.give_up(code))
+    race_to([ann], code, [1])
+    expect totals(bo) == [2, 1, 1, 0] and totals(ann) == [2, 0, 1, 0]
+  })
+}
+
+test "a break that's waiting for you sorts with your moves, and shows in the title" with test_tabs {
+  play(() => {
+    (ann, bo) = (joined("ann"), joined("bo"))
+    code = started([ann, bo], format: :cup_of_3)
+    race_to([ann, bo], code, [16, 16])
+    get_ready([ann], code)
+    bo.send(Server.lobby.join(ann.send(Server.lobby.host(:log, :brisk, :cup_of_5))))
+
+    (anns, bos) = (ann.open_tab("/"), bo.open_tab("/"))
+    expect anns.texts(css(".races .badge")) == ["Gathering", "Waiting"]
+    expect bos.texts(css(".races .badge")) == ["Ready?", "Gathering"]
+    expect bos.texts(css(".races small"))
+      == ["Race 1 of 3 · The Pebble, on a break", "Cup of 5 · The Log"]
+    expect anns.title() == "Wake Me When It Rains" and bos.title().starts_with("Your move!")
+
+    for pace in [Pace.brisk, :by_post] { _ = started([ann, bo], pace: pace) }
+    bos.reload()
+    expect bos.texts(css(".races .badge")) == ["Your move", "Ready?", "Your move", "Gathering"]
+    get_ready([bo], code)
+    expect becomes_true(2s, () => bos.is_visible("Race 2 of 3 · The Pebble, day 1"))
   })
 }
 

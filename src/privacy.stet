@@ -17,7 +17,8 @@ import ./turns
 pub data Twins { code: Text, round: Int, one: Game, other: Game }
 
 // Whether this user mustn't be able to tell the twins apart. That's true of any two games, unless
-// they're in that race and that round has begun. This doesn't call `seat_of` or `round`, so a slip there can't change the rule too.
+// they're in that race and that round has begun. This doesn't call `seat_of` or `round`, so a slip
+// there can't change the rule too.
 spec fn look_alike(db: State, user: User, twins: Twins) -> Bool {
   saved = db.races.row(twins.code) else return true
   is_running = twins.round == saved.results.size and saved.stage is :running(_)
@@ -141,7 +142,9 @@ fn worlds(db: State, user: User, twins: Twins) -> (State, State) {
   var first = copy db, second = copy db
   first.games.put((twins.code, twins.round), Private(twins.code, twins.one))
   second.games.put((twins.code, twins.round), Private(twins.code, twins.other))
-  if db.races.get(twins.code) is some(saved) and twins.round <= saved.round() and saved.seat_of(user.id) is some(seat) {
+  if db.races.get(twins.code) is some(saved)
+      and twins.round <= saved.round()
+      and saved.seat_of(user.id) is some(seat) {
     proof game.keeps_secrets(twins.one, twins.other, seat)
   }
 

@@ -301,7 +301,8 @@ fn finished_count(db: State, code: Str) -> Size { db.races.get(code)?.results.si
 
 // A game is dealt unplayed, and stays so until each round before it has its result.
 pub fn is_played_in_turn(before: State, after: State, code: Str, round: Int) -> Bool {
-  (some(played), some(saved)) = (game_in(after, code, round), after.races.get(code)) else return false
+  (some(played), some(saved)) =
+    (game_in(after, code, round), after.races.get(code)) else return false
   if saved.stage is :gathering or round >= saved.format.race_count { return false }
   if round <= saved.round() { return round >= finished_count(before, code) }
   not before.games.has((code, round))
@@ -322,13 +323,11 @@ pub fn keeps_true_results(before: State, after: State, code: Str) -> Bool {
 }
 
 pub fn is_result_of(played: Game, players: [Player], finishes: [Finish]) -> Bool {
-  played.is_over()
-    and finishes.size == players.size
-    and every seat, finish in finishes {
-      played.places().get(seat) == finish.place
-        and played.positions().get(seat) == finish.steps
-        and finish.had_left == (players[seat] is :left(_))
-    }
+  played.is_over() and finishes.size == players.size and every seat, finish in finishes {
+    played.places().get(seat) == finish.place
+      and played.positions().get(seat) == finish.steps
+      and finish.had_left == (players[seat] is :left(_))
+  }
 }
 
 // A round stops running only by getting its result, and the first that decides the cup ends it.
@@ -351,7 +350,13 @@ pub fn ends_when_decided(before: State, after: State, code: Str) -> Bool {
 }
 
 // The user's own change can be their Ready. Nobody is ready for a break that hasn't begun.
-pub fn waits_out_breaks(before: State, after: State, code: Str, user_id: Str, time: Moment) -> Bool {
+pub fn waits_out_breaks(
+  before: State,
+  after: State,
+  code: Str,
+  user_id: Str,
+  time: Moment,
+) -> Bool {
   saved = after.races.get(code) else return true
   next_round = finished_count(before, code)
   if saved.round() > next_round { return saved.players.all(it => it is not :person(_)) }

@@ -95,7 +95,7 @@ def check_single_races():
     for racer, wins in [(ann, 1), (bo, 0)]:
         record = racer.call("home/record")
         [rival] = record.pop("rivals")
-        assert record == {"races": 1, "wins": wins}
+        assert record == {"races": 1, "wins": wins, "cups": 0, "cups_won": 0}
         assert (rival["races"], rival["ahead"], rival["behind"]) == (1, wins, 1 - wins)
 
     codes = ["TFN4A56M", "55VJMB5P", "BZ38M8Y9"]
@@ -107,7 +107,12 @@ def check_single_races():
     for race in [lobby, running]:
         play_to_the_end([ann, bo], race["code"])
 
-    assert ann.call("home/record")["races"] == 3
+    for code in codes:
+        race = ann.call("races/look", code=code)
+        assert race["format"] == "one_race" and race["standings"] == []
+
+    record = ann.call("home/record")
+    assert record["races"] == 3 and record["cups"] == 0
 
 
 @contextlib.contextmanager

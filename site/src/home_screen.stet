@@ -53,6 +53,7 @@ view RaceRow(race: Summary) {
           if @rivals.is_empty() { "No rivals yet" } else { "Against {locale.list(@rivals)}" }
         </strong>
         <small class="muted">
+          if race.format.is_cup() { "{about_cup(race)} · " }
           {race.course.title}
           match race.progress {
             :gathering => {}
@@ -76,6 +77,11 @@ view RaceRow(race: Summary) {
       }
     </a>
   </li>
+}
+
+fn about_cup(race: Summary) -> Text {
+  if race.progress is :gathering | :finished(_, _) { return race.format.title }
+  words.race_name(race.round, race.format)
 }
 
 view CodeForm() {

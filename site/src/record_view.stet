@@ -17,6 +17,8 @@ pub view RecordView(record: Record) {
     <dl class="stats">
       <div><dt>"Races finished"</dt><dd>{record.races}</dd></div>
       <div><dt>"Wins"</dt><dd>{record.wins}</dd></div>
+      <div><dt>"Cups finished"</dt><dd>{record.cups}</dd></div>
+      <div><dt>"Cups won"</dt><dd>{record.cups_won}</dd></div>
     </dl>
     if not record.rivals.is_empty() {
       <data_table.Table table={@table} label="Your rivals" cards={false} style.max-height="24rem"/>

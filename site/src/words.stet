@@ -1,8 +1,12 @@
-// Wording that several views share. People count days from 1, and the code counts them from 0.
+// Wording that several views share. People count days and races from 1, and the code counts them
+// from 0.
+import ../../share/courses { Format }
 
 pub fn day_name(day: Int) -> Text { "day {day + 1}" }
 pub fn steps(count: Int) -> Text { count.with_noun("step", "steps") }
 pub fn days(count: Int) -> Text { count.with_noun("day", "days") }
+
+pub fn race_name(round: Int, format: Format) -> Text { "Race {round + 1} of {format.race_count}" }
 
 // A change of position, as in "+4", "−1" or "0".
 pub fn signed(change: Int) -> Text {
