@@ -5,6 +5,7 @@ import unicode
 import server/scenarios { Checkpoint, anonymous, checkpoint, wait }
 import ../share/moves { Choice }
 import ./account { UserName, joined, mailed_code, signed_in }
+import ./cup_play { get_ready, race_to }
 import ./main { play }
 import ./turns { choose_today, line_up, outlook_of, started }
 import ./lobby
@@ -56,6 +57,21 @@ fn on_every_screen(name: Str, check: fn(BrowserTab)) {
     tab.visit(path)
     check(tab)
   }
+
+  // He wins a cup, whose break shows him first as awaited and then as ready.
+  cup = started([ann, bo], format: :cup_of_3)
+  race_to([ann, bo], cup, [9, 16])
+  tab.visit("/races/{cup}")
+  check(tab)
+
+  get_ready([bo], cup)
+  tab.visit("/races/{cup}")
+  check(tab)
+
+  get_ready([ann], cup)
+  race_to([ann, bo], cup, [9, 16])
+  tab.visit("/races/{cup}")
+  check(tab)
 
   // She's asked whether to remove him from a race of her own.
   own = ann.send(Server.lobby.host(:pebble, :by_post))

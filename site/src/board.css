@@ -14,6 +14,9 @@
 .scene p { color: inherit }
 .card { --gap: 0.75rem; display: flex; flex-direction: column; padding: 1rem 1.15rem }
 
+.cup > header, .cup > :global(.chatter) { grid-column: 1 / -1 }
+.round { padding-inline: 0.5rem; font-family: var(--font-heading); font-size: 1.3rem }
+
 .card:focus-visible { outline: none }
 
 .passing { display: grid; justify-items: center; gap: 0.5rem; margin-block: auto; padding-block: 2.5rem }

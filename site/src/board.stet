@@ -5,23 +5,39 @@ import widgets/dialog
 import ../../share/moves { Choice }
 import ../../share/outlook { Outlook }
 import ../../src/lobby
-import ../../src/races { RaceView }
+import ../../src/races { RaceView, Racer }
 import ../../src/turns
 import ./almanac { Almanac }
+import ./break_view { BreakStatus, ReadyButton }
 import ./chatter_view { Chatter }
 import ./chooser { Chooser, Waiting }
 import ./countdown { Countdown }
 import ./results { Results }
 import ./scenery { Sky }
+import ./standings { Champions, Standings }
 import ./story { Story }
 import ./track { Track }
 import ./words
 
 const time_per_day = 800ms
 
+// A cup's next race replaces just the Round, so a remark that's half typed stays.
+pub view Board(race: RaceView, latest: Outlook) {
+  <main class="board" class.cup={race.format.is_cup()}>
+    if race.format.is_cup() {
+      <header class="row"><h2 class="round">{words.race_name(race.round, race.format)}</h2></header>
+    }
+    <Round key={race.round} race={race} round={race.round} latest={latest}/>
+    <Chatter code={race.code} racers={race.racers}/>
+    if race.stage is not :finished(_, _) { <GiveUp race={race}/> }
+  </main>
+}
+
 // The server passes several days at once when everyone is asleep. The board plays those one at a
 // time, so `@seen` may be a few days behind `latest`.
-pub view Board(race: RaceView, latest: Outlook) {
+view Round(race: RaceView, round: Int, latest: Outlook) {
+  live racers = racers_in(race, round)
+
   var shown_day = latest.today
   live is_behind = @shown_day < latest.today
   live seen = if @is_behind { latest.as_of(@shown_day) } else { latest }
@@ -39,35 +55,66 @@ pub view Board(race: RaceView, latest: Outlook) {
     }
   }
 
-  <main class="board">
-    <Scene race={race} seen={@seen} shows_clock={not @is_behind}/>
-    <div class="card stack" tabindex="-1">
-      if @is_behind {
-        <DaysPassing on.skip={@shown_day = latest.today}/>
-      } else if race.stage is :finished(_, places) {
-        <Results racers={race.racers} seen={@seen} places={places}/>
-        <div class="row">
-          <RematchButton race={race}/>
-          <button on.click={@shown_day = 0}><Icon name={icons.play}/>"Watch it again"</button>
-        </div>
-      } else if @seen.is_my_turn() {
-        <Chooser
-          code={race.code}
-          seen={@seen}
-          picked={@picked}
-          on.pick={@pick = (@seen.today, value)}
-        />
-      } else {
-        <Waiting racers={race.racers} seen={@seen}/>
+  <Scene
+    race={race}
+    racers={@racers}
+    seen={@seen}
+    shows_clock={not @is_behind and not latest.is_over}
+  />
+  if race.format.is_cup() and race.stage is :finished(_, _) and not @is_behind {
+    <Champions race={race}/>
+  }
+  <div class="card stack" tabindex="-1">
+    if @is_behind {
+      <DaysPassing on.skip={@shown_day = latest.today}/>
+    } else if places_in(race, round) is some(places) {
+      <Results
+        racers={@racers}
+        seen={@seen}
+        places={places}
+        round={if race.format.is_cup() { round } else { none }}
+      />
+      if race.stage is :in_break(deadline, ready_seats) {
+        <BreakStatus race={race} deadline={deadline} ready_seats={ready_seats}/>
       }
-    </div>
-    <div class="card stack">
-      <Almanac racers={race.racers} seen={@seen} bet_day={bet_day(@seen, @picked)}/>
-    </div>
-    <div class="card stack"><Story racers={race.racers} seen={@seen}/></div>
-    <Chatter code={race.code} racers={race.racers}/>
-    if race.stage is :running(_) { <GiveUp race={race}/> }
-  </main>
+      <div class="row">
+        if race.stage is :in_break(_, _) { <ReadyButton race={race}/> }
+        if race.stage is :finished(_, _) { <RematchButton race={race}/> }
+        <button on.click={@shown_day = 0}><Icon name={icons.play}/>"Watch it again"</button>
+      </div>
+    } else if @seen.is_my_turn() {
+      <Chooser
+        code={race.code}
+        round={round}
+        seen={@seen}
+        picked={@picked}
+        on.pick={@pick = (@seen.today, value)}
+      />
+    } else {
+      <Waiting racers={@racers} seen={@seen}/>
+    }
+  </div>
+  <div class="card stack">
+    <Almanac racers={@racers} seen={@seen} bet_day={bet_day(@seen, @picked)}/>
+  </div>
+  if race.format.is_cup() { <Standings race={race}/> }
+  <div class="card stack"><Story racers={@racers} seen={@seen}/></div>
+}
+
+// Leaving a cup doesn't change the story of a race that was over by then.
+fn racers_in(race: RaceView, round: Int) -> List<Racer> {
+  race.racers.map(racer => {
+    left_later = racer.kind is :left
+      and race.results.get(round) is some(finishes)
+      and not finishes[racer.seat].had_left
+    Racer { ..racer, kind: if left_later { :person } else { racer.kind } }
+  })
+}
+
+// This is none until the round is over.
+fn places_in(race: RaceView, round: Int) -> List<Int>? {
+  if race.results.get(round) is some(finishes) { return finishes.map(it => it.place) }
+  if race.stage is :finished(_, places) { places } else { none }
 }
 
 fn bet_day(seen: Outlook, picked: Choice?) -> Int? {
@@ -75,7 +122,7 @@ fn bet_day(seen: Outlook, picked: Choice?) -> Int? {
   seen.settling_day() else seen.day_of(try picked)
 }
 
-view Scene(race: RaceView, seen: Outlook, shows_clock: Bool) {
+view Scene(race: RaceView, racers: List<Racer>, seen: Outlook, shows_clock: Bool) {
   <div class="scene" id="scene">
     <Sky weather={if seen.today > 0 { seen.weather_on(seen.today - 1) } else { none }}>
       <div class="row">
@@ -84,11 +131,11 @@ view Scene(race: RaceView, seen: Outlook, shows_clock: Bool) {
           <p>{last_weather(seen)}</p>
         </hgroup>
         if shows_clock and race.stage is :running(deadline) {
-          <div class="end"><Countdown deadline={deadline}/></div>
+          <div class="end"><Countdown deadline={deadline} label="Time left to choose"/></div>
         }
       </div>
     </Sky>
-    <Track racers={race.racers} seen={seen}/>
+    <Track racers={racers} seen={seen}/>
   </div>
 }
 
@@ -130,18 +177,23 @@ view GiveUp(race: RaceView) {
   action give_up() {
     skip if running
 
-    detail = "Instinct will play your tardigrade for the rest of the race. You can't come back."
-    if await dialog.confirm("Leave this race?", detail, accept: "Leave", is_destructive: true) {
+    detail = "Instinct will play your tardigrade for the rest of the {race.format.noun}. You can't come back."
+    if await dialog.confirm(
+      "Leave this {race.format.noun}?",
+      detail,
+      accept: "Leave",
+      is_destructive: true,
+    ) {
       await Server.turns.give_up(race.code)
     }
   }
 
   <footer>
     if race.racers.any(it => it.is_me and it.kind is :left) {
-      <p class="muted">"You've left this race, so instinct is playing for you."</p>
+      <p class="muted">"You've left this {race.format.noun}, so instinct is playing for you."</p>
     } else {
       <p class="muted">"If your time runs out, instinct chooses for you."</p>
-      <button class="link" on.click={give_up()}>"Leave the race"</button>
+      <button class="link" on.click={give_up()}>"Leave the {race.format.noun}"</button>
     }
   </footer>
 }

@@ -9,10 +9,10 @@ import ./tardigrade { Tardigrade }
 import ./words
 
 // A choice is final, so it takes two presses: one to pick it, and one to commit to it.
-pub view Chooser(code: Str, seen: Outlook, picked: Choice?, on.pick: Choice) {
+pub view Chooser(code: Str, round: Int, seen: Outlook, picked: Choice?, on.pick: Choice) {
   // On a phone, the track is out of sight by now, and it's about to have something to show.
   fn commit(choice: Choice) {
-    await Server.turns.choose(code, seen.today, choice)
+    await Server.turns.choose(code, seen.today, choice, round)
     Window.scroll_into_view("scene")
   }
 

@@ -1,9 +1,9 @@
-// The time that's left to choose in.
+// The time that's left to choose in, or of a break.
 import icons { Icon }
 import tab
 import ./server_time
 
-pub view Countdown(deadline: Moment) {
+pub view Countdown(deadline: Moment, label: Str) {
   var now = server_time.now()
 
   task keep_in_step {
@@ -23,7 +23,7 @@ pub view Countdown(deadline: Moment) {
 
   if @now is some(now) {
     seconds = max(0, (deadline - now).ms().ceil_div(1000))
-    <span class="badge" class.danger={seconds <= 15} role="timer" aria-label="Time left to choose">
+    <span class="badge" class.danger={seconds <= 15} role="timer" aria-label={label}>
       <Icon name={icons.timer}/>
       {spelled(seconds)}
     </span>

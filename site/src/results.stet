@@ -5,12 +5,12 @@ import ../../src/races { Racer }
 import ./tardigrade { Tardigrade }
 import ./words
 
-// `places` has one for each seat.
-pub view Results(racers: List<Racer>, seen: Outlook, places: List<Int>) {
+// `places` has one for each seat. `round` is none unless the race is part of a cup.
+pub view Results(racers: List<Racer>, seen: Outlook, places: List<Int>, round: Int?) {
   live winners = racers.filter(it => places[it.seat] == 1)
 
   <hgroup>
-    <h2 class="headline">{headline(@winners)}</h2>
+    <h2 class="headline">{headline(@winners, round)}</h2>
     <p class="reason">
       if @winners.any(it => seen.position(it.seat) >= seen.finish) {
         "The dewdrop was reached on {words.day_name(seen.today - 1)}."
@@ -31,10 +31,13 @@ pub view Results(racers: List<Racer>, seen: Outlook, places: List<Int>) {
   </ol>
 }
 
-fn headline(winners: [Racer]) -> Text {
+// A cup's race is named, so that its winner isn't taken for the cup's.
+fn headline(winners: [Racer], round: Int?) -> Text {
+  prize = round.map(it => " race {it + 1}")
   if winners is [only] {
-    return if only.is_me and only.kind is :person { "You win!" } else { "{only.name} wins!" }
+    subject = if only.is_me and only.kind is :person { "You win" } else { "{only.name} wins" }
+    return "{subject}{prize else ""}!"
   }
 
-  "{locale.list(winners.map(it => it.name))} share the win!"
+  "{locale.list(winners.map(it => it.name))} share{prize else " the win"}!"
 }
