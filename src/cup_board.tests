@@ -2,9 +2,11 @@
 import test_tabs { BrowserTab, css, role }
 import server/scenarios { becomes_true, kill, start, wait }
 import ./account { joined }
+import ./chatter
+import ./lobby
 import ./cup_play { get_ready, play_races, race_to }
 import ./main { play }
-import ./turns { outlook_of, started }
+import ./turns { line_up, outlook_of, started }
 
 with scenarios, test_tabs
 
@@ -98,6 +100,37 @@ test "leaving in a break is leaving the cup, and the race that's over keeps its 
   })
 }
 
+test "a racer reads the lobby's chatter and replays race 1, until race 3 calls them back" {
+  play(() => {
+    people = ["ann", "bo", "cy"].map(name => joined(name))
+    code = people[0].send(Server.lobby.host(:pebble, :unhurried, :cup_of_3))
+    for guest in people[1..] { guest.send(Server.lobby.join(code)) }
+    people[2].send(Server.chatter.say(code, "Good luck!"))
+    people[0].send(Server.turns.start(code, line_up(people[0], code)))
+    race_to(people, code, [16, 14, 9])
+    get_ready(people, code)
+
+    tab = people[0].open_tab("/races/{code}")
+    expect tab.is_visible("Race 2 of 3") and tab.texts(css(".remarks p")) == ["cy Good luck!"]
+    tab.click("Race 1")
+    expect tab.is_visible("Race 1 of 3") and tab.is_visible("You win race 1!")
+    expect tab.count(css(".day.wet")) == 9 and tab.count(css(".day.dry")) == 12
+    expect tab.count(css("[role=timer]")) == 0 and not tab.is_visible("Race again")
+    tab.click("Watch it again")
+    expect tab.texts(css(".score b")) == ["0", "0", "0"]
+    wait(9s)
+    expect tab.texts(css(".score b")) == ["16", "14", "9"]
+
+    tab.click("Race 2")
+    expect tab.is_visible("Your move") and tab.count(css(".day.wet, .day.dry")) == 6
+    tab.click("Race 1")
+    race_to(people, code, [9, 16, 16])
+    get_ready(people, code)
+    expect becomes_true(2s, () => tab.is_visible("Race 3 of 3"))
+    expect tab.is_visible("Your move")
+  })
+}
+
 test "six racers and five races fit a phone" {
   set_time_limit(2m)
   play(() => {
@@ -117,7 +150,9 @@ test "six racers and five races fit a phone" {
     expect standings(tab)[4..] == ["1st Eve 4 4 4 4 10 26 72", "6th Flo 4 4 4 4 4 20 70"]
     for width in [320, 375, 560, 1000] {
       tab.resize(width, 740)
-      expect not tab.overflows_horizontally(css("html, .standings, .standings div, th, td"))
+      expect not tab.overflows_horizontally(
+        css("html, [role=tablist], .standings, .standings div, th, td")
+      )
       expect tab.bounding_box(css("th", text: "Racer")).width >= 64.0
     }
   })

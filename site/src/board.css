@@ -15,7 +15,9 @@
 .card { --gap: 0.75rem; display: flex; flex-direction: column; padding: 1rem 1.15rem }
 
 .cup > header, .cup > :global(.chatter) { grid-column: 1 / -1 }
-.round { padding-inline: 0.5rem; font-family: var(--font-heading); font-size: 1.3rem }
+.cup > header { justify-content: space-between }
+.cup > :global([role=tabpanel]) { display: grid; grid-column: 1 / -1; grid-template-columns: subgrid; gap: inherit; margin: 0; padding: 0 }
+.round { margin: 0; padding-inline: 0.5rem; font-family: var(--font-heading); font-size: 1.3rem }
 
 .card:focus-visible { outline: none }
 

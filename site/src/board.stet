@@ -2,6 +2,7 @@
 import icons { Icon }
 import router
 import widgets/dialog
+import widgets/tabs
 import ../../share/moves { Choice }
 import ../../share/outlook { Outlook }
 import ../../src/lobby
@@ -21,16 +22,55 @@ import ./words
 
 const time_per_day = 800ms
 
-// A cup's next race replaces just the Round, so a remark that's half typed stays.
+// A cup's next race replaces just the Rounds, so a remark that's half typed stays.
 pub view Board(race: RaceView, latest: Outlook) {
   <main class="board" class.cup={race.format.is_cup()}>
     if race.format.is_cup() {
-      <header class="row"><h2 class="round">{words.race_name(race.round, race.format)}</h2></header>
+      <Rounds key={race.round} race={race} latest={latest}/>
+    } else {
+      <Round race={race} round={0} latest={latest}/>
     }
-    <Round key={race.round} race={race} round={race.round} latest={latest}/>
     <Chatter code={race.code} racers={race.racers}/>
     if race.stage is not :finished(_, _) { <GiveUp race={race}/> }
   </main>
+}
+
+// A cup's latest race, or an earlier one that the racer has gone back to.
+view Rounds(race: RaceView, latest: Outlook) {
+  var round = race.round
+  live rounds = List.filled_by(race.round + 1, it => Int(it))
+
+  <header class="row">
+    <h2 class="round">{words.race_name(@round, race.format)}</h2>
+    if race.round > 0 {
+      <tabs.Tabs
+        id="rounds"
+        aria-label="The cup's races"
+        items={@rounds}
+        selected={@round}
+        on.select={@round = value}
+      >
+        view label(it) { "Race {it + 1}" }
+      </tabs.Tabs>
+    }
+  </header>
+  if race.round == 0 {
+    <Round race={race} round={0} latest={latest}/>
+  } else {
+    <tabs.Panel id="rounds">
+      if @round == race.round {
+        <Round race={race} round={race.round} latest={latest}/>
+      } else {
+        <EarlierRound key={@round} race={race} round={@round}/>
+      }
+    </tabs.Panel>
+  }
+}
+
+view EarlierRound(race: RaceView, round: Int) {
+  live outlook = Server.races.look_back(race.code, round)
+
+  if @outlook is some(seen) { <Round race={race} round={round} latest={seen}/> }
 }
 
 // The server passes several days at once when everyone is asleep. The board plays those one at a

@@ -13,7 +13,7 @@
   color: var(--dry-ink);
 }
 
-.champions h2 { font-family: var(--font-heading); font-size: 1.8rem }
+.champions h2 { margin: 0; font-family: var(--font-heading); font-size: 1.8rem }
 .champions :global(svg) { flex: none; width: 2.75rem; height: 2.75rem }
 
 /* Nine columns have to fit, so the name gets whatever room the numbers don't need. */
