@@ -123,12 +123,30 @@ test "a host opens a race, and a friend finds it by its code and joins" with tes
     expect bo.is_visible("A code has eight letters and digits, like WH9J-22Z8.")
     bo.type("Race code", ann.texts(css(".code"))[0].lower_ascii())
     bo.click("Find it")
-    expect bo.is_visible("ann's race over The Pebble")
+    expect bo.is_visible("ann's race over The Pebble") and bo.is_visible("One race")
     bo.click("Join the race")
     ann.click("Add a wild one")
     expect becomes_true(2s, () => bo.texts(css(".seats strong")) == ["ann", "bo", "Sphagnum"])
     expect bo.texts(css(".seats small")) == ["Host", "You", "Wild"]
     expect bo.count(css(".free")) == 3 and not bo.is_visible("Remove Sphagnum")
+  })
+}
+
+test "a host opens a cup, and a friend is told so before joining" with test_tabs {
+  (title, race_count) = each(("Cup of 3", 3), ("Cup of 5", 5))
+  play(() => {
+    ann = joined("ann").open_tab("/")
+    ann.click(title)
+    ann.click("Open the race")
+    bo = joined("bo").open_tab(ann.address())
+    expect bo.is_visible("ann's cup over The Log") and bo.is_visible(title)
+    bo.click("How to play")
+    expect bo.is_visible("Play for a cup") and bo.is_visible("Rest between races")
+    bo.click("Got it")
+    bo.click("Join the cup")
+    wait(2s)
+    ann.click("Start the cup")
+    expect becomes_true(2s, () => bo.is_visible("Race 1 of {race_count}"))
   })
 }
 

@@ -1,6 +1,6 @@
 // The form that opens a new race.
 import router
-import ../../share/courses { Course, Pace }
+import ../../share/courses { Course, Format, Pace }
 import ../../src/lobby
 
 pub view HostForm() {
@@ -8,11 +8,23 @@ pub view HostForm() {
   <form
     class="card"
     on.submit={
-      code = await Server.lobby.host(form, format: :one_race)
+      code = await Server.lobby.host(form)
       router.push("/races/{code}")
     }
   >
     <h2>"Host a race"</h2>
+    <fieldset>
+      <legend>"Races"</legend>
+      for format in Format.all {
+        <Option
+          title={format.title}
+          detail={if format.is_cup() { "Most points wins" } else { "Furthest wins" }}
+          name="format"
+          value={format.name}
+          checked={format is :one_race}
+        />
+      }
+    </fieldset>
     <fieldset>
       <legend>"Course"</legend>
       for course in Course.all {

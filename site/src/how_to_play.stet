@@ -17,6 +17,12 @@ pub view Rules() {
     <Rule icon={icons.droplet} title="Reach the dewdrop">
       "The race skips ahead while everyone sleeps. It ends when someone reaches the dewdrop, or with the season, and whoever is furthest wins."
     </Rule>
+    <Rule icon={icons.trophy} title="Play for a cup">
+      "A cup is 3 or 5 races. Each gives you 2 points for every rival you beat, and 1 for every one you're level with. The most points wins, and then the most steps. It ends early if the leader can't be caught."
+    </Rule>
+    <Rule icon={icons.coffee} title="Rest between races">
+      "A cup's next race starts when everyone is ready, or after the time for one choice. If you leave, you leave the whole cup, and instinct plays on for you."
+    </Rule>
   </ol>
 }
 

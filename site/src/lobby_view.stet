@@ -18,9 +18,13 @@ pub view Lobby(race: RaceView) {
   <main class="flow">
     <header>
       <hgroup>
-        <h1>"{@host_name}'s race over {race.course.title}"</h1>
+        <h1>"{@host_name}'s {race.format.noun} over {race.course.title}"</h1>
         <p>
           "{race.course.finish} steps in a {race.course.weeks}-week season, with {race.pace.title} for each choice"
+        </p>
+        <p>
+          <strong>{race.format.title}</strong>
+          if race.format.is_cup() { ": whoever joins is in all of its races" }
         </p>
       </hgroup>
     </header>
@@ -32,7 +36,7 @@ pub view Lobby(race: RaceView) {
       <div class="card stack">
         match race.standing {
           :host => <ForHost race={race}/>
-          :racer => <ForRacer code={race.code} host_name={@host_name}/>
+          :racer => <ForRacer race={race} host_name={@host_name}/>
           :outsider => <ForOutsider race={race}/>
         }
       </div>
@@ -90,7 +94,11 @@ view ForHost(race: RaceView) {
   action call_off() {
     skip if running
 
-    if await dialog.confirm("Call off this race?", accept: "Call it off", is_destructive: true) {
+    if await dialog.confirm(
+      "Call off this {race.format.noun}?",
+      accept: "Call it off",
+      is_destructive: true,
+    ) {
       await Server.lobby.call_off(race.code)
       router.replace("/")
     }
@@ -102,7 +110,7 @@ view ForHost(race: RaceView) {
   </p>
   <div class="row">
     <button class="primary" disabled={race.racers.size < min_racers} on.click={start()}>
-      "Start the race"
+      "Start the {race.format.noun}"
     </button>
     if race.racers.size < max_racers {
       <button on.click={await Server.lobby.add_wild(race.code)}>"Add a wild one"</button>
@@ -111,10 +119,12 @@ view ForHost(race: RaceView) {
   </div>
 }
 
-view ForRacer(code: Str, host_name: Str) {
+view ForRacer(race: RaceView, host_name: Str) {
   <h2>"You're in"</h2>
-  <p class="muted">"The race will begin here as soon as {host_name} starts it."</p>
-  <div class="row"><button on.click={await Server.lobby.leave(code)}>"Leave the race"</button></div>
+  <p class="muted">"The {race.format.noun} will begin here as soon as {host_name} starts it."</p>
+  <div class="row">
+    <button on.click={await Server.lobby.leave(race.code)}>"Leave the {race.format.noun}"</button>
+  </div>
 }
 
 view ForOutsider(race: RaceView) {
@@ -125,7 +135,9 @@ view ForOutsider(race: RaceView) {
     <h2>"You're invited"</h2>
     <p class="muted">"Take a seat before the host starts the weather."</p>
     <div class="row">
-      <button class="primary" on.click={await Server.lobby.join(race.code)}>"Join the race"</button>
+      <button class="primary" on.click={await Server.lobby.join(race.code)}>
+        "Join the {race.format.noun}"
+      </button>
     </div>
   } else {
     <h2>"This race is full"</h2>
