@@ -88,9 +88,18 @@ pub fn own_outlook(db: State, user: User, code: Str, round: Int) -> Outlook? {
 
 // Returns the user's place in the latest round, if they still have a tardigrade to play there.
 pub fn place_to_play(db: State, user: User, code: Str) -> Place {
+  claim if succeeds {
+    db.races.row(code) is some(row)
+      and identical(row, result.race)
+      and row.players[result.seat] == :person(user.id)
+  }
+
   round = race_to_see(db, user, code).round()
   place = place_in(db, user, code, round) else fail calls.invalid("That race hasn't started yet.")
-  if place.race.stage is :finished(_, _) { fail calls.invalid("That race is over.") }
+  if place.race.stage is not :running(_) | :in_break(_, _) {
+    fail calls.invalid("That race is over.")
+  }
+
   if place.race.players[place.seat] is :left(_) { fail calls.forbidden("You've left that race.") }
   place
 }

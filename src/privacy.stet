@@ -40,6 +40,22 @@ pub fn look_keeps_secrets(db: State, user: User, twins: Twins, asked: Text) -> P
   proof_only(identical(reply, other_reply))
 }
 
+pub fn look_back_keeps_secrets(
+  db: State,
+  user: User,
+  twins: Twins,
+  asked: Text,
+  round: Int,
+) -> ProofOnly<Bool> fails nothing {
+  proved require look_alike(db, user, twins)
+  claim result
+
+  (first, second) = worlds(db, user, twins)
+  reply = outcome(() => races.look_back(user, first, asked, round))
+  other_reply = outcome(() => races.look_back(user, second, asked, round))
+  proof_only(identical(reply, other_reply))
+}
+
 pub fn list_keeps_secrets(db: State, user: User, twins: Twins) -> ProofOnly<Bool> fails nothing {
   proved require look_alike(db, user, twins)
   claim result

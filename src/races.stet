@@ -49,6 +49,10 @@ table kind_of(player: Player) -> Kind {
 }
 
 export query look(user: User, db: State, code: Text) -> RaceView {
+  claim if succeeds and db.races.row(code) is some(row) and row.format is not :one_race {
+    identical(result.standings, cup.standings(row.results, row.players.size))
+  }
+
   saved = access.race_to_see(db, user, code)
   RaceView {
     code,

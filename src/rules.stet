@@ -129,16 +129,19 @@ pub fn keeps_started_races(before: State, after: State, user_id: Str) -> Bool {
     if earlier.stage is :gathering { return true }
     later = now else return false
     if earlier.stage is :finished(_, _) { return later == earlier }
-    later.stage is not :gathering
-      and later.course == earlier.course
-      and later.pace == earlier.pace
-      and later.format == earlier.format
-      and later.players.size == earlier.players.size
-      and every seat, player in earlier.players {
-        later.players[seat] == player
-          or (player == :person(user_id) and later.players[seat] == :left(user_id))
-      }
+    later.stage is not :gathering and keeps_line_up(earlier, later, user_id)
   })
+}
+
+pub fn keeps_line_up(earlier: Race, later: Race, user_id: Str) -> Bool {
+  later.course == earlier.course
+    and later.pace == earlier.pace
+    and later.format == earlier.format
+    and later.players.size == earlier.players.size
+    and every seat, player in earlier.players {
+      later.players[seat] == player
+        or (player == :person(user_id) and later.players[seat] == :left(user_id))
+    }
 }
 
 // ## Games
@@ -279,6 +282,15 @@ pub fn has_fair_clock(before: State, after: State, code: Str, time: Moment) -> B
 // A race that has started has a game, and says of it just what's so. No other race has one.
 pub fn has_true_stage(before: State, after: State, code: Str) -> Bool {
   if after.races.get(code) is some(saved) and saved.stage is not :gathering {
+    // A break says only that its game is over, which was tested as the break began.
+    key: (Text, Int) = (code, saved.round())
+    was_in_break = before.races.get(code) is some(was)
+      and was.stage is :in_break(_, _)
+      and was.round() == saved.round()
+    if was_in_break and saved.stage is :in_break(_, _) {
+      return after.games.get(key) == before.games.get(key)
+    }
+
     return game_in(after, code, saved.round()) is some(played) and matches_game(saved.stage, played)
   }
 
@@ -303,9 +315,10 @@ fn finished_count(db: State, code: Str) -> Size { db.races.get(code)?.results.si
 pub fn is_played_in_turn(before: State, after: State, code: Str, round: Int) -> Bool {
   (some(played), some(saved)) =
     (game_in(after, code, round), after.races.get(code)) else return false
-  if saved.stage is :gathering or round >= saved.format.race_count { return false }
+  if saved.stage is :gathering { return false }
   if round <= saved.round() { return round >= finished_count(before, code) }
   not before.games.has((code, round))
+    and round < saved.format.race_count
     and every seat in 0..played.racer_count() { played.diary(seat).is_empty() }
 }
 
@@ -343,10 +356,12 @@ pub fn ends_when_decided(before: State, after: State, code: Str) -> Bool {
     }
   }
 
-  every count in old_count + 1..=new_count {
-    cup.is_decided(saved.results[..count], saved.players.size, saved.format.race_count)
-      == (count == new_count and saved.stage is :finished(_, _))
-  }
+  every round in old_count..new_count { is_last_just_if_decisive(saved, round) }
+}
+
+pub fn is_last_just_if_decisive(saved: Race, round: Int) -> Bool {
+  is_last = round + 1 == saved.results.size and saved.stage is :finished(_, _)
+  is_last == cup.is_decided(saved.results[..round + 1], saved.players.size, saved.format.race_count)
 }
 
 // The user's own change can be their Ready. Nobody is ready for a break that hasn't begun.

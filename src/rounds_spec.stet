@@ -1,0 +1,88 @@
+// What playing a race's rounds does to it. turns.stet claims these, and `State.rules` is proved
+// from them. `was` is the race beforehand, and `saved` is the race afterwards.
+import ./cup
+import ./game { Game }
+import ./instinct
+import ./race { Player, Race }
+import ./rules
+import ./state { State }
+
+pub spec fn are_new_games(games: [Game], gathered: Race) -> Bool {
+  games.size == gathered.format.race_count and every dealt in games {
+    dealt.fits(gathered.course)
+      and dealt.racer_count() == gathered.players.size
+      and every seat: Int { dealt.diary(seat).size == 0 }
+  }
+}
+
+// Instinct has chosen for everyone but the people, for as long as it could.
+pub spec fn is_played_on(players: [Player], earlier: Game, later: Game) -> Bool {
+  later.follows(earlier) and every seat, player in players {
+    if player is :person(_) {
+      later.diary(seat) == earlier.diary(seat)
+    } else {
+      instinct.has_played_since(later, seat, earlier.diary(seat).size)
+        and later.refusal_for(seat, :walk) is not none
+    }
+  }
+}
+
+// The first round without a result went on from `played`, and any after it from their saved games.
+pub spec fn has_games(
+  before: State,
+  after: State,
+  code: Str,
+  was: Race,
+  saved: Race,
+  played: Game,
+) -> Bool {
+  (first, last) = (was.results.size, saved.round())
+  first <= last
+    and (first == last or was.players.all(it => it is not :person(_)))
+    and rules.game_in(after, code, first) is some(opener)
+    and is_played_on(was.players, played, opener)
+    and every round in first + 1..=last {
+      rules.game_in(before, code, round) is some(earlier)
+        and rules.game_in(after, code, round) is some(later)
+        and is_played_on(was.players, earlier, later)
+    }
+    and every key: (Text, Int) {
+      (key.0 == code and first <= key.1 <= last)
+        or identical(after.games.row(key), before.games.row(key))
+    }
+}
+
+// Each of a cup's rounds that ended has added its result, and only the last can have decided it.
+pub spec fn has_results(db: State, code: Str, was: Race, saved: Race) -> Bool {
+  was.results.size <= saved.results.size and every round, finishes in saved.results {
+    if round < was.results.size {
+      finishes == was.results[round]
+    } else {
+      rules.game_in(db, code, round) is some(played)
+        and rules.is_result_of(played, was.players, finishes)
+        and cup.has_ended(saved.results[..round + 1], was.players.size, was.format.race_count)
+          == (round + 1 == saved.results.size and saved.stage is :finished(_, _))
+    }
+  }
+}
+
+// The stage is that of the last game played, with a new clock unless it's still on `clock_day`.
+pub spec fn has_stage(
+  db: State,
+  now: Moment,
+  code: Str,
+  was: Race,
+  saved: Race,
+  clock_day: Int?,
+) -> Bool {
+  played = rules.game_in(db, code, saved.round()) else return false
+  has_new_result = saved.results.size > was.results.size
+  rules.matches_game(saved.stage, played) and match saved.stage {
+    :gathering => false
+    :running(_) if not has_new_result and clock_day == played.today => saved.stage == was.stage
+    :running(deadline) => deadline == now + was.pace.limit
+    :in_break(deadline, ready_seats) =>
+      has_new_result and deadline == now + was.pace.limit and ready_seats.is_empty()
+    :finished(_, _) => has_new_result or not was.format.is_cup()
+  }
+}
