@@ -2,7 +2,7 @@
 
 A race through moss, for two to six tardigrades. The host starts a hidden season of wet and dry days, and each racer glimpses a different few of them. Whenever you're awake, you walk one step or secretly commit to a sleep of one to four days. Wake in the rain, and you surge twice the days that you slept. Wake or walk on a dry day, and you slip back one.
 
-Friends join by a link or a code, and play together or over several days. There's an almanac of what you know and the odds that follow from it, chatter to bluff in, replays, rematches and a head-to-head record. Wild tardigrades fill the empty seats, so you can try it alone. NOTES.md has all the rules.
+Friends join by a link or a code, and play together or over several days, for one race or for a cup of 3 or 5. There's an almanac of what you know and the odds that follow from it, chatter to bluff in, replays, rematches and a head-to-head record. Wild tardigrades fill the empty seats, so you can try it alone. NOTES.md has all the rules.
 
     stet run --watch    # serves it at http://127.0.0.1:8081
     stet test           # needs Node 22.15 or later and Chromium, and Python 3 for --scripts
@@ -18,38 +18,42 @@ The game:
 - **Every step is counted right.** A wet walk gains one step, a wet waking gains twice the days slept, and a dry walk or waking loses one, but never goes behind the start. A racer's position is those days taken in order, and is the same in everyone's outlook.
 - **A race ends on the first day that someone reaches the finish,** even in the middle of a skip, or else with the season. Whoever is further is placed higher, and racers who are level share a place.
 - **A racer who is awake, and has time left, can make any choice that fits in the season,** and that's the choice that's saved. A racer who has chosen or is asleep can't. No day passes without everyone, and a choice never leaves the race waiting on a day when everyone is asleep.
+- **A cup is scored right.** From its results, a racer gets 2 points for each rival behind them and 1 for each who is level. Places go by points and then steps, and those are the standings that a cup's screen is sent.
 
 For every mutation and job, including any that's added later:
 
 - **The weather never changes, and no sleep is shortened or choice taken back.** Nothing changes in a race that's over, apart from its chatter.
-- **A race is marked finished just when its game is over, with that game's places.** A new release also tests this on the rows that it starts with.
+- **A race is marked finished just when its game is over, with that game's places.** A cup is then in a break, or finished. A new release also tests this on the rows that it starts with.
 - **Only instinct chooses for someone else.** A game is never saved waiting for a wild racer or someone who has left. For anyone else, instinct can make just one choice, once their time has run out. Each day gets a full clock, which nobody can move.
 - **Only its host starts a race or calls it off.** It starts with two to six racers, on the course that it names. People join by themselves, only the host removes others, and nobody is in a race twice. The code that adds a seat checks that last rule on every call, and the proof rests on that.
-- **Nobody starts more than 200 races in 24 hours,** by the server's clock. That a start is accepted below that limit is only tested.
+- **Nobody starts more than 200 races in 24 hours,** by the server's clock. Each race that a cup plays is counted, once. That a start is accepted below that limit is only tested.
 - **Someone whom the host has removed is never in that race again.** A race lists just those people as removed, so not someone who left by themselves, or was removed from another race.
 - **Once a race has started, all that can happen to a seat is that its own racer leaves,** and they can't come back.
+- **A cup's results are just those of its finished races,** one for each, with that game's places and steps. A result never changes.
+- **A cup's races run one at a time,** with the same racers, seats, course and clock, and nobody has made a choice in one before its turn. The cup ends with its last race, or with the first after which its leader can't be caught, and no race starts after that.
+- **No break ends before everyone still racing is ready or its time is up.** A break gets a full clock, which nobody can move, and never waits for a wild racer or someone who has left. Nobody is made ready by someone else, or stops being ready, and a Ready is refused unless it names the break that's on. The proof counts any call by the last racer who isn't ready as their Ready, so it wouldn't stop new code from ending a break when they do something else.
 - **Nobody is given a name that's alike to another account's,** or to "You", "Admin" or one of the five wild tardigrades', or that shows as nothing. "Accounts" below has the limits. Which names count as alike, or as nothing, is only tested, and so is that every account keeps a saved name.
 - **Nobody speaks from someone else's account, or in a race that they aren't in,** or replaces a remark, or removes one of a race's latest 100.
 
 Secrets:
 
 - **A racer's outlook has the true weather** of the days that have passed and the days that they glimpsed, and of no others until the race is over.
-- **A race's screen and the list of races get the same replies** whatever the coming days that you haven't glimpsed hold, and whatever your rivals have committed to. So does an attempt to choose or to leave, even if it's refused. After the race, that still holds of a sleep that never ended. For someone who isn't in the race, it holds whatever is in the game. Instinct's choice doesn't depend on those secrets either.
+- **A race's screen, a look back at a cup's earlier race, and the list of races get the same replies** whatever the coming days that you haven't glimpsed hold, and whatever your rivals have committed to. So does an attempt to choose, to be ready or to leave, even if it's refused. After the race, that still holds of a sleep that never ended. For someone who isn't in the race, and for a cup's race that hasn't begun, it holds whatever is in the game. Instinct's choice doesn't depend on those secrets either.
 - **The compiler checks that no other export opens a saved game,** unless it goes through one of those calls, the clock's job or the caller's own outlook.
 
-Those proofs compare one call at a time, and say nothing of how long it takes. They don't cover the reply to starting a race. Nor would they stop new code that saved a secret outside its game, played on a copy of the State from inside src/turns.stet, or took an outlook from a copy that it had edited. Those are only tested, by playing a few scenes twice, in different seasons or with different choices, and comparing what the exports reply. What rivals do still hints at what they've glimpsed, which is the game. Whoever runs the server can read its secrets from the disk.
+Those proofs compare one call at a time, and say nothing of how long it takes. They don't cover the reply to starting a race. Nor would they stop new code that saved a secret outside its game, played on a copy of the State from inside src/turns.stet, or took an outlook from a copy that it had edited. Those are only tested, by playing a few scenes twice, in different seasons or with different choices, and comparing what the exports reply. What rivals do still hints at what they've glimpsed, which is the game. Whoever runs the server can read its secrets from the disk, including the weather of a cup's later races, which is dealt when the cup starts.
 
 One rule is only checked on every change, which isn't saved if it breaks it: only staff can set someone else's name.
 
-Everything else is only tested. That includes the fairness of the deal, the odds, how well instinct plays, that the clock's job runs and moves the race on, that a late choice is refused, that requests other than a choice are accepted, that a reply passes on the outlook and the result, the record, whose name is shown beside what, that a name which is taken gets no mail and gives nothing else away, what strangers are refused and who can read chatter, and all that the page shows.
+Everything else is only tested. That includes the fairness of the deal, the odds, how well instinct plays, that the clock's job runs and moves a race or a break on, that a choice for an earlier day is refused, that requests other than a choice are accepted, that a reply passes on the outlook and the result, the record, whose name is shown beside what, that a name which is taken gets no mail and gives nothing else away, what strangers are refused and who can read chatter, and all that the page shows.
 
 ## Reading the code
 - share/ has what both sides use: how a tardigrade moves, the courses, what one racer knows, the odds, and which names are alike.
-- src/game.stet is the game, and is the place to start. src/state.stet has what's saved and its rules, src/access.stet says who may see and do what, and src/privacy.stet proves that replies keep the secrets. lobby, turns, races, chatter and home.stet export what the page calls.
+- src/game.stet is the game, and is the place to start. src/race.stet is a race or a whole cup, and src/cup.stet scores a cup. src/state.stet has what's saved and its rules, src/access.stet says who may see and do what, and src/privacy.stet proves that replies keep the secrets. lobby, turns, races, chatter and home.stet export what the page calls.
 - site/src/ is the page. A race's screen is board.stet.
-- The .tests files are the tests. Their scenes are played in the weather of src/known_luck.tests. test/older_data.py starts the built server on data that an earlier build saved.
+- The .tests files are the tests. Their scenes are played in the weather of src/known_luck.tests. test/older_data.py starts the built server on data that earlier builds saved.
 
-The page uses Stet's look, icons, avatar, dialog, toasts, relative_time and data_table. The almanac is a calendar and the result is a short ranked list, with no columns to head or sort, so neither is a data_table. The clock counts seconds down to a deadline, which relative_time's words don't.
+The page uses Stet's look, icons, avatar, dialog, tabs, toasts, relative_time and data_table. The almanac is a calendar and the result is a short ranked list, with no columns to head or sort, so neither is a data_table. The clock counts seconds down to a deadline, which relative_time's words don't.
 
 ## Accounts
 Anyone can join, with a code that's mailed to their address, unless share/joining.stet says otherwise. Invitations and forgotten passwords go by mail too. Races need no admin. If there is one, they give roles at /people, and admins can demote or disable each other. Staff can invite members and disable them. Neither role sees any more of a race.
@@ -66,3 +70,5 @@ For a hosting service, run `stet release --verify --target x86_64-linux-gnu` and
 - DATA is the folder that it saves in, which has to be on a disk that lasts. After the first start, set DATA_THERE=1, so that it won't start empty if that disk is missing. Back it up with `out/backup --from FOLDER --to NEW_FOLDER`, and never with cp.
 - ADMIN_EMAIL and ADMIN_PASSWORD add an admin. Use an address that's yours, since its mail can reset the password. If no admin can sign in, a new address adds another.
 - SMTP is the mail relay's HOST:PORT, and SMTP_LOGIN is user:password@HOST if it needs a login. MAIL_FROM is the sender's address, and SITE_URL is where a mail's links lead.
+
+If your data was saved before there were cups, back it up first. It's upgraded at the first start, and an earlier build can't open it after that.
