@@ -45,7 +45,7 @@ Those proofs compare one call at a time, and say nothing of how long it takes. T
 
 One rule is only checked on every change, which isn't saved if it breaks it: only staff can set someone else's name.
 
-Everything else is only tested. That includes the fairness of the deal, the odds, how well instinct plays, that the clock's job runs and moves a race or a break on, that a choice for an earlier day is refused, that requests other than a choice are accepted, that a reply passes on the outlook and the result, the record, whose name is shown beside what, that a name which is taken gets no mail and gives nothing else away, what strangers are refused and who can read chatter, and all that the page shows.
+Everything else is only tested. That includes the fairness of the deal, the odds, how well instinct plays, that the clock's job runs and moves a race or a break on, that a choice is refused after its day or its deadline, that requests other than a choice are accepted, that a reply passes on the outlook and the result, the record, whose name is shown beside what, that a name which is taken gets no mail and gives nothing else away, what strangers are refused and who can read chatter, and all that the page shows.
 
 ## Reading the code
 - share/ has what both sides use: how a tardigrade moves, the courses, what one racer knows, the odds, and which names are alike.

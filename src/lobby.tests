@@ -192,6 +192,15 @@ test "a visitor who follows a link reads the rules, signs up and lands in that r
   })
 }
 
+test "How to play opens at its top on a phone" with test_tabs {
+  play(() => {
+    tab = joined("ann").open_tab("/")
+    tab.resize(375, 740)
+    tab.click("How to play")
+    expect tab.bounding_box(css("dialog h2")).y > 0.0
+  })
+}
+
 // ## Removals
 
 const removed = "The host has removed you from this race."

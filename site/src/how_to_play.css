@@ -4,3 +4,4 @@
 .sign { display: grid; flex: none; padding: 0.6rem; border-radius: 50%; background: var(--wet); color: var(--wet-ink) }
 .sign :global(svg) { width: 1.2rem; height: 1.2rem }
 .example { padding: 0.7rem 0.9rem; border-radius: var(--radius); background: var(--muted) }
+h2:focus-visible { outline: none }

@@ -43,7 +43,8 @@ pub view HowToPlayButton() {
   if @is_open {
     <dialog.Dialog aria-label="How to play" on.close={@is_open = false}>
       <div class="stack">
-        <h2>"How to play"</h2>
+        // Otherwise the button would get the focus, and a phone would scroll down to it.
+        <h2 tabindex="-1" autofocus>"How to play"</h2>
         <Rules/>
         <p class="example">
           "Say it's day 5, and you know that day 8 is wet. Sleep for 3 days, and you'll wake on day 8 and gain 6 steps. You next choose on day 9."
