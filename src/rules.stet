@@ -93,7 +93,7 @@ pub fn seats_nobody_removed(before: State, after: State) -> Bool {
   })
 }
 
-fn has_nobody_removed(saved: Race) -> Bool {
+pub fn has_nobody_removed(saved: Race) -> Bool {
   saved.removed_ids.all(id => saved.seat_of(id) is none)
 }
 

@@ -209,9 +209,11 @@ export mutation give_up(user: User, edit db: State, edit tx: Tx, code: Text) {
   var without_them = copy saved
   without_them.players[seat] = :left(user.id)
 
-  // For `State.rules`: their seat keeps its id, so nobody is seated twice.
+  // For `State.rules`: their seat keeps its id, so nobody is seated twice, or after a removal.
   prove if rules.has_nobody_twice(saved.players) { rules.has_nobody_twice(without_them.players) }
+  prove if rules.has_nobody_removed(saved) { rules.has_nobody_removed(without_them) }
   play_on(edit db, user.id, tx.now, code, without_them, played, played.today)
+  prove rules.seats_nobody_removed(old db, db)
 }
 
 // `round` is the one that the break follows, so a late call can't count for a later break.
