@@ -2,7 +2,10 @@
 
 ## Open questions about the spec
 
-None.
+- Should a finished race's story give a rival's bet if they were still asleep at the end? The ticket
+  for bets says that each "curled up" line gives one, but a rule below says that rivals are never
+  told the length of such a sleep. The rule stands, so that line stays "Bo curled up." for everyone
+  but Bo. To show it, the owner would have to drop that rule, for races that are already over too.
 
 ## Rules that must always hold
 
@@ -44,6 +47,7 @@ The race:
 - Each day's clock gives the full time, and nobody can move its deadline.
 - A race is finished just when its game is over, and its places are that game's.
 - Once a race is over, its story and its result never change.
+- A bet that the story gives is just the one that its racer made.
 
 A cup, each of whose races has all the rules above:
 
@@ -68,8 +72,12 @@ A cup, each of whose races has all the rules above:
   day. Whoever is furthest wins, counting steps past the finish, and racers who are level share a
   place.
 - Once a race is over, its racers are shown the whole season's weather, and who had glimpsed which
-  days. The length of a sleep that never ended isn't shown, though someone who knew instinct's
-  method could work out one of instinct's from those glimpses.
+  days. The length of a sleep that never ended is shown only to its sleeper, though someone who knew
+  instinct's method could work out one of instinct's from those glimpses.
+- From when a race's result appears, and in "Watch it again", each "curled up" line in its story
+  gives the bet: "Bo curled up for 4 days, betting on day 10." It adds "(glimpsed)" if that racer had
+  glimpsed that day, wet or dry. That goes for instinct's choices too, and for any race that's over,
+  however old. A rival's sleep that never ended has no bet, even if the rival is wild.
 - A sleep has to end within the season.
 - A choice that was made for a day that has since passed, or for a cup's earlier race, is refused.
 - Each day on which a person has a choice has a clock, of 1 minute, 10 minutes or 24 hours. When it
@@ -110,14 +118,20 @@ Cups:
   finish. Racers who are level on both share a place.
 - A cup ends after its last race, or sooner once the leader is ahead of every rival by more points
   than one racer could score in the races left. Everyone who is first wins it.
-- After any other race there's a break. The next race starts once everyone is ready, or when the
-  break has lasted the time for one choice. A Ready for a break that's over is refused.
+- If a cup ends early, its announcement adds "Nobody could catch up, so the cup ended after race 2."
+- After a race that doesn't end the cup, there's a break. The next race starts once everyone is
+  ready, or when the break has lasted the time for one choice. A Ready for a break that's over is
+  refused.
 - Leaving, in a race or a break, is leaving the whole cup, even for the host. Instinct plays on and
   scores. Races won before leaving stay wins in the record, but later ones and the cup aren't,
   though the screen still announces whoever is first. If everyone has left, the rest is played at
   once.
 - A cup's link leads to its latest race, and it has one chatter. Its racers can look back at its
   earlier races. Every open screen moves on when the next race starts, even one that's looking back.
+- While a race's last days go by on a screen, its standings leave that race out, until its result
+  appears. Going to an earlier race's tab meanwhile doesn't give it away. A screen that was already
+  looking back has no days to play, so its standings change at once. "Watch it again" leaves them
+  alone.
 - A cup that doesn't fit in its host's 200 starts is refused. Its later races never are.
 - A cup is one row on the home screen, and one of the eight results. A break that's waiting for
   someone sorts with their moves, and the tab's title says "Your move!".
