@@ -1,5 +1,5 @@
 // What one racer knows about a game, and what can be worked out from that. Days are counted from 0.
-import ./moves { Choice, Deed, Weather }
+import ./moves { Choice, Deed, SleepDays, Weather }
 
 // Each field is none unless this racer knows it.
 pub data KnownDay { weather: Weather?, glimpsed_by: Int? }
@@ -67,4 +67,18 @@ pub fn Outlook.as_of(self, day: Size) -> Outlook {
 // How far a racer moved on a day that has passed.
 pub fn Outlook.change_on(self, seat: Int, day: Size) -> Int {
   Int(@position_after(seat, day + 1)) - @position_after(seat, day)
+}
+
+// A sleep, and whether its own racer had glimpsed the day that it would end on.
+pub data Bet { days: SleepDays, waking_day: Int, is_glimpsed: Bool }
+
+// The sleep that a racer chose on a day that has passed. It's none while the race is running, and
+// for a rival's sleep that never ended, whose length is a secret for good.
+pub fn Outlook.bet_made_on(self, seat: Int, day: Size) -> Bet? {
+  if not @is_over { return none }
+  deeds = if seat == @seat { @lanes[seat].deeds + @plan } else { @lanes[seat].deeds }
+  waking_day = day + try deeds[day..].find_where(deed => deed is not :sleep)
+  :wake(days) = deeds[waking_day] else return none
+  if waking_day - days != day { return none }
+  Bet { days, waking_day, is_glimpsed: @days[waking_day].glimpsed_by == seat }
 }

@@ -139,3 +139,38 @@ test "a game matches the plain model" (weather: [Weather; 12], tries: List<(Seat
     expect positions(played) == pawns.map(it => it.position)
   }
 }
+
+// ## Bets
+
+data Made { seat: Seat, day: Size, days: Int }
+
+test "the bets after a race are the sleeps that were chosen, but for rivals' that never ended" (
+  season: [(Weather, Seat?); 12],
+  wishes: [Choice; 36],
+) {
+  var played =
+    Game(6, season.map(it => Day { weather: it.0, glimpsed_by: it.1.map(s => Int(s)) }), 3)
+  var made = List<Made>()
+  for wish in wishes {
+    seat = [0, 1, 2].first_where(it => played.is_waiting_for(it)) else break
+    expect every day in 0..played.today { played.outlook(seat).bet_made_on(seat, day) is none }
+    choice = if played.today + wish.days_asleep() < 12 { wish } else { Choice.walk }
+    if choice is :sleep(days) { made.push(Made { seat, day: played.today, days }) }
+    played.choose(seat, choice)
+  }
+
+  expect played.is_over()
+  for reader in 0..3 {
+    for seat in 0..3 {
+      for day in 0..played.today {
+        told = made.first_where(it => {
+          it.seat == seat and it.day == day and (seat == reader or day + it.days < played.today)
+        })
+
+        given = played.outlook(reader).bet_made_on(seat, day)
+        expect given.map(it => (Int(it.days), it.waking_day, it.is_glimpsed))
+          == told.map(it => (it.days, day + it.days, season[day + it.days].1 == it.seat))
+      }
+    }
+  }
+}

@@ -81,6 +81,7 @@ view Round(race: RaceView, round: Int, latest: Outlook) {
   var shown_day = latest.today
   live is_behind = @shown_day < latest.today
   live seen = if @is_behind { latest.as_of(@shown_day) } else { latest }
+  var is_replay = false
 
   // A pick is for one day, so it's kept with that day and lapses when the race moves on.
   var pick: (Int, Choice)? = none
@@ -120,7 +121,7 @@ view Round(race: RaceView, round: Int, latest: Outlook) {
       <div class="row">
         if race.stage is :in_break(_, _) { <ReadyButton race={race}/> }
         if race.stage is :finished(_, _) { <RematchButton race={race}/> }
-        <button on.click={@shown_day = 0}><Icon name={icons.play}/>"Watch it again"</button>
+        <button on.click={@shown_day = 0; @is_replay = true}><Icon name={icons.play}/>"Watch it again"</button>
       </div>
     } else if @seen.is_my_turn() {
       <Chooser
@@ -138,7 +139,9 @@ view Round(race: RaceView, round: Int, latest: Outlook) {
     <Almanac racers={@racers} seen={@seen} bet_day={bet_day(@seen, @picked)}/>
   </div>
   if race.format.is_cup() { <Standings race={race}/> }
-  <div class="card stack"><Story racers={@racers} seen={@seen}/></div>
+  <div class="card stack">
+    <Story racers={@racers} seen={if @is_replay { latest } else { @seen }} day_count={@seen.today}/>
+  </div>
 }
 
 // Leaving a cup doesn't change the story of a race that was over by then.

@@ -1,16 +1,17 @@
 // What has happened so far, newest first.
 import icons { Icon }
-import ../../share/outlook { Outlook }
+import ../../share/outlook { Bet, Outlook }
 import ../../src/races { Racer }
 import ./words
 
-pub view Story(racers: List<Racer>, seen: Outlook) {
+// Tells of the first `day_count` days. If `seen` is of a race that's over, that includes their bets.
+pub view Story(racers: List<Racer>, seen: Outlook, day_count: Size) {
   <h2>"The story so far"</h2>
-  if seen.today == 0 {
+  if day_count == 0 {
     <p class="muted">"The first day will pass once everyone has chosen."</p>
   }
   <ol class="story" tabindex="0" aria-label="The story so far">
-    for day in reverse 0..seen.today key day { <Entry racers={racers} seen={seen} day={day}/> }
+    for day in reverse 0..day_count key day { <Entry racers={racers} seen={seen} day={day}/> }
   </ol>
 }
 
@@ -38,8 +39,15 @@ fn event_for(racer: Racer, seen: Outlook, day: Size) -> Text? {
   match deeds[day] {
     :walk => "{name} walked and {outcome}."
     :wake(days) => "{name} woke after {words.days(days)} and {outcome}."
-    :sleep => if day > 0 and deeds[day - 1] is :sleep { none } else { "{name} curled up." }
+    :sleep if day > 0 and deeds[day - 1] is :sleep => none
+    :sleep => "{name} curled up{terms_of(seen.bet_made_on(racer.seat, day))}."
   }
+}
+
+fn terms_of(known: Bet?) -> Text {
+  bet = known else return ""
+  glimpse = if bet.is_glimpsed { " (glimpsed)" } else { "" }
+  " for {words.days(bet.days)}, betting on {words.day_name(bet.waking_day)}{glimpse}"
 }
 
 fn outcome_of(change: Int) -> Text {
