@@ -58,6 +58,11 @@ pub fn Race.standings(self) -> List<Score> {
   if @format.is_cup() { cup.standings(@results, @players.size) } else { [] }
 }
 
+// The standings as the latest round began.
+pub fn Race.standings_before(self) -> List<Score> {
+  if @format.is_cup() { cup.standings(@results[..@round()], @players.size) } else { [] }
+}
+
 pub fn Race.seat_of(self, user_id: Str) -> Int? {
   // Access and the rules both call this, so only this claim would notice a mistake in it.
   claim if result is some(seat) {

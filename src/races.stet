@@ -24,8 +24,9 @@ pub data RaceView {
   outlook: Outlook?,      // This is none until the race starts.
   rematch_host: Text?,    // This is a name, if a rematch is gathering.
   round: Int,             // This is the latest, which the outlook is of.
-  results: List<Result>,  // These two are empty for a single race.
+  results: List<Result>,  // These three are empty for a single race.
   standings: List<Score>,
+  standings_before: List<Score>,  // These leave out the latest round.
 }
 
 pub fn racers_of(db: State, user: User, saved: Race) -> List<Racer> {
@@ -69,6 +70,7 @@ export query look(user: User, db: State, code: Text) -> RaceView {
     round: saved.round(),
     results: saved.results,
     standings: saved.standings(),
+    standings_before: saved.standings_before(),
   }
 }
 

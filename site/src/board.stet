@@ -40,6 +40,9 @@ view Rounds(race: RaceView, latest: Outlook) {
   var round = race.round
   live rounds = List.filled_by(race.round + 1, it => Int(it))
 
+  // This stays true if they go back while the latest race's last days are going by.
+  var is_result_pending = false
+
   <header class="row">
     <h2 class="round">{words.race_name(@round, race.format)}</h2>
     if race.round > 0 {
@@ -59,29 +62,35 @@ view Rounds(race: RaceView, latest: Outlook) {
   } else {
     <tabs.Panel id="rounds">
       if @round == race.round {
-        <Round race={race} round={race.round} latest={latest}/>
+        <Round race={race} round={race.round} latest={latest} on.ending={@is_result_pending = value}/>
       } else {
-        <EarlierRound key={@round} race={race} round={@round}/>
+        <EarlierRound key={@round} race={race} round={@round} is_result_pending={@is_result_pending}/>
       }
     </tabs.Panel>
   }
 }
 
-view EarlierRound(race: RaceView, round: Int) {
+view EarlierRound(race: RaceView, round: Int, is_result_pending: Bool) {
   live outlook = Server.races.look_back(race.code, round)
 
-  if @outlook is some(seen) { <Round race={race} round={round} latest={seen}/> }
+  if @outlook is some(seen) {
+    <Round race={race} round={round} latest={seen} is_later_result_pending={is_result_pending}/>
+  }
 }
 
 // The server passes several days at once when everyone is asleep. The board plays those one at a
 // time, so `@seen` may be a few days behind `latest`.
-view Round(race: RaceView, round: Int, latest: Outlook) {
+view Round(race: RaceView, round: Int, latest: Outlook, is_later_result_pending: Bool = false, on.ending: Bool) {
   live racers = racers_in(race, round)
 
   var shown_day = latest.today
   live is_behind = @shown_day < latest.today
   live seen = if @is_behind { latest.as_of(@shown_day) } else { latest }
   var is_replay = false
+
+  // The server already has the result while the last days go by, and nothing may give it away.
+  live is_ending = latest.is_over and @is_behind and not @is_replay
+  live hides_result = @is_ending or is_later_result_pending
 
   // A pick is for one day, so it's kept with that day and lapses when the race moves on.
   var pick: (Int, Choice)? = none
@@ -96,13 +105,19 @@ view Round(race: RaceView, round: Int, latest: Outlook) {
     }
   }
 
+  task report_ending {
+    restart on @is_ending
+
+    on.ending(@is_ending)
+  }
+
   <Scene
     race={race}
     racers={@racers}
     seen={@seen}
     shows_clock={not @is_behind and not latest.is_over}
   />
-  if race.format.is_cup() and race.stage is :finished(_, _) and not @is_behind {
+  if race.format.is_cup() and race.stage is :finished(_, _) and not @is_behind and not @hides_result {
     <Champions race={race}/>
   }
   <div class="card stack" tabindex="-1">
@@ -138,7 +153,9 @@ view Round(race: RaceView, round: Int, latest: Outlook) {
   <div class="card stack">
     <Almanac racers={@racers} seen={@seen} bet_day={bet_day(@seen, @picked)}/>
   </div>
-  if race.format.is_cup() { <Standings race={race}/> }
+  if race.format.is_cup() {
+    <Standings race={race} scores={if @hides_result { race.standings_before } else { race.standings }}/>
+  }
   <div class="card stack">
     <Story racers={@racers} seen={if @is_replay { latest } else { @seen }} day_count={@seen.today}/>
   </div>

@@ -37,10 +37,10 @@ fn columns_for(race_count: Int) -> List<data_table.Column> {
   columns
 }
 
-pub view Standings(race: RaceView) {
+pub view Standings(race: RaceView, scores: List<Score>) {
   live lines = race.racers
-    .sorted_by(it => race.standings[it.seat].place)
-    .map(it => line_of(it, race.standings[it.seat]))
+    .sorted_by(it => scores[it.seat].place)
+    .map(it => line_of(it, scores[it.seat]))
   live columns = columns_for(race.format.race_count)
   live table = data_table.table(@lines, line => "{line.seat}", @columns)
 
@@ -49,7 +49,7 @@ pub view Standings(race: RaceView) {
     <data_table.Table table={@table} label="Standings" cards={false}>
       view cell(line, field) {
         if field.to_int() is some(number) {
-          if race.standings[line.seat].race_points.get(number - 1) is some(points) {
+          if scores[line.seat].race_points.get(number - 1) is some(points) {
             "{points}"
           } else {
             "–"
