@@ -1,6 +1,7 @@
 // These read back what a cup's screen shows. known_luck.tests has the weather.
 import test_tabs { BrowserTab, css, role }
 import server/scenarios { TestClient, becomes_true, kill, start, wait }
+import ../share/courses { Format }
 import ../share/moves { Choice }
 import ./account { joined }
 import ./chatter
@@ -31,7 +32,7 @@ test "the standings have each race's points, and the cup's winner is announced" 
     race_to(people, code, [16, 1, 14])
     expect becomes_true(12s, () => tab.is_visible("ann wins the cup!"))
     expect standings(tab) == ["1st ann 4 0 4 8 41", "2nd cy 0 3 2 5 39", "3rd bo 2 3 0 5 31"]
-    expect tab.count(css(".champions svg")) == 1
+    expect tab.count(css(".champions svg")) == 1 and not tab.has_text(css("main"), "catch up")
     expect tab.is_visible("Race again") and not tab.is_visible(role(:button, "Ready"))
     expect not tab.is_visible("Leave the cup")
     expect people[0].open_tab("/races/{code}").is_visible("You win the cup!")
@@ -45,6 +46,20 @@ test "racers who are level on points both win, unless steps part them" {
     code = started(people, format: :cup_of_3)
     play_races(people, code, [[16, 9], [16, 16], [anns_steps, 16]])
     expect people[0].open_tab("/races/{code}").is_visible(announcement)
+  })
+}
+
+test "a cup that ends early says why, and after which race, even to someone who is looking back" {
+  (format, race_count) = each((Format.cup_of_3, 2), (Format.cup_of_5, 3))
+  play(() => {
+    people = [joined("ann"), joined("bo")]
+    code = started(people, format: format)
+    play_races(people, code, List<List<Int>>.filled(race_count, [14, 16]))
+    tab = people[0].open_tab("/races/{code}")
+    reason = "Nobody could catch up, so the cup ended after race {race_count}."
+    expect tab.texts(css(".champions :is(h2, p)")) == ["bo wins the cup!", reason]
+    tab.click("Race 1")
+    expect tab.is_visible("bo wins race 1!") and tab.is_visible(reason)
   })
 }
 

@@ -14,6 +14,7 @@
 }
 
 .champions h2 { margin: 0; font-family: var(--font-heading); font-size: 1.8rem }
+.champions p { margin: 0.15rem 0 0 }
 .champions :global(svg) { flex: none; width: 2.75rem; height: 2.75rem }
 
 /* Nine columns have to fit, so the name gets whatever room the numbers don't need. */

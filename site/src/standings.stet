@@ -70,7 +70,12 @@ pub view Champions(race: RaceView) {
 
   <div class="champions" role="status">
     <Icon name={icons.trophy}/>
-    <h2>{announcement(@winners)}</h2>
+    <div>
+      <h2>{announcement(@winners)}</h2>
+      if race.results.size < race.format.race_count {
+        <p>"Nobody could catch up, so the cup ended after race {race.results.size}."</p>
+      }
+    </div>
   </div>
 }
 
