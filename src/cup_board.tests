@@ -243,6 +243,34 @@ test "six racers and five races fit a phone" {
   })
 }
 
+test "a phone sets each race's points clearly apart" {
+  set_time_limit(2m)
+  play(() => {
+    people = ["ann", "bo", "cy", "di", "eve", "flo"].map(name => joined(name))
+    code = started(people, format: :cup_of_5)
+    play_races(people, code, [
+      [16, 14, 9, 9, 1, 1],
+      [9, 16, 16, 14, 14, 1],
+      [1, 16, 14, 14, 9, 1],
+      [16, 1, 9, 14, 14, 14],
+      [16, 9, 14, 1, 14, 14],
+    ])
+
+    tab = people[0].open_tab("/races/{code}")
+    expect standings(tab)[0] == "1st ann 10 2 1 10 10 33 58"
+    tab.resize(390, 740)
+    numbers = tab.bounding_boxes(css(".standings .points"))[..5]
+
+    // Each gap is at least as wide as the "10".
+    for i in 1..5 {
+      expect numbers[i].x - (numbers[i - 1].x + numbers[i - 1].width) >= numbers[0].width
+    }
+
+    tab.resize(320, 740)
+    expect not tab.overflows_horizontally(css("html, .standings, .standings div, th, td"))
+  })
+}
+
 test "pressing things at random never breaks a cup's screen" {
   set_time_limit(5m)
   play(() => {

@@ -25,4 +25,9 @@
   .standings { padding-inline: 0.6rem }
   .standings :global(:is(th, td)) { padding-inline: 0.2rem; font-size: 0.8rem }
   .standings :global(th) { font-size: 0.7rem }
+
+  /* The races' columns spread out as the screen allows, and lines part them where it doesn't. */
+  .standings :global(:is(th, td):nth-child(n + 3):nth-last-child(n + 3)) { padding-inline: clamp(0.2rem, 6vw - 1rem, 0.65rem) }
+  .standings :global(:is(th, td):nth-child(n + 3):not(:last-child)) { border-inline-start: 1px solid var(--border) }
+  .points { display: inline-block; min-width: 2ch }
 }

@@ -49,11 +49,13 @@ pub view Standings(race: RaceView, scores: List<Score>) {
     <data_table.Table table={@table} label="Standings" cards={false}>
       view cell(line, field) {
         if field.to_int() is some(number) {
-          if scores[line.seat].race_points.get(number - 1) is some(points) {
-            "{points}"
-          } else {
-            "–"
-          }
+          <span class="points">
+            if scores[line.seat].race_points.get(number - 1) is some(points) {
+              "{points}"
+            } else {
+              "–"
+            }
+          </span>
         } else {
           <span class.mine={race.racers[line.seat].is_me}>{@table.cell_text(line, field)}</span>
         }
