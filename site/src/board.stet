@@ -62,9 +62,19 @@ view Rounds(race: RaceView, latest: Outlook) {
   } else {
     <tabs.Panel id="rounds">
       if @round == race.round {
-        <Round race={race} round={race.round} latest={latest} on.ending={@is_result_pending = value}/>
+        <Round
+          race={race}
+          round={race.round}
+          latest={latest}
+          on.ending={@is_result_pending = value}
+        />
       } else {
-        <EarlierRound key={@round} race={race} round={@round} is_result_pending={@is_result_pending}/>
+        <EarlierRound
+          key={@round}
+          race={race}
+          round={@round}
+          is_result_pending={@is_result_pending}
+        />
       }
     </tabs.Panel>
   }
@@ -80,7 +90,13 @@ view EarlierRound(race: RaceView, round: Int, is_result_pending: Bool) {
 
 // The server passes several days at once when everyone is asleep. The board plays those one at a
 // time, so `@seen` may be a few days behind `latest`.
-view Round(race: RaceView, round: Int, latest: Outlook, is_later_result_pending: Bool = false, on.ending: Bool) {
+view Round(
+  race: RaceView,
+  round: Int,
+  latest: Outlook,
+  is_later_result_pending: Bool = false,
+  on.ending: Bool,
+) {
   live racers = racers_in(race, round)
 
   var shown_day = latest.today
@@ -117,7 +133,10 @@ view Round(race: RaceView, round: Int, latest: Outlook, is_later_result_pending:
     seen={@seen}
     shows_clock={not @is_behind and not latest.is_over}
   />
-  if race.format.is_cup() and race.stage is :finished(_, _) and not @is_behind and not @hides_result {
+  if race.format.is_cup()
+      and race.stage is :finished(_, _)
+      and not @is_behind
+      and not @hides_result {
     <Champions race={race}/>
   }
   <div class="card stack" tabindex="-1">
@@ -136,7 +155,14 @@ view Round(race: RaceView, round: Int, latest: Outlook, is_later_result_pending:
       <div class="row">
         if race.stage is :in_break(_, _) { <ReadyButton race={race}/> }
         if race.stage is :finished(_, _) { <RematchButton race={race}/> }
-        <button on.click={@shown_day = 0; @is_replay = true}><Icon name={icons.play}/>"Watch it again"</button>
+        <button
+          on.click={
+            @shown_day = 0
+            @is_replay = true
+          }
+        >
+          <Icon name={icons.play}/>"Watch it again"
+        </button>
       </div>
     } else if @seen.is_my_turn() {
       <Chooser
@@ -154,7 +180,10 @@ view Round(race: RaceView, round: Int, latest: Outlook, is_later_result_pending:
     <Almanac racers={@racers} seen={@seen} bet_day={bet_day(@seen, @picked)}/>
   </div>
   if race.format.is_cup() {
-    <Standings race={race} scores={if @hides_result { race.standings_before } else { race.standings }}/>
+    <Standings
+      race={race}
+      scores={if @hides_result { race.standings_before } else { race.standings }}
+    />
   }
   <div class="card stack">
     <Story racers={@racers} seen={if @is_replay { latest } else { @seen }} day_count={@seen.today}/>

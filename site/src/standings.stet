@@ -38,9 +38,8 @@ fn columns_for(race_count: Int) -> List<data_table.Column> {
 }
 
 pub view Standings(race: RaceView, scores: List<Score>) {
-  live lines = race.racers
-    .sorted_by(it => scores[it.seat].place)
-    .map(it => line_of(it, scores[it.seat]))
+  live lines =
+    race.racers.sorted_by(it => scores[it.seat].place).map(it => line_of(it, scores[it.seat]))
   live columns = columns_for(race.format.race_count)
   live table = data_table.table(@lines, line => "{line.seat}", @columns)
 

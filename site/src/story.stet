@@ -4,7 +4,8 @@ import ../../share/outlook { Bet, Outlook }
 import ../../src/races { Racer }
 import ./words
 
-// Tells of the first `day_count` days. If `seen` is of a race that's over, that includes their bets.
+// Tells of the first `day_count` days. If `seen` is of a race that's over, that includes their
+// bets.
 pub view Story(racers: List<Racer>, seen: Outlook, day_count: Size) {
   <h2>"The story so far"</h2>
   if day_count == 0 {
