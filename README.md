@@ -2,7 +2,7 @@
 
 A race through moss, for two to six tardigrades. The host starts a hidden season of wet and dry days, and each racer glimpses a different few of them. Whenever you're awake, you walk one step or secretly commit to a sleep of one to four days. Wake in the rain, and you surge twice the days that you slept. Wake or walk on a dry day, and you slip back one.
 
-Friends join by a link or a code, and play together or over several days, for one race or for a cup of 3 or 5. There's an almanac of what you know and the odds that follow from it, chatter to bluff in, replays, rematches and a head-to-head record. Wild tardigrades fill the empty seats, so you can try it alone. NOTES.md has all the rules.
+Friends join by a link or a code, and play together or over several days, for one race or for a cup of 3 or 5. There's an almanac of what you know and the odds that follow from it, chatter to bluff in, replays, a story that gives the bets once a race is over, rematches and a head-to-head record. Wild tardigrades fill the empty seats, so you can try it alone. NOTES.md has all the rules.
 
     stet run --watch    # serves it at http://127.0.0.1:8081
     stet test           # needs Node 22.15 or later and Chromium, and Python 3 for --scripts
@@ -18,7 +18,8 @@ The game:
 - **Every step is counted right.** A wet walk gains one step, a wet waking gains twice the days slept, and a dry walk or waking loses one, but never goes behind the start. A racer's position is those days taken in order, and is the same in everyone's outlook.
 - **A race ends on the first day that someone reaches the finish,** even in the middle of a skip, or else with the season. Whoever is further is placed higher, and racers who are level share a place.
 - **A racer who is awake, and has time left, can make any choice that fits in the season,** and that's the choice that's saved. A racer who has chosen or is asleep can't. No day passes without everyone, and a choice never leaves the race waiting on a day when everyone is asleep.
-- **A cup is scored right.** From its results, a racer gets 2 points for each rival behind them and 1 for each who is level. Places go by points and then steps, and those are the standings that a cup's screen is sent.
+- **A bet is just the one that its racer made.** Given a choice that's saved in a game, the bet that's worked out for that day has its length and its waking day, and is marked as glimpsed just if that racer had glimpsed that day. There's none while the race is running, or for a rival's sleep that never ended, and every other sleep has one. Putting it into the story's words, on the right line, is only tested.
+- **A cup is scored right.** From its results, a racer gets 2 points for each rival behind them and 1 for each who is level. Places go by points and then steps, and those are the standings that a cup's screen is sent, both with its latest race and without it. Which of the two it shows is only tested.
 
 For every mutation and job, including any that's added later:
 

@@ -196,6 +196,27 @@ pub proof fn shows_true_positions(played: Game, seat: Int, rival: Int) {
   }
 }
 
+// The bet that a reader is given for the day of a choice is just that choice. `choose` claims to
+// write a diary as this requires, and `follows` keeps it so.
+pub proof fn gives_true_bets(played: Game, reader: Int, seat: Int, day: Size, choice: Choice) {
+  require 0 <= reader < played.diaries.size and 0 <= seat < played.diaries.size
+  require day < played.today and day + choice.deeds().size <= played.diaries[seat].size
+  require played.diaries[seat][day..day + choice.deeds().size] == choice.deeds()
+  claim if played.outlook(reader) returns seen and seen.bet_made_on(seat, day) returns some(bet) {
+    choice == :sleep(bet.days)
+      and bet.waking_day == day + bet.days
+      and bet.is_glimpsed == (played.days[day + bet.days].glimpsed_by == seat)
+  }
+
+  // Every sleep has one once the race is over, unless it's a rival's that never ended.
+  claim if played.outlook(reader) returns seen and seen.bet_made_on(seat, day) returns given {
+    (given is not none)
+      == (played.has_ended()
+        and choice is :sleep(days)
+        and (seat == reader or day + days < played.today))
+  }
+}
+
 // ## Secrets
 
 // Whether two games differ only in what's secret from this racer. What their rivals have committed

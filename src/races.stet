@@ -52,6 +52,10 @@ table kind_of(player: Player) -> Kind {
 export query look(user: User, db: State, code: Text) -> RaceView {
   claim if succeeds and db.races.row(code) is some(row) and row.format is not :one_race {
     identical(result.standings, cup.standings(row.results, row.players.size))
+      and identical(
+        result.standings_before,
+        cup.standings(row.results[..result.round], row.players.size),
+      )
   }
 
   saved = access.race_to_see(db, user, code)
