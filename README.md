@@ -11,42 +11,55 @@ Friends join by a link or a code, and play together or over several days, for on
 It starts with no settings and no data. Create an account, and `stet run` prints the code that would be mailed to you. A built server also starts without settings, but nobody can join it until SMTP is set, as below, or to `log` to print the mail.
 
 ## What's proved
-These hold for every call that returns. They take Stet's store, and who it says is signed in, on trust.
+These hold for every call that returns. They take Stet's store, the server's clock and who is signed in on trust. They also take the lengths of courses, clocks and cups from share/courses.stet, so they wouldn't catch a wrong number there.
+
+Some words that they use: *instinct* is the program that plays for wild racers, and for people who have left or run out of time. A racer's *outlook* is what the server tells them of a race. A *break* is the pause between two of a cup's races.
 
 The game:
 
-- **Every step is counted right.** A wet walk gains one step, a wet waking gains twice the days slept, and a dry walk or waking loses one, but never goes behind the start. A racer's position is those days taken in order, and is the same in everyone's outlook.
+- **Every step is counted right.** A wet walk gains one step, a wet waking gains twice the days slept, and a dry walk or waking loses one, but never goes behind the start. Everyone's outlook gives the same positions.
 - **A race ends on the first day that someone reaches the finish,** even in the middle of a skip, or else with the season. Whoever is further is placed higher, and racers who are level share a place.
-- **A racer who is awake, and has time left, can make any choice that fits in the season,** and that's the choice that's saved. A racer who has chosen or is asleep can't. No day passes without everyone, and a choice never leaves the race waiting on a day when everyone is asleep.
-- **A bet is just the one that its racer made.** Given a choice that's saved in a game, the bet that's worked out for that day has its length and its waking day, and is marked as glimpsed just if that racer had glimpsed that day. There's none while the race is running, or for a rival's sleep that never ended, and every other sleep has one. Putting it into the story's words, on the right line, is only tested.
-- **A cup is scored right.** From its results, a racer gets 2 points for each rival behind them and 1 for each who is level. Places go by points and then steps, and those are the standings that a cup's screen is sent, both with its latest race and without it. Which of the two it shows is only tested.
+- **A racer who is awake, and has time left, can make any choice that fits in the season,** and that's the choice that's saved. A racer who has chosen or is asleep can't. No day passes until everyone who is awake has chosen, and the race skips any day on which everyone is asleep.
+- **A bet is just the one that its racer made.** It has that sleep's length and waking day, and is marked as glimpsed just if that racer had glimpsed that day. No bet is given while the race is running. Afterwards every sleep has one, except a rival's that the race's end cut short. Putting it into the story's words, on the right line, is only tested.
+- **A cup is scored right.** In each race, a racer gets 2 points for each rival behind them and 1 for each who is level. Places go by points and then steps. A cup's screen is sent those standings. Holding the latest race back until its result appears is only tested.
 
-For every mutation and job, including any that's added later:
+For every change to what's saved, even by code that's added later:
 
 - **The weather never changes, and no sleep is shortened or choice taken back.** Nothing changes in a race that's over, apart from its chatter.
-- **A race is marked finished just when its game is over, with that game's places.** A cup is then in a break, or finished. A new release also tests this on the rows that it starts with.
-- **Only instinct chooses for someone else.** A game is never saved waiting for a wild racer or someone who has left. For anyone else, instinct can make just one choice, once their time has run out. Each day gets a full clock, which nobody can move.
-- **Only its host starts a race or calls it off.** It starts with two to six racers, on the course that it names. People join by themselves, only the host removes others, and nobody is in a race twice. The code that adds a seat checks that last rule on every call, and the proof rests on that.
-- **Nobody starts more than 200 races in 24 hours,** by the server's clock. Each race that a cup plays is counted, once. That a start is accepted below that limit is only tested.
-- **Someone whom the host has removed is never in that race again.** A race lists just those people as removed, so not someone who left by themselves, or was removed from another race.
-- **Once a race has started, all that can happen to a seat is that its own racer leaves,** and they can't come back.
-- **A cup's results are just those of its finished races,** one for each, with that game's places and steps. A result never changes.
-- **A cup's races run one at a time,** with the same racers, seats, course and clock, and nobody has made a choice in one before its turn. The cup ends with its last race, or with the first after which its leader can't be caught, and no race starts after that.
-- **No break ends before everyone still racing is ready or its time is up.** A break gets a full clock, which nobody can move, and never waits for a wild racer or someone who has left. Nobody is made ready by someone else, or stops being ready, and a Ready is refused unless it names the break that's on. The proof counts any call by the last racer who isn't ready as their Ready, so it wouldn't stop new code from ending a break when they do something else.
-- **Nobody is given a name that's alike to another account's,** or to "You", "Admin" or one of the five wild tardigrades', or that shows as nothing. "Accounts" below has the limits. Which names count as alike, or as nothing, is only tested, and so is that every account keeps a saved name.
-- **Nobody speaks from someone else's account, or in a race that they aren't in,** or replaces a remark, or removes one of a race's latest 100.
+- **A race is marked as over just when it has ended, and with the right places.** A new release also tests this on the data that it starts with.
+- **Nobody chooses for you but instinct,** and only if you've left or your time has run out. Running out of time costs you just that one choice. Each day gets a full clock, which nobody can move. No day begins by waiting for a wild racer or someone who has left. That a day also stops waiting for someone who leaves during it is only tested.
+- **Only its host starts a race or calls it off.** It starts with two to six racers, on the course that its lobby shows. People join by themselves, and only the host removes others.
+- **Nobody starts more than 200 races in 24 hours.** Each race that a cup plays is counted, once.
+- **Someone whom the host has removed is never in that race again.** Nobody is listed as removed for leaving by themselves, or for being removed from another race.
+- **Once a race has started, its racers are fixed.** They can hand their own seat over to instinct by leaving, and then can't come back.
+- **A cup has one result for each of its finished races,** with that race's places and steps. A result never changes.
+- **A cup's races run one at a time,** with the same racers, seats, course and clock, and nobody chooses in one before it begins. The cup ends with its last race, or as soon as its leader can't be caught, and no race starts after that.
+- **No break ends before everyone still racing is ready or its time is up.** A break gets a full clock, which nobody can move, and never waits for a wild racer or someone who has left. Nobody is made ready by someone else, or stops being ready, and a Ready counts only for the break that it was pressed in.
+- **Nobody is given a name that's alike to another account's,** or to "You", "Admin" or a wild tardigrade's, or that shows as nothing. "Accounts" below has the limits. Which names count as alike, or as nothing, is only tested, and so is that every account keeps a saved name.
+- **Nobody speaks from someone else's account, or in a race that they aren't in.** No remark is replaced, and a race keeps its latest 100 unless its host calls it off.
+
+These rules go by who made a call, and not by which button they pressed. So they stop anyone else from acting for you, but wouldn't stop new code from taking any call of yours as joining, choosing, leaving or being ready.
 
 Secrets:
 
 - **A racer's outlook has the true weather** of the days that have passed and the days that they glimpsed, and of no others until the race is over.
-- **A race's screen, a look back at a cup's earlier race, and the list of races get the same replies** whatever the coming days that you haven't glimpsed hold, and whatever your rivals have committed to. So does an attempt to choose, to be ready or to leave, even if it's refused. After the race, that still holds of a sleep that never ended. For someone who isn't in the race, and for a cup's race that hasn't begun, it holds whatever is in the game. Instinct's choice doesn't depend on those secrets either.
-- **The compiler checks that no other export opens a saved game,** unless it goes through one of those calls, the clock's job or the caller's own outlook.
+- **What you're sent doesn't depend on what's secret from you:** the coming weather that you haven't glimpsed, what your rivals have chosen until it happens, and the length of a rival's sleep that the race's end cut short. You do see whether they've chosen. This covers a race's screen, a look back at a cup's earlier race, your list of races, and the reply when you choose, press Ready or leave, even if it's a refusal. For a race that you aren't in, or a cup's race that hasn't begun, all of its weather and choices count as secret.
+- **Instinct can't cheat.** Its choice doesn't depend on anything that's secret from the racer that it plays for.
+- **No other call can open a race's secrets,** unless it goes through one of those calls, the start of a race, the clock's job or the caller's own outlook.
 
-Those proofs compare one call at a time, and say nothing of how long it takes. They don't cover the reply to starting a race. Nor would they stop new code that saved a secret outside its game, played on a copy of the State from inside src/turns.stet, or took an outlook from a copy that it had edited. Those are only tested, by playing a few scenes twice, in different seasons or with different choices, and comparing what the exports reply. What rivals do still hints at what they've glimpsed, which is the game. Whoever runs the server can read its secrets from the disk, including the weather of a cup's later races, which is dealt when the cup starts.
+The proofs about secrets compare one call at a time, and say nothing of how long it takes. They don't cover the reply to starting a race. Nor would they stop new code that saved a secret somewhere else, or that played on or edited a copy of the saved data to see what's coming. Leaks like those are only tested for, by playing a few scenes twice with different secrets and comparing the replies. What rivals do still hints at what they've glimpsed, which is the game. Whoever runs the server can read its secrets from the disk, including the weather of a cup's later races, which is dealt when the cup starts.
 
-One rule is only checked on every change, which isn't saved if it breaks it: only staff can set someone else's name.
+Two rules are checked on every change, which isn't saved if it breaks one: nobody is in a race twice, and only staff can set someone else's name.
 
-Everything else is only tested. That includes the fairness of the deal, the odds, how well instinct plays, that the clock's job runs and moves a race or a break on, that a choice is refused after its day or its deadline, that requests other than a choice are accepted, that a reply passes on the outlook and the result, the record, whose name is shown beside what, that a name which is taken gets no mail and gives nothing else away, what strangers are refused and who can read chatter, and all that the page shows.
+Everything else is only tested. That includes:
+
+- the fairness of the deal, the odds, and how well instinct plays
+- that a race or a break moves on when its time is up, and that a choice is refused after its day or its deadline
+- that any request other than a choice is accepted, such as a start below the limit of 200
+- that a race's screen is sent the right race's outlook and result, and all that the page shows
+- the home screen's places, the record, and whose name is shown beside what
+- what strangers are refused, and who can read chatter
+- that a name which is taken gets no mail, and gives nothing else away
 
 ## Reading the code
 - share/ has what both sides use: how a tardigrade moves, the courses, what one racer knows, the odds, and which names are alike.
