@@ -1,0 +1,103 @@
+// A cup's screen calls a racer back from an earlier race when the latest one needs them.
+// known_luck.tests has the weather.
+import test_tabs { BrowserTab, css }
+import server/scenarios { TestClient, becomes_true, wait }
+import ./account { joined }
+import ./cup_play { get_ready, race_to }
+import ./main { play }
+import ./turns { choose_today, outlook_of, started }
+
+with scenarios, test_tabs
+
+const your_move = "It's your move in race 2."
+
+fn timers(tab: BrowserTab) -> List<Text> { tab.texts(css("[role=timer]")) }
+
+// Returns Ann, Bo and Cy on day 1 of a cup's second race, and its code.
+fn in_race_two() -> (List<TestClient>, Text) {
+  people = ["ann", "bo", "cy"].map(name => joined(name))
+  code = started(people, pace: :brisk, format: :cup_of_3)
+  race_to(people, code, [16, 14, 9])
+  get_ready(people, code)
+  (people, code)
+}
+
+test "a racer who is looking back is told that it's their move, and goes back to make it" {
+  play(() => {
+    (people, code) = in_race_two()
+    tab = people[0].open_tab("/races/{code}")
+    wait(20s)
+    expect not tab.is_visible(your_move)
+    tab.click("Race 1")
+    wait(500ms)
+    expect tab.is_visible("You win race 1!") and tab.is_visible(your_move)
+    expect timers(tab) == ["0:40"]
+
+    tab.click("Back to race 2")
+    expect tab.is_visible("Race 2 of 3") and not tab.is_visible(your_move)
+    tab.click("Walk")
+    tab.click("Take the step")
+    expect outlook_of(people[0], code).plan == [:walk]
+  })
+}
+
+fn is_in_view(tab: BrowserTab, target: Str) -> Bool {
+  box = tab.bounding_box(target)
+  header = tab.bounding_box(css(".shell > header"))
+  box.y >= header.y + header.height and box.y + box.height <= 740.0
+}
+
+test "on a phone, the call to move stays in view, and its button brings the choices into view" {
+  play(() => {
+    (people, code) = in_race_two()
+    tab = people[0].open_tab("/races/{code}")
+    tab.click("Race 1")
+    for width in [320, 390] {
+      tab.resize(width, 740)
+      for distance in [-5000.0, 500.0, 500.0, 5000.0] {
+        tab.scroll_by(css(".shell > header"), 0.0, distance)
+        expect is_in_view(tab, css("strong", text: your_move))
+        expect is_in_view(tab, css("[role=timer]")) and is_in_view(tab, "Back to race 2")
+        expect not tab.overflows_horizontally(css("html"))
+      }
+
+      // At the page's end, it covers nothing.
+      footer = tab.bounding_box(css("main footer"))
+      expect is_in_view(tab, css("main footer"))
+      expect footer.y + footer.height <= tab.bounding_box(css("strong", text: your_move)).y
+    }
+
+    tab.click("Back to race 2")
+    expect is_in_view(tab, "Walk") and is_in_view(tab, "Sleep 4 days")
+  })
+}
+
+test "the call to move comes by itself when a sleeper wakes, with a fresh clock" {
+  play(() => {
+    (people, code) = in_race_two()
+    choose_today(people[0], code, :sleep(2))
+    tab = people[0].open_tab("/races/{code}")
+    tab.click("Race 1")
+    wait(30s)
+    expect not tab.is_visible(your_move) and timers(tab).is_empty()
+
+    for rival in people[1..] { choose_today(rival, code, :sleep(4)) }
+    expect outlook_of(people[0], code).today == 3
+    expect becomes_true(1s, () => tab.is_visible(your_move) and timers(tab) == ["1:00"])
+  })
+}
+
+test "someone who has left a cup is never called back to move" {
+  play(() => {
+    (people, code) = in_race_two()
+    tab = people[0].open_tab("/races/{code}")
+    tab.click("Race 1")
+    tab.click("Leave the cup")
+    tab.click("Leave")
+    for _ in 0..6 {
+      expect not tab.is_visible(your_move) and not tab.is_visible("Back to race 2")
+      for rival in people[1..] { choose_today(rival, code, :walk) }
+      wait(1s)
+    }
+  })
+}
