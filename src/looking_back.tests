@@ -1,9 +1,11 @@
 // A cup's screen calls a racer back from an earlier race when the latest one needs them.
 // known_luck.tests has the weather.
-import test_tabs { BrowserTab, css }
+import test_tabs { BrowserTab, css, role }
 import server/scenarios { TestClient, becomes_true, wait }
+import ../share/moves { Choice }
 import ./account { joined }
 import ./cup_play { get_ready, race_to }
+import ./home
 import ./main { play }
 import ./turns { choose_today, outlook_of, started }
 
@@ -98,6 +100,63 @@ test "someone who has left a cup is never called back to move" {
       expect not tab.is_visible(your_move) and not tab.is_visible("Back to race 2")
       for rival in people[1..] { choose_today(rival, code, :walk) }
       wait(1s)
+    }
+  })
+}
+
+type Step =
+  | press_tab(Round)
+  | watch_again
+  | choose(Choice)
+  | rivals_choose(Choice)
+  | run_out_of_time
+  | play_until_a_break
+  | leave
+
+type Round = Int where 0 <= it <= 2
+type Steps = List<Step> where it.size <= 10
+
+// A step that isn't possible just now is refused or has no button, and so changes nothing.
+fn take_step(step: Step, tab: BrowserTab, people: [TestClient], code: Str) {
+  match step {
+    :press_tab(round) => press_if_shown(tab, role(:tab, "Race {round + 1}"))
+    :watch_again => press_if_shown(tab, "Watch it again")
+    :choose(choice) => choose_if_awake(people[..1], code, choice)
+    :rivals_choose(choice) => choose_if_awake(people[1..], code, choice)
+    :run_out_of_time => wait(1m)
+    :play_until_a_break => for _ in 0..21 { choose_if_awake(people, code, :walk) }
+    :leave => _ = people[0].post_call(Server.turns.give_up(code))
+  }
+}
+
+fn press_if_shown(tab: BrowserTab, target: Str) {
+  if tab.is_visible(target) { tab.click(target) }
+}
+
+fn choose_if_awake(people: [TestClient], code: Str, choice: Choice) {
+  for person in people {
+    seen = outlook_of(person, code)
+    if seen.is_my_turn() and seen.has_time_for(choice) { choose_today(person, code, choice) }
+  }
+}
+
+test "whatever a racer is looking at, they're offered their move just while it's awaited" (
+  steps: Steps,
+) {
+  set_time_limit(5m)
+  play(() => {
+    (people, code) = in_race_two()
+    tab = people[0].open_tab("/races/{code}")
+    for step in [Step.press_tab(0)] + steps {
+      take_step(step, tab, people, code)
+      wait(1s)
+      is_looking_back = tab.is_visible(css("[role=tab][aria-selected=false]:last-child"))
+      if not is_looking_back { press_if_shown(tab, "Skip ahead") }
+
+      [race] = people[0].send(Server.home.list()) else panic("she's in one cup")
+      is_called = tab.is_visible("It's your move in race {race.round + 1}.")
+      expect (is_called or tab.is_visible("Your move")) == (race.progress is :your_move(_, _))
+      if race.progress is :your_move(_, _) { expect timers(tab).size == 1 }
     }
   })
 }
