@@ -128,6 +128,9 @@ Cups:
   once.
 - A cup's link leads to its latest race, and it has one chatter. Its racers can look back at its
   earlier races. Every open screen moves on when the next race starts, even one that's looking back.
+- While someone is looking back and the latest race awaits their choice, a notice that stays in view
+  says "It's your move in race 2.", with its countdown. "Back to race 2" takes them to their choices.
+  The notice comes and goes by itself, and isn't shown if they've chosen, are asleep or have left.
 - While a race's last days go by on a screen, its standings leave that race out, until its result
   appears. Going to an earlier race's tab meanwhile doesn't give it away. A screen that was already
   looking back has no days to play, so its standings change at once. "Watch it again" leaves them

@@ -67,7 +67,7 @@ Everything else is only tested. That includes:
 - site/src/ is the page. A race's screen is board.stet.
 - The .tests files are the tests. Their scenes are played in the weather of src/known_luck.tests. test/older_data.py starts the built server on data that earlier builds saved.
 
-The page uses Stet's look, icons, avatar, dialog, tabs, toasts, relative_time and data_table. The almanac is a calendar and the result is a short ranked list, with no columns to head or sort, so neither is a data_table. The clock counts seconds down to a deadline, which relative_time's words don't.
+The page uses Stet's look, icons, avatar, dialog, tabs, toasts, relative_time and data_table. The almanac is a calendar and the result is a short ranked list, with no columns to head or sort, so neither is a data_table. The clock counts seconds down to a deadline, which relative_time's words don't. The notice that calls a racer back from a cup's earlier race isn't a toast, since it holds that clock, and has to stay for just as long as they're wanted.
 
 ## Accounts
 Anyone can join, with a code that's mailed to their address, unless share/joining.stet says otherwise. Invitations and forgotten passwords go by mail too. Races need no admin. If there is one, they give roles at /people, and admins can demote or disable each other. Staff can invite members and disable them. Neither role sees any more of a race.

@@ -20,6 +20,10 @@
 .round { margin: 0; padding-inline: 0.5rem; font-family: var(--font-heading); font-size: 1.3rem }
 
 .card:focus-visible { outline: none }
+#move { scroll-margin-block: 4rem 0.5rem }
+
+/* This leaves room to scroll the last of the page clear of it. */
+.board:has(:global(.call-back)) { padding-bottom: 8rem }
 
 .passing { display: grid; justify-items: center; gap: 0.5rem; margin-block: auto; padding-block: 2.5rem }
 .passing > :global(svg) { width: 3rem; height: 3rem; color: var(--raindrop) }

@@ -10,6 +10,7 @@ import ../../src/races { RaceView, Racer }
 import ../../src/turns
 import ./almanac { Almanac }
 import ./break_view { BreakStatus, ReadyButton }
+import ./call_back { CallBack }
 import ./chatter_view { Chatter }
 import ./chooser { Chooser, Waiting }
 import ./countdown { Countdown }
@@ -43,6 +44,13 @@ view Rounds(race: RaceView, latest: Outlook) {
   // This stays true if they go back while the latest race's last days are going by.
   var is_result_pending = false
 
+  // On a phone, they may have scrolled far below what they're wanted for.
+  fn go_back() {
+    @round = race.round
+    Window.scroll_into_view("move")
+    Window.focus("move")
+  }
+
   <header class="row">
     <h2 class="round">{words.race_name(@round, race.format)}</h2>
     if race.round > 0 {
@@ -69,6 +77,11 @@ view Rounds(race: RaceView, latest: Outlook) {
           on.ending={@is_result_pending = value}
         />
       } else {
+        if latest.is_my_turn() and race.stage is :running(deadline) {
+          <CallBack news="It's your move in race {race.round + 1}." round={race.round} on.back={go_back()}>
+            <Countdown deadline={deadline} label="Time left to choose"/>
+          </CallBack>
+        }
         <EarlierRound
           key={@round}
           race={race}
@@ -139,7 +152,7 @@ view Round(
       and not @hides_result {
     <Champions race={race}/>
   }
-  <div class="card stack" tabindex="-1">
+  <div class="card stack" id="move" tabindex="-1">
     if @is_behind {
       <DaysPassing on.skip={@shown_day = latest.today}/>
     } else if places_in(race, round) is some(places) {
