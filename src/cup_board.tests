@@ -12,7 +12,7 @@ import ./turns { choose_today, line_up, outlook_of, started }
 
 with scenarios, test_tabs
 
-fn standings(tab: BrowserTab) -> List<Text> {
+pub fn standings(tab: BrowserTab) -> List<Text> {
   cells = tab.texts(css(".standings td"))
   cells.chunks(tab.count(css(".standings th"))).map(row => row.join(" "))
 }

@@ -1,0 +1,80 @@
+// Nothing on a cup's screen gives a race's result away before it appears. known_luck.tests has the
+// weather.
+import test_tabs { BrowserTab, css, role }
+import server/scenarios { TestClient, becomes_true, wait }
+import ../share/moves { Choice }
+import ./account { joined }
+import ./cup_board { standings }
+import ./cup_play { get_ready, play_races }
+import ./lobby
+import ./main { play }
+import ./turns { choose_today, started }
+
+with scenarios, test_tabs
+
+// Plays a race of two that `winner` wins by 16 steps to 14, up to its last choice. That's the
+// loser's, who is to sleep 1.
+fn play_all_but_the_end(winner: TestClient, loser: TestClient, code: Str) {
+  choose_today(loser, code, :sleep(2))
+  choose_today(winner, code, :sleep(4))
+  for racer in [copy loser, copy winner] { choose_today(racer, code, :sleep(4)) }
+}
+
+// Bo wins race 1 of 3. This returns the cup's code, and his screen as race 2's last days go by.
+fn watching_race_two(ann: TestClient, bo: TestClient, bo_wins: Bool) -> (Text, BrowserTab) {
+  code = started([copy ann, copy bo], format: :cup_of_3)
+  play_races([copy ann, copy bo], code, [[14, 16]])
+  get_ready([copy ann, copy bo], code)
+  (winner, loser) = if bo_wins { (bo, ann) } else { (ann, bo) }
+  play_all_but_the_end(winner, loser, code)
+  tab = bo.open_tab("/races/{code}")
+  choose_today(loser, code, :sleep(1))
+  expect becomes_true(1s, () => tab.is_visible("The days go by…"))
+  (code, tab)
+}
+
+test "a cup's screen doesn't say who won race 2 until its racer goes back to it" {
+  (bo_wins, ann_goes_on) = (each(true, false), each(true, false))
+  play(() => {
+    (ann, bo) = (joined("ann"), joined("bo"))
+    (code, tab) = watching_race_two(ann, bo, bo_wins)
+    expect tab.title() == "Wake Me When It Rains" and not tab.is_visible("Leave the cup")
+
+    tab.click("Race 1")
+    if ann_goes_on and bo_wins { _ = ann.send(Server.lobby.rematch(code)) }
+    if ann_goes_on and not bo_wins { get_ready([ann], code) }
+    wait(5s)
+    expect tab.is_visible("Race 2 has finished.") and tab.title() == "Wake Me When It Rains"
+    expect standings(tab) == ["1st bo 2 – – 2 16", "2nd ann 0 – – 0 14"]
+    expect tab.texts(css("#move button")) == ["Watch it again"]
+    expect tab.count(css("[role=timer]")) == 0
+
+    tab.click("Back to race 2")
+    expect not tab.is_visible("Race 2 has finished.")
+    if bo_wins {
+      expect tab.is_visible("You win the cup!") and standings(tab)[0] == "1st bo 2 2 – 4 32"
+      expect tab.is_visible(if ann_goes_on { "Join ann's rematch" } else { "Race again" })
+    } else {
+      expect standings(tab) == ["1st ann 0 2 – 2 30", "1st bo 2 0 – 2 30"]
+      expect tab.is_visible("Race 3 starts in") and tab.is_visible(role(:button, "Ready"))
+      expect tab.title().starts_with("Your move!") and tab.is_visible("Leave the cup")
+    }
+  })
+}
+
+test "a screen that was already looking back offers the break or the rematch at once" {
+  bo_wins = each(true, false)
+  play(() => {
+    people = [joined("ann"), joined("bo")]
+    code = started(people, format: :cup_of_3)
+    play_races(people, code, [[14, 16]])
+    get_ready(people, code)
+    tab = people[1].open_tab("/races/{code}")
+    tab.click("Race 1")
+    play_races(people, code, [if bo_wins { [14, 16] } else { [16, 14] }])
+    button = role(:button, if bo_wins { "Race again" } else { "Ready" })
+    expect becomes_true(1s, () => tab.is_visible(button))
+    expect tab.is_visible("You win the cup!") == bo_wins and not tab.is_visible("Back to race 2")
+    expect tab.title().starts_with("Your move!") == not bo_wins
+  })
+}
