@@ -2,12 +2,14 @@
 // weather.
 import test_tabs { BrowserTab, css, role }
 import server/scenarios { TestClient, becomes_true, wait }
+import ../share/courses { Format }
 import ../share/moves { Choice }
 import ./account { joined }
 import ./cup_board { standings }
 import ./cup_play { get_ready, play_races }
 import ./lobby
 import ./main { play }
+import ./races
 import ./turns { choose_today, started }
 
 with scenarios, test_tabs
@@ -76,5 +78,84 @@ test "a screen that was already looking back offers the break or the rematch at 
     expect becomes_true(1s, () => tab.is_visible(button))
     expect tab.is_visible("You win the cup!") == bo_wins and not tab.is_visible("Back to race 2")
     expect tab.title().starts_with("Your move!") == not bo_wins
+  })
+}
+
+type Meanwhile = nothing | rival_goes_on | rival_leaves | viewer_leaves
+
+// Plays a cup's next race, and returns all that Bo's screen says while it holds the result back.
+// The race is the same up to its last day, on which he beats Ann or draws level with her.
+fn seen_before_the_result(
+  people: [TestClient],
+  code: Str,
+  bo_wins: Bool,
+  meanwhile: Meanwhile,
+) -> List<Text> {
+  (ann, bo) = (people[0], people[1])
+  round = bo.send(Server.races.look(code)).round
+  for choice in [Choice.sleep(2), :sleep(4)] {
+    for racer in people { choose_today(racer, code, choice) }
+  }
+
+  choose_today(bo, code, :sleep(1))
+  tab = bo.open_tab("/races/{code}")
+  if meanwhile is :viewer_leaves { tab.click("Leave the cup") }
+  choose_today(ann, code, if bo_wins { :sleep(2) } else { :sleep(1) })
+  expect becomes_true(1s, () => tab.has_text(css("#move"), "The days go by…"))
+  var seen = all_that_shows(tab)
+
+  // Ann's calls are refused in one cup or the other.
+  match meanwhile {
+    :nothing => {}
+    :rival_goes_on => {
+      _ = ann.post_call(Server.turns.ready(code, round))
+      _ = ann.post_call(Server.lobby.rematch(code))
+    }
+    :rival_leaves => _ = ann.post_call(Server.turns.give_up(code))
+    :viewer_leaves => tab.click("Leave")
+  }
+
+  expect becomes_true(1s, () => tab.is_visible("Day 10 of 21"))
+  seen += all_that_shows(tab)
+  for earlier in 0..round {
+    tab.click("Race {earlier + 1}")
+    wait(5s)
+    seen += all_that_shows(tab)
+    tab.click("Watch it again")
+    seen += all_that_shows(tab)
+  }
+
+  tab.close()
+  seen
+}
+
+// The screen's first line is its address.
+fn all_that_shows(tab: BrowserTab) -> List<Text> {
+  [tab.title()] + tab.screen().lines()[1..].map(it => Text(it))
+}
+
+test "until a result appears, a cup's screen is the same however the race turns out" {
+  set_time_limit(5m)
+  meanwhile = each(Meanwhile.nothing, :rival_goes_on, :rival_leaves, :viewer_leaves)
+
+  // The race decides whether the cup ends early, or who wins it, or else just who leads.
+  (format, earlier) = each<(Format, List<List<Int>>)>(
+    (:cup_of_3, [[14, 16]]),
+    (:cup_of_5, [[14, 16], [14, 16]]),
+    (:cup_of_3, [[16, 14], [14, 16]]),
+    (:cup_of_3, []),
+  )
+
+  play(() => {
+    people = [joined("ann"), joined("bo")]
+    screens = [true, false].map(bo_wins => {
+      code = started(people, format: format)
+      play_races(people, code, earlier)
+      if not earlier.is_empty() { get_ready(people, code) }
+      seen_before_the_result(people, code, bo_wins, meanwhile)
+    })
+
+    expect screens[0] == screens[1]
+    expect not screens[0].any(it => it.contains("Your move!"))
   })
 }
