@@ -48,6 +48,7 @@ The race:
 - A race is finished just when its game is over, and its places are that game's.
 - Once a race is over, its story and its result never change.
 - A bet that the story gives is just the one that its racer made.
+- While my screen holds a result back, only the days so far and the chatter can hint at it.
 
 A cup, each of whose races has all the rules above:
 
@@ -127,14 +128,18 @@ Cups:
   though the screen still announces whoever is first. If everyone has left, the rest is played at
   once.
 - A cup's link leads to its latest race, and it has one chatter. Its racers can look back at its
-  earlier races. Every open screen moves on when the next race starts, even one that's looking back.
+  earlier races. Every open screen moves on when the next race starts, even one that's looking back
+  or holding a result back.
 - While someone is looking back and the latest race awaits their choice, a notice that stays in view
   says "It's your move in race 2.", with its countdown. "Back to race 2" takes them to their choices.
   The notice comes and goes by itself, and isn't shown if they've chosen, are asleep or have left.
-- While a race's last days go by on a screen, its standings leave that race out, until its result
-  appears. Going to an earlier race's tab meanwhile doesn't give it away. A screen that was already
-  looking back has no days to play, so its standings change at once. "Watch it again" leaves them
-  alone.
+- While a race's last days go by on a screen, and until its result appears, the screen and its title
+  are the same whether the cup has ended or goes on. Its standings leave that race out, and it has no
+  break, Ready, rematch button, "Leave the cup" or "Your move!". So someone whose request to leave
+  arrives just after the cup's end isn't told that it was too late.
+- An earlier race's tab holds all that back too, and says "Race 2 has finished.", with the same
+  "Back to race 2" button. A screen that was already looking back has no days to play, so it changes
+  at once. "Watch it again" leaves the standings alone.
 - A cup that doesn't fit in its host's 200 starts is refused. Its later races never are.
 - A cup is one row on the home screen, and one of the eight results. A break that's waiting for
   someone sorts with their moves, and the tab's title says "Your move!".

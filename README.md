@@ -21,7 +21,7 @@ The game:
 - **A race ends on the first day that someone reaches the finish,** even in the middle of a skip, or else with the season. Whoever is further is placed higher, and racers who are level share a place.
 - **A racer who is awake, and has time left, can make any choice that fits in the season,** and that's the choice that's saved. A racer who has chosen or is asleep can't. No day passes until everyone who is awake has chosen, and the race skips any day on which everyone is asleep.
 - **A bet is just the one that its racer made.** It has that sleep's length and waking day, and is marked as glimpsed just if that racer had glimpsed that day. No bet is given while the race is running. Afterwards every sleep has one, except a rival's that the race's end cut short. Putting it into the story's words, on the right line, is only tested.
-- **A cup is scored right.** In each race, a racer gets 2 points for each rival behind them and 1 for each who is level. Places go by points and then steps. A cup's screen is sent those standings. Holding the latest race back until its result appears is only tested.
+- **A cup is scored right.** In each race, a racer gets 2 points for each rival behind them and 1 for each who is level. Places go by points and then steps. A cup's screen is sent those standings. Holding the latest race back until its result appears, and with it whether the cup goes on, is only tested.
 
 For every change to what's saved, even by code that's added later:
 

@@ -8,6 +8,7 @@ import ./account { joined }
 import ./cup_board { standings }
 import ./cup_play { get_ready, play_races }
 import ./lobby
+import ./looking_back { is_in_view }
 import ./main { play }
 import ./races
 import ./turns { choose_today, started }
@@ -36,6 +37,7 @@ fn watching_race_two(ann: TestClient, bo: TestClient, bo_wins: Bool) -> (Text, B
 }
 
 test "a cup's screen doesn't say who won race 2 until its racer goes back to it" {
+  set_time_limit(2m)
   (bo_wins, ann_goes_on) = (each(true, false), each(true, false))
   play(() => {
     (ann, bo) = (joined("ann"), joined("bo"))
@@ -81,7 +83,12 @@ test "a screen that was already looking back offers the break or the rematch at 
   })
 }
 
-type Meanwhile = nothing | rival_goes_on | rival_leaves | viewer_leaves
+type Meanwhile =
+  | nothing
+  | rival_goes_on
+  | rival_leaves
+  | viewer_is_asked_to_leave
+  | viewer_leaves_late
 
 // Plays a cup's next race, and returns all that Bo's screen says while it holds the result back.
 // The race is the same up to its last day, on which he beats Ann or draws level with her.
@@ -99,20 +106,24 @@ fn seen_before_the_result(
 
   choose_today(bo, code, :sleep(1))
   tab = bo.open_tab("/races/{code}")
-  if meanwhile is :viewer_leaves { tab.click("Leave the cup") }
+  if meanwhile is :viewer_is_asked_to_leave | :viewer_leaves_late { tab.click("Leave the cup") }
+  if meanwhile is :viewer_leaves_late {
+    tab.set_network(:late_request(300ms))
+    tab.click("Leave")
+  }
+
   choose_today(ann, code, if bo_wins { :sleep(2) } else { :sleep(1) })
   expect becomes_true(1s, () => tab.has_text(css("#move"), "The days go by…"))
   var seen = all_that_shows(tab)
 
   // Ann's calls are refused in one cup or the other.
   match meanwhile {
-    :nothing => {}
     :rival_goes_on => {
       _ = ann.post_call(Server.turns.ready(code, round))
       _ = ann.post_call(Server.lobby.rematch(code))
     }
     :rival_leaves => _ = ann.post_call(Server.turns.give_up(code))
-    :viewer_leaves => tab.click("Leave")
+    else => {}
   }
 
   expect becomes_true(1s, () => tab.is_visible("Day 10 of 21"))
@@ -135,8 +146,8 @@ fn all_that_shows(tab: BrowserTab) -> List<Text> {
 }
 
 test "until a result appears, a cup's screen is the same however the race turns out" {
-  set_time_limit(5m)
-  meanwhile = each(Meanwhile.nothing, :rival_goes_on, :rival_leaves, :viewer_leaves)
+  set_time_limit(10m)
+  meanwhile = Meanwhile.all[each(0..Meanwhile.all.size)]
 
   // The race decides whether the cup ends early, or who wins it, or else just who leads.
   (format, earlier) = each<(Format, List<List<Int>>)>(
@@ -157,5 +168,30 @@ test "until a result appears, a cup's screen is the same however the race turns 
 
     expect screens[0] == screens[1]
     expect not screens[0].any(it => it.contains("Your move!"))
+  })
+}
+
+test "on a phone, going back from the page's end brings the cup's winner into view" {
+  play(() => {
+    (_, tab) = watching_race_two(joined("ann"), joined("bo"), true)
+    tab.click("Race 1")
+    tab.resize(390, 740)
+    tab.scroll_by(css(".shell > header"), 0.0, 5000.0)
+    expect is_in_view(tab, css("strong", text: "Race 2 has finished."))
+    tab.click("Back to race 2")
+    expect is_in_view(tab, css(".champions")) and is_in_view(tab, "Race again")
+  })
+}
+
+test "the break and the title's call appear by themselves, with the result" {
+  play(() => {
+    (_, tab) = watching_race_two(joined("ann"), joined("bo"), false)
+    while tab.is_visible("The days go by…") {
+      expect tab.title() == "Wake Me When It Rains"
+      wait(200ms)
+    }
+
+    expect tab.is_visible("ann wins race 2!") and tab.is_visible(role(:button, "Ready"))
+    expect tab.title().starts_with("Your move!") and tab.is_visible("Leave the cup")
   })
 }

@@ -43,7 +43,8 @@ test "a racer who is looking back is told that it's their move, and goes back to
   })
 }
 
-fn is_in_view(tab: BrowserTab, target: Str) -> Bool {
+// Whether all of it shows in a window that's 740 pixels high.
+pub fn is_in_view(tab: BrowserTab, target: Str) -> Bool {
   box = tab.bounding_box(target)
   header = tab.bounding_box(css(".shell > header"))
   box.y >= header.y + header.height and box.y + box.height <= 740.0

@@ -25,24 +25,49 @@ const time_per_day = 800ms
 
 // A cup's next race replaces just the Rounds, so a remark that's half typed stays.
 pub view Board(race: RaceView, latest: Outlook) {
+  // The server already has the result while a race's last days go by. Until it has appeared here,
+  // nothing may give it away, or say whether the cup goes on.
+  var revealed_round: Int? = if latest.is_over { race.round } else { none }
+  live hides_result = latest.is_over and @revealed_round != race.round
+  live is_wanted = latest.is_my_turn() or break_view.awaited(race).any(it => it.is_me)
+
+  fn reveal_result() { @revealed_round = race.round }
+
+  <title>{words.title(@is_wanted and not @hides_result)}</title>
   <main class="board" class.cup={race.format.is_cup()}>
     if race.format.is_cup() {
-      <Rounds key={race.round} race={race} latest={latest}/>
+      <Rounds
+        key={race.round}
+        race={race}
+        latest={latest}
+        hides_result={@hides_result}
+        on.result={reveal_result()}
+      />
     } else {
-      <Round race={race} round={0} latest={latest}/>
+      <Round
+        race={race}
+        round={0}
+        latest={latest}
+        hides_result={@hides_result}
+        on.result={reveal_result()}
+      />
     }
     <Chatter code={race.code} racers={race.racers}/>
-    if race.stage is not :finished(_, _) { <GiveUp race={race}/> }
+    <GiveUp race={race} hides_result={@hides_result}/>
   </main>
 }
 
 // A cup's latest race, or an earlier one that the racer has gone back to.
-view Rounds(race: RaceView, latest: Outlook) {
+view Rounds(race: RaceView, latest: Outlook, hides_result: Bool, on.result) {
   var round = race.round
   live rounds = List.filled_by(race.round + 1, it => Int(it))
 
-  // This stays true if they go back while the latest race's last days are going by.
-  var is_result_pending = false
+  // A screen that's already looking back as the race ends has no days to play.
+  task reveal_if_looking_back {
+    run while latest.is_over
+
+    if @round != race.round { on.result() }
+  }
 
   // On a phone, they may have scrolled far below what they're wanted for.
   fn go_back() {
@@ -66,7 +91,13 @@ view Rounds(race: RaceView, latest: Outlook) {
     }
   </header>
   if race.round == 0 {
-    <Round race={race} round={0} latest={latest}/>
+    <Round
+      race={race}
+      round={0}
+      latest={latest}
+      hides_result={hides_result}
+      on.result={on.result()}
+    />
   } else {
     <tabs.Panel id="rounds">
       if @round == race.round {
@@ -74,42 +105,43 @@ view Rounds(race: RaceView, latest: Outlook) {
           race={race}
           round={race.round}
           latest={latest}
-          on.ending={@is_result_pending = value}
+          hides_result={hides_result}
+          on.result={on.result()}
         />
       } else {
-        if latest.is_my_turn() and race.stage is :running(deadline) {
-          <CallBack news="It's your move in race {race.round + 1}." round={race.round} on.back={go_back()}>
+        if hides_result {
+          <CallBack
+            news="Race {race.round + 1} has finished."
+            round={race.round}
+            on.back={go_back()}
+          />
+        } else if latest.is_my_turn() and race.stage is :running(deadline) {
+          <CallBack
+            news="It's your move in race {race.round + 1}."
+            round={race.round}
+            on.back={go_back()}
+          >
             <Countdown deadline={deadline} label="Time left to choose"/>
           </CallBack>
         }
-        <EarlierRound
-          key={@round}
-          race={race}
-          round={@round}
-          is_result_pending={@is_result_pending}
-        />
+        <EarlierRound key={@round} race={race} round={@round} hides_result={hides_result}/>
       }
     </tabs.Panel>
   }
 }
 
-view EarlierRound(race: RaceView, round: Int, is_result_pending: Bool) {
+view EarlierRound(race: RaceView, round: Int, hides_result: Bool) {
   live outlook = Server.races.look_back(race.code, round)
 
   if @outlook is some(seen) {
-    <Round race={race} round={round} latest={seen} is_later_result_pending={is_result_pending}/>
+    <Round race={race} round={round} latest={seen} hides_result={hides_result}/>
   }
 }
 
 // The server passes several days at once when everyone is asleep. The board plays those one at a
-// time, so `@seen` may be a few days behind `latest`.
-view Round(
-  race: RaceView,
-  round: Int,
-  latest: Outlook,
-  is_later_result_pending: Bool = false,
-  on.ending: Bool,
-) {
+// time, so `@seen` may be a few days behind `latest`. `hides_result` is about the cup's latest
+// race, even if this is an earlier one.
+view Round(race: RaceView, round: Int, latest: Outlook, hides_result: Bool, on.result) {
   live racers = racers_in(race, round)
 
   var shown_day = latest.today
@@ -117,9 +149,8 @@ view Round(
   live seen = if @is_behind { latest.as_of(@shown_day) } else { latest }
   var is_replay = false
 
-  // The server already has the result while the last days go by, and nothing may give it away.
-  live is_ending = latest.is_over and @is_behind and not @is_replay
-  live hides_result = @is_ending or is_later_result_pending
+  // Whether the cup is in a break or over would give its latest result away.
+  live stage = if hides_result { none } else { some(race.stage) }
 
   // A pick is for one day, so it's kept with that day and lapses when the race moves on.
   var pick: (Int, Choice)? = none
@@ -134,10 +165,10 @@ view Round(
     }
   }
 
-  task report_ending {
-    restart on @is_ending
+  task report_result {
+    run while @seen.is_over
 
-    on.ending(@is_ending)
+    on.result()
   }
 
   <Scene
@@ -146,10 +177,7 @@ view Round(
     seen={@seen}
     shows_clock={not @is_behind and not latest.is_over}
   />
-  if race.format.is_cup()
-      and race.stage is :finished(_, _)
-      and not @is_behind
-      and not @hides_result {
+  if race.format.is_cup() and @stage is some(:finished(_, _)) and not @is_behind {
     <Champions race={race}/>
   }
   <div class="card stack" id="move" tabindex="-1">
@@ -162,12 +190,12 @@ view Round(
         places={places}
         round={if race.format.is_cup() { round } else { none }}
       />
-      if race.stage is :in_break(deadline, ready_seats) {
+      if @stage is some(:in_break(deadline, ready_seats)) {
         <BreakStatus race={race} deadline={deadline} ready_seats={ready_seats}/>
       }
       <div class="row">
-        if race.stage is :in_break(_, _) { <ReadyButton race={race}/> }
-        if race.stage is :finished(_, _) { <RematchButton race={race}/> }
+        if @stage is some(:in_break(_, _)) { <ReadyButton race={race}/> }
+        if @stage is some(:finished(_, _)) { <RematchButton race={race}/> }
         <button
           on.click={
             @shown_day = 0
@@ -195,7 +223,7 @@ view Round(
   if race.format.is_cup() {
     <Standings
       race={race}
-      scores={if @hides_result { race.standings_before } else { race.standings }}
+      scores={if hides_result { race.standings_before } else { race.standings }}
     />
   }
   <div class="card stack">
@@ -275,7 +303,7 @@ view RematchButton(race: RaceView) {
   </button>
 }
 
-view GiveUp(race: RaceView) {
+view GiveUp(race: RaceView, hides_result: Bool) {
   action give_up() {
     skip if running
 
@@ -286,16 +314,21 @@ view GiveUp(race: RaceView) {
       accept: "Leave",
       is_destructive: true,
     ) {
-      await Server.turns.give_up(race.code)
+      await Server.turns.give_up(race.code) catch refusal {
+        // If the cup has just ended, there's nothing to leave, and saying so would give that away.
+        if not (race.format.is_cup() and refusal.kind is :invalid) { fail refusal }
+      }
     }
   }
 
-  <footer>
-    if race.racers.any(it => it.is_me and it.kind is :left) {
-      <p class="muted">"You've left this {race.format.noun}, so instinct is playing for you."</p>
-    } else {
-      <p class="muted">"If your time runs out, instinct chooses for you."</p>
-      <button class="link" on.click={give_up()}>"Leave the {race.format.noun}"</button>
-    }
-  </footer>
+  if not hides_result and race.stage is not :finished(_, _) {
+    <footer>
+      if race.racers.any(it => it.is_me and it.kind is :left) {
+        <p class="muted">"You've left this {race.format.noun}, so instinct is playing for you."</p>
+      } else {
+        <p class="muted">"If your time runs out, instinct chooses for you."</p>
+        <button class="link" on.click={give_up()}>"Leave the {race.format.noun}"</button>
+      }
+    </footer>
+  }
 }
