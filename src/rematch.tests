@@ -6,7 +6,7 @@ import ./lobby
 import ./main { play }
 import ./people
 import ./races
-import ./turns { started }
+import ./turns { line_up, started }
 
 with scenarios, test_tabs
 
@@ -91,5 +91,117 @@ test "a rematch isn't offered while its host is disabled" {
     tab.click(css(".rematch"))
     expect (tab.address() == "/races/{anns_rematch}") == is_enabled_again
     expect tab.is_visible("You, the host") == not is_enabled_again
+  })
+}
+
+// ## Any run of events
+
+type Racer = ann | bo | cy | di
+type Lobby = Int where 0 <= it <= 2  // the rematches, in the order that they were opened
+
+type Event =
+  | press(Racer)
+  | join_by_link(Racer, Lobby)
+  | leave(Racer, Lobby)
+  | remove(Racer, Lobby)
+  | fill(Lobby)
+  | make_room(Lobby)
+  | start(Lobby)
+  | call_off(Lobby)
+  | disable(Racer)
+  | enable(Racer)
+
+type Events = List<Event> where it.size <= 14
+
+// `rematches` has each one's code and host, oldest first.
+data Friends {
+  clients: List<TestClient>,
+  admin: TestClient,
+  code: Text,
+  ids: List<Text>,
+  rematches: List<(Text, Racer)> = [],
+  disabled: List<Racer> = [],
+}
+
+// The rematch that NOTES.md says this racer is offered.
+fn Friends.offer_for(self, racer: Racer) -> (Text, Racer)? {
+  var joinable = List<(Text, Racer)>()
+  for (code, host) in @rematches {
+    seen = @clients[Int(racer)].send(Server.races.look(code)) catch _ { continue }
+    if seen.stage is not :gathering or @disabled.has(host) { continue }
+    if seen.racers.any(it => it.is_me) { return (code, host) }
+    if seen.racers.size < 6 and not seen.is_removed { joinable.push((code, host)) }
+  }
+
+  joinable.first()
+}
+
+fn Friends.press(edit self, racer: Racer) {
+  if @disabled.has(racer) { return }
+  offer = @offer_for(racer)
+  code = @clients[Int(racer)].send(Server.lobby.rematch(@code))
+  if offer is some((offered, _)) {
+    expect code == offered
+  } else {
+    expect not @rematches.any(it => it.0 == code)
+    @rematches.push((code, racer))
+  }
+
+  // They're never left without a seat, in a race that someone can start.
+  seen = @clients[Int(racer)].send(Server.races.look(code))
+  expect seen.stage is :gathering and seen.racers.any(it => it.is_me) and not seen.is_removed
+  expect not seen.racers.any(it => it.is_host and @disabled.any(host => host.name == it.name))
+}
+
+// Any call but a press may be refused, and then changes nothing.
+fn Friends.arrange(self, event: Event, lobby: Lobby) {
+  (code, host) = @rematches.get(lobby) else return
+
+  hosts = @clients[Int(host)]
+  match event {
+    :join_by_link(racer, _) => _ = @clients[Int(racer)].post_call(Server.lobby.join(code))
+    :leave(racer, _) => _ = @clients[Int(racer)].post_call(Server.lobby.leave(code))
+    :remove(racer, _) => _ = hosts.post_call(Server.lobby.remove(code, @ids[Int(racer)]))
+    :fill(_) => for _ in 0..5 { _ = hosts.post_call(Server.lobby.add_wild(code)) }
+    :make_room(_) => _ = hosts.post_call(Server.lobby.remove(code, "Sphagnum"))
+    :start(_) => {
+      racers = line_up(hosts, code) catch _ { return }
+      _ = hosts.post_call(Server.turns.start(code, racers))
+    }
+    else => _ = hosts.post_call(Server.lobby.call_off(code))
+  }
+}
+
+fn Friends.apply(edit self, event: Event) {
+  wait(1s)
+  match event {
+    :press(racer) => @press(racer)
+    :disable(racer) => {
+      @admin.send(Server.people.set_disabled(@ids[Int(racer)], true))
+      @disabled.push(racer)
+    }
+    :enable(racer) => if @disabled.has(racer) {
+      @admin.send(Server.people.set_disabled(@ids[Int(racer)], false))
+      @disabled.retain(it => it != racer)
+      @clients[Int(racer)] = signed_in(racer.name)
+    }
+    :join_by_link(_, lobby) | :leave(_, lobby) | :remove(_, lobby) => @arrange(event, lobby)
+    :fill(lobby) | :make_room(lobby) | :start(lobby) | :call_off(lobby) => @arrange(event, lobby)
+  }
+}
+
+test "whatever becomes of the rematches, the button leads to one that can be played" (
+  events: Events,
+) {
+  set_time_limit(5m)
+  play(() => {
+    clients = Racer.all.map(it => joined(it.name))
+    code = finished(clients)
+    ids = clients.map(it => id_in(it, code))
+    var friends = Friends { clients, admin: signed_in("admin"), code, ids }
+
+    // This leaves two rematches that Cy and Di could join.
+    opening: List<Event> = [:press(:ann), :fill(0), :press(:bo), :make_room(0)]
+    for event in opening + events + Racer.all.map(it => Event.press(it)) { friends.apply(event) }
   })
 }
