@@ -106,8 +106,11 @@ A cup, each of whose races has all the rules above:
 - A race keeps its latest 100 remarks, of up to 200 characters each.
 - Any racer can ask for a rematch, and hosts it. It has the same course, clock, number of races and
   wild tardigrades, and the others choose whether to join. A cup has none until it's over.
-- A rematch keeps no seats for the first race's racers. If its host fills it, whoever is left out is
-  told that it's full. They can host a race from their home screen, but that isn't a rematch.
+- A rematch keeps no seats for the first race's racers. A racer is offered one that's gathering only
+  if its host isn't disabled, and they're in it or could join it. Of several, those that they're in
+  come first, and then the one that was opened earliest. With none, the button says "Race again", and
+  opens one that they host. What holds when it's pressed decides, and its words may be up to two
+  seconds behind.
 
 Cups:
 

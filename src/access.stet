@@ -2,7 +2,9 @@
 // test the user themselves.
 import calls
 import server/backend { User }
+import server/members { Members }
 import server/private_rows
+import ../share/courses { max_racers }
 import ../share/outlook { Outlook }
 import ./game { Game }
 import ./race { Race }
@@ -56,10 +58,22 @@ pub fn race_to_arrange(db: State, user: User, code: Str) -> Race {
   saved
 }
 
-// The rematch that's gathering after one of the user's races, and its code.
-pub fn open_rematch(db: State, user: User, code: Str) -> (Text, Race)? {
+// The rematch that the user is offered after one of their races, and its code. One that they're in
+// comes first, and then the earliest.
+pub fn offered_rematch(db: State, accounts: Members, user: User, code: Str) -> (Text, Race)? {
   _ = try db.races.get(code)?.seat_of(user.id)
-  db.races.all_with_key(it => it.open_rematch, code).to_list().first()
+  db.races
+    .all_with_key(it => it.open_rematch, code)
+    .to_list()
+    .filter(((_, it)) => could_play_in(it, accounts, user))
+    .min_by(((_, it)) => (standing_in(it, user) is :outsider, it.opened_at.ms()))
+}
+
+// Only its host can start a race, so one whose host is disabled would never begin.
+fn could_play_in(gathering: Race, accounts: Members, user: User) -> Bool {
+  if accounts.get(gathering.host_id)?.disabled != false { return false }
+  standing_in(gathering, user) is not :outsider
+    or (gathering.players.size < max_racers and not is_removed_from(gathering, user))
 }
 
 // ## Games

@@ -1,13 +1,14 @@
 // Opening a race, and gathering its racers.
 import calls { CallError }
 import clock
-import server/backend { After, Tx, User }
+import server/backend { After, Request, Tx, User }
 import ../share/courses { Course, Format, Pace, max_racers }
 import ../share/race_code
 import ./access
+import ./account
 import ./race { Player, Race, wild_names }
 import ./rules
-import ./state { State }
+import ./state { database, State }
 
 const max_hosted = 10
 
@@ -60,7 +61,20 @@ fn open(edit db: State, user: User, code: Str, take opened: Race) {
   db.races.insert(code, opened)
 }
 
-// Joins the rematch of a finished race, or opens one if none is gathering. Returns its code.
+pub type Offer = join(host_name: Text) | race_again
+
+// What `rematch` would do just now. This isn't part of `races.look`, since a query that takes `db`
+// can't see which accounts are disabled.
+export query rematch_offer(user: User, request: Request, code: Text) -> Offer {
+  accounts = database.members()
+  database.read(request, db => {
+    (_, offered) = access.offered_rematch(db, accounts, user, code) else return Offer.race_again
+    Offer.join(account.name_of(db, offered.host_id))
+  })
+}
+
+// Joins the rematch that the user is offered after a finished race, or else opens one. Returns its
+// code.
 export mutation rematch(_user: User, code: Text) -> After<Rematch, Text> {
   After(Rematch { old_code: code, new_code: new_code() })
 }
@@ -74,7 +88,7 @@ Rematch is backend.Change {
       fail calls.invalid("That {earlier.format.noun} isn't over yet.")
     }
 
-    if access.open_rematch(db, user, @old_code) is some((code, _)) {
+    if access.offered_rematch(db, tx.members, user, @old_code) is some((code, _)) {
       take_seat(edit db, user, code)
       return code
     }

@@ -22,7 +22,6 @@ pub data RaceView {
   is_removed: Bool,
   racers: List<Racer>,
   outlook: Outlook?,      // This is none until the race starts.
-  rematch_host: Text?,    // This is a name, if a rematch is gathering.
   round: Int,             // This is the latest, which the outlook is of.
   results: List<Result>,  // These three are empty for a single race.
   standings: List<Score>,
@@ -69,8 +68,6 @@ export query look(user: User, db: State, code: Text) -> RaceView {
     is_removed: access.is_removed_from(saved, user),
     racers: racers_of(db, user, saved),
     outlook: access.own_outlook(db, user, code, saved.round()),
-    rematch_host: access.open_rematch(db, user, code)
-      .map(((_, it)) => account.name_of(db, it.host_id)),
     round: saved.round(),
     results: saved.results,
     standings: saved.standings(),

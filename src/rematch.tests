@@ -1,8 +1,9 @@
 // Which rematch a racer is offered, and where its button leads.
+import tasks
 import test_tabs { BrowserTab, css }
 import server/scenarios { TestClient, becomes_true, wait }
 import ./account { joined, signed_in }
-import ./lobby
+import ./lobby { Offer }
 import ./main { play }
 import ./people
 import ./races
@@ -94,6 +95,42 @@ test "a rematch isn't offered while its host is disabled" {
   })
 }
 
+test "what holds when the button is pressed decides, and not what it said" {
+  play(() => {
+    (ann, bo) = (joined("ann"), joined("bo"))
+    code = finished([copy ann, copy bo], wild_count: 4)
+    anns_rematch = ann.send(Server.lobby.rematch(code))
+    tab = bo.open_tab("/races/{code}")
+    tab.set_network(:late_request(1s))
+    tab.click("Join ann's rematch")
+    ann.send(Server.lobby.add_wild(anns_rematch))
+    expect becomes_true(5s, () => tab.is_visible("You, the host"))
+  })
+}
+
+test "of three racers who reach for a rematch's last seat at once, two share another" {
+  play(() => {
+    racers = ["ann", "bo", "cy", "di"].map(name => joined(name))
+    code = finished(racers, wild_count: 2)
+    first = racers[0].send(Server.lobby.rematch(code))
+    for _ in 0..2 { racers[0].send(Server.lobby.add_wild(first)) }
+    codes = tasks.map_index(3, i => racers[i + 1].send(Server.lobby.rematch(code)))
+    expect codes.count(it => it == first) == 1 and Set.of(codes).size == 2
+  })
+}
+
+test "a stranger isn't told of a rematch, but its link works as any other does" {
+  play(() => {
+    (ann, mal) = (joined("ann"), joined("mal"))
+    code = finished([copy ann], wild_count: 1)
+    anns_rematch = ann.send(Server.lobby.rematch(code))
+    expect mal.send(Server.lobby.rematch_offer(code)) is :race_again
+    signed_in("admin").send(Server.people.set_disabled(id_in(ann, code), true))
+    mal.send(Server.lobby.join(anns_rematch))
+    expect mal.send(Server.races.look(anns_rematch)).standing is :racer
+  })
+}
+
 // ## Any run of events
 
 type Racer = ann | bo | cy | di
@@ -139,6 +176,8 @@ fn Friends.offer_for(self, racer: Racer) -> (Text, Racer)? {
 fn Friends.press(edit self, racer: Racer) {
   if @disabled.has(racer) { return }
   offer = @offer_for(racer)
+  label = @clients[Int(racer)].send(Server.lobby.rematch_offer(@code))
+  expect label == if offer is some((_, host)) { Offer.join(host.name) } else { Offer.race_again }
   code = @clients[Int(racer)].send(Server.lobby.rematch(@code))
   if offer is some((offered, _)) {
     expect code == offered

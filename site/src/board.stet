@@ -292,15 +292,19 @@ view DaysPassing(on.skip) {
 }
 
 view RematchButton(race: RaceView) {
-  <button
-    class="primary rematch"
-    on.click={
-      code = await Server.lobby.rematch(race.code)
-      router.push("/races/{code}")
-    }
-  >
-    if race.rematch_host is some(name) { "Join {name}'s rematch" } else { "Race again" }
-  </button>
+  live offer = Server.lobby.rematch_offer(race.code)
+
+  if @offer is some(offer) {
+    <button
+      class="primary rematch"
+      on.click={
+        code = await Server.lobby.rematch(race.code)
+        router.push("/races/{code}")
+      }
+    >
+      if offer is :join(name) { "Join {name}'s rematch" } else { "Race again" }
+    </button>
+  }
 }
 
 view GiveUp(race: RaceView, hides_result: Bool) {
