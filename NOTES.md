@@ -93,6 +93,7 @@ A cup, each of whose races has all the rules above:
   it like any other. A removal doesn't carry over to any other race, even this one's rematch.
 - Someone who leaves a lobby by themselves may come back, even if the host was about to remove them.
 - Nobody hosts more than 10 unfinished races at once. An unfinished cup is one, also in a break.
+  One that its host has left isn't counted, though its starts still count toward their 200.
 - A start stops counting toward the 200 when it's 24 hours old, and those from before there was a
   limit don't count. A start that's refused leaves its lobby as it was, and its host can still open
   races, and join and play other people's. Finished races are kept for good.

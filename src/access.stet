@@ -20,6 +20,13 @@ pub fn standing_in(saved: Race, user: User) -> Standing {
 // Such a person is an outsider who can't join.
 pub fn is_removed_from(saved: Race, user: User) -> Bool { saved.removed_ids.has(user.id) }
 
+// A host has nothing more to do with a race once it's over, or once they've left it.
+pub fn is_hosting(saved: Race, user: User) -> Bool {
+  saved.host_id == user.id
+    and saved.stage is not :finished(_, _)
+    and saved.players.has(:person(user.id))
+}
+
 // The races that the user is in, by code.
 pub fn own_races(db: State, user: User) -> List<(Text, Race)> {
   db.races.all_with_key(it => it.racer, user.id).to_list()

@@ -49,8 +49,7 @@ Opening is backend.Change {
 }
 
 fn open(edit db: State, user: User, code: Str, take opened: Race) {
-  hosted = access.own_races(db, user).filter(((_, it)) => it.host_id == user.id)
-  if hosted.count(((_, it)) => it.stage is not :finished(_, _)) >= max_hosted {
+  if access.own_races(db, user).count(((_, it)) => access.is_hosting(it, user)) >= max_hosted {
     fail calls.invalid("You're hosting {max_hosted} races already. Finish one, or call one off.")
   }
 
