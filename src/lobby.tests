@@ -132,6 +132,19 @@ test "a host opens a race, and a friend finds it by its code and joins" with tes
   })
 }
 
+test "a friend finds a race by a link that has gained a tail, but not by its query" with test_tabs {
+  play(() => {
+    code = joined("ann").send(Server.lobby.host(:pebble, :brisk))
+    bo = joined("bo").open_tab("/")
+    bo.type("Race code", "https://moss.example/races/?code={code}")
+    bo.click("Find it")
+    expect bo.is_visible("A code has eight letters and digits, like WH9J-22Z8.")
+    bo.type("Race code", "https://moss.example/races/{code}/?from=/races/ABCDEFGH#top")
+    bo.click("Find it")
+    expect bo.address() == "/races/{code}" and bo.is_visible("ann's race over The Pebble")
+  })
+}
+
 test "a host opens a cup, and a friend is told so before joining" with test_tabs {
   (title, race_count) = each(("Cup of 3", 3), ("Cup of 5", 5))
   play(() => {
