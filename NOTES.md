@@ -91,6 +91,9 @@ A cup, each of whose races has all the rules above:
 - The host is asked to confirm before removing a person, but not a wild tardigrade. The lobby then
   tells that person so, in place of the button to join. Once the race starts, they're a stranger to
   it like any other. A removal doesn't carry over to any other race, even this one's rematch.
+- "Race code" takes a code or a link. It ignores everything from the first "?" or "#", and then any
+  slashes at the end. In the code, it ignores capitals, spaces, no-break spaces, hyphens, en dashes
+  and em dashes.
 - Someone who leaves a lobby by themselves may come back, even if the host was about to remove them.
 - Nobody hosts more than 10 unfinished races at once. An unfinished cup is one, also in a break.
   One that its host has left isn't counted, though its starts still count toward their 200.

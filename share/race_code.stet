@@ -10,10 +10,14 @@ pub fn spelled(code: Str) -> Text {
   "{first_half}-{code.strip_prefix(first_half) else ""}"
 }
 
-// Reads a code as someone might type it, or from the end of a race's link.
+// A space, a no-break space, a hyphen, an en dash and an em dash.
+const gaps: List<Text> = [" ", "\u{A0}", "-", "\u{2013}", "\u{2014}"]
+
+// Reads a code as someone might type it, or from the end of the path in a race's link.
 pub fn read(typed: Str) -> Text? {
-  (whole, after_slash) = typed.cut_last('/')
-  code = (after_slash else whole).replace("-", "").replace(" ", "").upper_ascii()
+  path = typed.cut('?').0.cut('#').0
+  var code = (try path.split('/').list().last_where(it => not it.is_empty())).upper_ascii()
+  for gap in gaps { code = code.replace(gap, "") }
   if code.size == length and code.bytes.all(it => alphabet.has(it)) { code } else { none }
 }
 
