@@ -2,10 +2,7 @@
 
 ## Open questions about the spec
 
-- Should a finished race's story give a rival's bet if they were still asleep at the end? The ticket
-  for bets says that each "curled up" line gives one, but a rule below says that rivals are never
-  told the length of such a sleep. The rule stands, so that line stays "Bo curled up." for everyone
-  but Bo. To show it, the owner would have to drop that rule, for races that are already over too.
+None.
 
 ## Rules that must always hold
 

@@ -57,6 +57,7 @@ Everything else is only tested. That includes:
 - that a race or a break moves on when its time is up, and that a choice is refused after its day or its deadline
 - that any request other than a choice is accepted, such as a start below the limit of 200
 - that a race's screen is sent the right race's outlook and result, and all that the page shows
+- which rematch is offered, the limit of ten hosted races, and reading a typed code or link
 - the home screen's places, the record, and whose name is shown beside what
 - what strangers are refused, and who can read chatter
 - that a name which is taken gets no mail, and gives nothing else away
@@ -71,6 +72,8 @@ The page uses Stet's look, icons, avatar, dialog, tabs, toasts, relative_time an
 
 ## Accounts
 Anyone can join, with a code that's mailed to their address, unless share/joining.stet says otherwise. Invitations and forgotten passwords go by mail too. Races need no admin. If there is one, they give roles at /people, and admins can demote or disable each other. Staff can invite members and disable them. Neither role sees any more of a race.
+
+A running race waits out a disabled racer's clock, as it does anyone's, and then instinct chooses for them. A rematch isn't offered while its host is disabled, though its link and code still work.
 
 Nobody can join or be invited under a name that's alike to another account's, as NOTES.md defines it. That has three limits:
 - Accounts that were saved before this rule keep their names and work as before, even if those are alike.

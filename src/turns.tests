@@ -3,10 +3,11 @@ import tasks
 import server/scenarios { TestClient, anonymous, kill, move_clock, start, wait }
 import ../share/courses { Course, Format, Pace }
 import ../share/outlook { Outlook }
-import ./account { joined }
+import ./account { joined, signed_in }
 import ./cup_play { get_ready, race_to }
 import ./lobby
 import ./main { play }
+import ./people
 import ./races
 
 with scenarios
@@ -240,6 +241,19 @@ test "a choice is saved once, even if the server crashes or its disk fails" {
     same_call.send(Server.turns.choose(code, 0, :sleep(2)))
     seen = outlook_of(ann, code)
     expect seen.today == 3 and seen.position(0) == 4 and seen.is_my_turn()
+  })
+}
+
+test "a race waits out a disabled racer's clock, as it does anyone's" {
+  play(() => {
+    (ann, bo, admin) = (joined("ann"), joined("bo"), signed_in("admin"))
+    code = started([ann, copy bo], pace: :brisk)
+    admin.send(Server.people.set_disabled(racer_id(bo, code, 0), true))
+    choose_today(bo, code, :walk)
+    wait(58s)
+    expect outlook_of(bo, code).today == 0
+    wait(4s)
+    expect outlook_of(bo, code).today == 1
   })
 }
 
