@@ -1,9 +1,28 @@
 # Wake Me When It Rains
 
-A race through moss, for two to six tardigrades. The host starts a hidden season of wet and dry days, and each racer glimpses a different few of them. Whenever you're awake, you walk one step or secretly commit to a sleep of one to four days. Wake in the rain, and you surge twice the days that you slept. Wake or walk on a dry day, and you slip back one.
+This is a web game in which two to six friends race through moss as tardigrades, the tiny animals that survive a dry spell by curling up. Friends join by a link or a code, and play together or over several days. Wild tardigrades can fill the empty seats, so you can also play alone.
 
-Friends join by a link or a code, and play together or over several days, for one race or for a cup of 3 or 5. There's an almanac of what you know and the odds that follow from it, chatter to bluff in, replays, a story that gives the bets once a race is over, rematches and a head-to-head record. Wild tardigrades fill the empty seats, so you can try it alone. NOTES.md has all the rules.
+## The game
+Each race has a hidden season of wet and dry days. Every week has exactly three wet days, in a random order. Each racer privately *glimpses* two days of every week, or one if there are more than three racers. An almanac shows what you know and the odds that follow from it, and you can bluff about it in the chatter.
 
+**Each day,** everyone who is awake chooses in secret, and then that day's weather is shown. You either walk, or sleep for one to four days. A sleep can't be shortened, and has to end within the season.
+- On a wet day, walking gains one step, and waking gains twice the days that you slept.
+- On a dry day, walking or waking loses one step, though you never go behind the start.
+- Waking takes up the day. If you choose a sleep of 3 on day 5, you sleep through days 5, 6 and 7, wake on day 8, and next choose on day 9.
+
+**A race ends** on the first day that someone reaches the finish, or else after the season's last day. Whoever is furthest wins, counting steps past the finish, and racers who are level share a place. You can then watch it again, read everyone's bets in its story or ask for a rematch, and it goes in your head-to-head record.
+
+**The host chooses** the course and the clock. The Pebble is 14 steps and 3 weeks, the Log is 20 steps and 4 weeks, and the Old Wall is 30 steps and 6 weeks. The clock gives 1 minute, 10 minutes or 24 hours for each choice. When it runs out, a program called *instinct* chooses for whoever hasn't. Instinct also plays the wild tardigrades and anyone who leaves, and knows only what that racer would know.
+
+**A cup** is 3 or 5 races, which the host can choose in place of one. Each begins at step 0, with its own weather and glimpses.
+- A race gives each racer, wild or not, 2 points for every rival behind them, and 1 for every rival who is level.
+- The standings go by points, and then by the total of each race's final steps. Racers who are level on both share a place, and everyone who is first at the end wins the cup.
+- Between races there's a *break*, which lasts until everyone is ready, or for the time of one choice.
+- A cup ends early once its leader is ahead of every rival by more points than one racer could score in the races left.
+
+NOTES.md has the finer rules.
+
+## Running it
     stet run --watch    # serves it at http://127.0.0.1:8081
     stet test           # needs Node 22.15 or later and Chromium, and Python 3 for --scripts
     stet prove

@@ -60,7 +60,7 @@ pub fn is_decided(results: [Result], racer_count: Size, race_count: Int) -> Bool
   }
 }
 
-// ## The rules, as NOTES.md gives them
+// ## The rules, as README.md gives them
 
 spec fn earned(finishes: [Finish], seat: Int) -> Int {
   own = finishes.get(seat) else return 0
