@@ -3,15 +3,17 @@ import server/request_search
 import server/scenarios { TestClient, anonymous, start }
 import server/two_worlds
 import ./account { joined, signed_in }
-import ./cup_play { get_ready, race_to }
 import ./known_luck { Season }
 import ./main { play }
 import ./people { invited }
-import ./turns { choose_today, outlook_of, play_to_the_last_choice, started }
 import ./lobby
 import ./chatter
 import ./home
 import ./races
+import ./scenes {
+  choose_today, finished, get_ready, outlook_of, race_to, race_to_the_last_choice, started,
+}
+import ./turns
 
 // This fails if a user can see or change what's another's, or use what's only for staff. It finds
 // each export by itself. What the app is meant to share is listed here.
@@ -86,7 +88,7 @@ test "a rival can't tell how long a sleep was to be, if the race ended first" wi
   two_worlds.run(play, worlds => {
     (ann, bo, admin) = (joined("ann"), joined("bo"), signed_in("admin"))
     code = started([copy ann, copy bo], pace: :by_post)
-    play_to_the_last_choice(ann, bo, code)
+    race_to_the_last_choice([ann, bo], code, [16, 9])
     _ = worlds.secretly_either(
       owner: bo,
       outsiders: [copy ann, admin, anonymous()],
@@ -103,7 +105,7 @@ test "nor can they tell that by looking back from a cup's next race" with scenar
   two_worlds.run(play, worlds => {
     (ann, bo) = (joined("ann"), joined("bo"))
     code = started([copy ann, copy bo], pace: :by_post, format: :cup_of_3)
-    play_to_the_last_choice(ann, bo, code)
+    race_to_the_last_choice([ann, bo], code, [16, 9])
     _ = worlds.secretly_either(
       owner: bo,
       outsiders: [copy ann],
@@ -201,9 +203,7 @@ fn set_up_users(name: Str) -> Customer {
 }
 
 fn set_up_races(name: Str, host: TestClient, friend: TestClient, leaver: TestClient) {
-  finished = started([copy host, copy friend])
-  for racer in [copy host, copy friend] { racer.send(Server.turns.give_up(finished)) }
-  _ = host.send(Server.lobby.rematch(finished))
+  _ = host.send(Server.lobby.rematch(finished([copy host, copy friend])))
 
   running = started([copy host, copy friend, copy leaver], pace: :by_post)
   choose_today(friend, running, :sleep(2))

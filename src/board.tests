@@ -5,7 +5,7 @@ import ../share/moves { Choice }
 import ./account { joined }
 import ./lobby
 import ./main { play }
-import ./turns { choose_today, outlook_of, play_to_the_finish, started }
+import ./scenes { choose_today, outlook_of, race_to, started, timers }
 
 with scenarios, test_tabs
 
@@ -24,7 +24,7 @@ test "the race begins on everyone's screen when the host starts it" {
     expect becomes_true(1s, () => bo.is_visible("Day 1 of 21"))
     expect scores(bo) == ["0", "0"] and statuses(bo) == ["Choosing…", "Choosing…"]
     wait(20500ms)
-    expect bo.texts(css("[role=timer]")) == ["0:40"]
+    expect timers(bo) == ["0:40"]
   })
 }
 
@@ -209,7 +209,7 @@ test "a finished race shows its places and its secrets, and can be watched again
   play(() => {
     (ann, bo) = (joined("ann"), joined("bo"))
     code = started([bo, ann])
-    play_to_the_finish(ann, bo, code)
+    race_to([ann, bo], code, [16, 9])
     expect ann.open_tab("/races/{code}").is_visible("You win!")
 
     tab = bo.open_tab("/races/{code}")
@@ -264,7 +264,6 @@ test "pressing things at random never breaks the race's screen" {
 
 // ## A device whose clock is wrong
 
-fn timer(tab: BrowserTab) -> List<Text> { tab.texts(css("[role=timer]")) }
 fn make_devices_slow(lag: Duration) { start(["AHEAD_MS={lag.ms()}"]) }
 
 test "a phone that's 90 seconds slow still shows the time that's really left" {
@@ -273,7 +272,7 @@ test "a phone that's 90 seconds slow still shows the time that's really left" {
     (ann, bo) = (joined("ann"), joined("bo"))
     tab = ann.open_tab("/races/{started([ann, bo], pace: :brisk)}")
     wait(50500ms)
-    expect timer(tab) == ["0:10"]
+    expect timers(tab) == ["0:10"]
   })
 }
 
@@ -284,7 +283,7 @@ test "the countdown ends when instinct takes over, however wrong the device's cl
     code = started([ann, bo], pace: :brisk)
     choose_today(bo, code, :walk)
     tab = ann.open_tab("/races/{code}")
-    expect becomes_true(1m, () => timer(tab) == ["0:01"])
+    expect becomes_true(1m, () => timers(tab) == ["0:01"])
     expect outlook_of(ann, code).today == 0
     wait(3s)
     expect outlook_of(ann, code).today == 1
@@ -298,7 +297,7 @@ test "the countdown recovers if the two clocks move apart during a day" {
     wait(5s)
     make_devices_slow(1h)
     wait(30s)
-    expect timer(tab) == ["22 h 59 min"]
+    expect timers(tab) == ["22 h 59 min"]
   })
 }
 
@@ -308,7 +307,7 @@ test "the winner is awake at the end, and a rival who is well short is asleep at
   play(() => {
     (ann, bo) = (joined("ann"), joined("bo"))
     code = started([ann, bo])
-    play_to_the_finish(ann, bo, code)
+    race_to([ann, bo], code, [16, 9])
     tab = bo.open_tab("/races/{code}")
     expect tab.is_visible("Finished on day 10") and scores(tab) == ["16", "9"]
     expect statuses(tab) == ["Awake at the end", "Asleep at the end"]

@@ -3,7 +3,7 @@ import server/scenarios { becomes_true, stored_rows }
 import ./account { joined }
 import ./lobby
 import ./main { play }
-import ./turns { started }
+import ./scenes { started }
 
 with scenarios
 

@@ -2,20 +2,17 @@
 import test_tabs { BrowserTab, css, role }
 import server/scenarios { TestClient, becomes_true, kill, start, wait }
 import ../share/courses { Format }
-import ../share/moves { Choice }
 import ./account { joined }
 import ./chatter
 import ./lobby
-import ./cup_play { get_ready, play_races, race_to }
 import ./main { play }
-import ./turns { choose_today, line_up, outlook_of, started }
+import ./scenes {
+  choose_today, get_ready, line_up, outlook_of, play_races, race_to, race_to_the_last_choice,
+  standings, started, timers,
+}
+import ./turns
 
 with scenarios, test_tabs
-
-pub fn standings(tab: BrowserTab) -> List<Text> {
-  cells = tab.texts(css(".standings td"))
-  cells.chunks(tab.count(css(".standings th"))).map(row => row.join(" "))
-}
 
 test "the standings have each race's points, and the cup's winner is announced" {
   play(() => {
@@ -81,7 +78,7 @@ test "a break shows the result, the time left and who is ready, and then screens
     (ann, bo) = (people[0].open_tab("/races/{code}"), people[1].open_tab("/races/{code}"))
     expect ann.title() == "Wake Me When It Rains" and bo.title().starts_with("Your move!")
     bo.type("Say something", "One mom")
-    expect becomes_true(10s, () => bo.texts(css("[role=timer]")) == ["0:01"])
+    expect becomes_true(10s, () => timers(bo) == ["0:01"])
     expect bo.texts(css(".readiness")) == ["Ready: ann. Waiting for bo."]
     expect bo.texts(css(".places .steps")) == ["16 steps", "16 steps"]
     wait(3s)
@@ -150,10 +147,7 @@ test "a racer reads the lobby's chatter and replays race 1, until race 3 calls t
 
 // Plays a race that Bo wins by 16 steps to 14, and returns his screen as its last days go by.
 fn watching_the_last_days(people: [TestClient], code: Str) -> BrowserTab {
-  for (seat, choice) in [(0, Choice.sleep(2)), (1, :sleep(4)), (0, :sleep(4)), (1, :sleep(4))] {
-    choose_today(people[seat], code, choice)
-  }
-
+  race_to_the_last_choice(people, code, [14, 16])
   tab = people[1].open_tab("/races/{code}")
   choose_today(people[0], code, :sleep(1))
   expect becomes_true(1s, () => tab.is_visible("The days go by…"))

@@ -7,53 +7,14 @@ import ./account { joined }
 import ./chatter
 import ./lobby
 import ./main { play }
-import ./races { RaceView }
-import ./turns { choose_today, line_up, outlook_of, started, wait_until }
+import ./races
+import ./scenes {
+  choose_today, finished, get_ready, line_up, look, outlook_of, play_races, race_to, started,
+  wait_until,
+}
+import ./turns
 
 with scenarios
-
-// The choices that get a racer this many steps by day 10.
-fn plan_for(steps: Int) -> List<Choice> {
-  match steps {
-    16 => [:sleep(4), :sleep(4)]
-    14 => [:sleep(2), :sleep(4), :sleep(1)]
-    9 => [:sleep(2), :walk, :sleep(3), :sleep(3)]
-    1 => List.filled(10, Choice.walk)
-    else => panic("there's no plan for that many steps")
-  }
-}
-
-// Plays the race that's running, so that each of these people ends with their number of steps.
-pub fn race_to(people: [TestClient], code: Str, steps: [Int]) {
-  var moves = List<(Int, Int, Choice)>()
-  for person, target in steps {
-    var day = 0
-    for choice in plan_for(target) {
-      moves.push((day, person, choice))
-      day += choice.deeds().size
-    }
-  }
-
-  round = look(people[0], code).round
-  for (day, person, choice) in moves.sorted_by(it => it.0) {
-    people[person].send(Server.turns.choose(code, day, choice, round))
-  }
-}
-
-pub fn get_ready(people: [TestClient], code: Str) {
-  round = look(people[0], code).round
-  for person in people { person.send(Server.turns.ready(code, round)) }
-}
-
-// Plays these races one after another, and stops as the last of them ends.
-pub fn play_races(people: [TestClient], code: Str, all_steps: [List<Int>]) {
-  for number, steps in all_steps {
-    if number > 0 { get_ready(people, code) }
-    race_to(people, code, steps)
-  }
-}
-
-fn look(client: TestClient, code: Str) -> RaceView { client.send(Server.races.look(code)) }
 
 // Each seat's place, points and steps.
 fn lines(client: TestClient, code: Str) -> List<(Int, Int, Int)> {
@@ -262,7 +223,7 @@ test "a racer can look back at a cup's earlier races, but not ahead" {
 fn expect_kept_out(stranger: TestClient, code: Str) {
   expect stranger.send(Server.lobby.join(code)) fails e and e.kind is :not_found
   expect stranger.send(Server.lobby.rematch(code)) fails e and e.kind is :not_found
-  expect stranger.send(Server.races.look(code)) fails e and e.kind is :not_found
+  expect look(stranger, code) fails e and e.kind is :not_found
   expect stranger.send(Server.chatter.list(code)) fails e and e.kind is :not_found
   for round in 0..3 {
     expect stranger.send(Server.turns.ready(code, round)) fails e and e.kind is :not_found
@@ -308,8 +269,7 @@ test "a race is one of its host's ten just while they could call it off or play 
   set_time_limit(5m)
   play(() => {
     (cy, bo) = (joined("cy"), joined("bo"))
-    earlier = started([copy cy], wild_count: 1)
-    cy.send(Server.turns.give_up(earlier))
+    earlier = finished([copy cy], wild_count: 1)
     for _ in 0..9 { _ = cy.send(Server.lobby.host(:log, :brisk)) }
     (host, guest) = if is_cys { (copy cy, copy bo) } else { (copy bo, copy cy) }
     code = host.send(Server.lobby.host(:pebble, :by_post, format))

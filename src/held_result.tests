@@ -5,23 +5,15 @@ import server/scenarios { TestClient, becomes_true, wait }
 import ../share/courses { Format }
 import ../share/moves { Choice }
 import ./account { joined }
-import ./cup_board { standings }
-import ./cup_play { get_ready, play_races }
 import ./lobby
-import ./looking_back { is_in_view }
 import ./main { play }
-import ./races
-import ./turns { choose_today, started }
+import ./scenes {
+  choose_today, get_ready, is_in_view, look, play_races, race_to_the_last_choice, standings,
+  started,
+}
+import ./turns
 
 with scenarios, test_tabs
-
-// Plays a race of two that `winner` wins by 16 steps to 14, up to its last choice. That's the
-// loser's, who is to sleep 1.
-fn play_all_but_the_end(winner: TestClient, loser: TestClient, code: Str) {
-  choose_today(loser, code, :sleep(2))
-  choose_today(winner, code, :sleep(4))
-  for racer in [copy loser, copy winner] { choose_today(racer, code, :sleep(4)) }
-}
 
 // Bo wins race 1 of 3. This returns the cup's code, and his screen as race 2's last days go by.
 fn watching_race_two(ann: TestClient, bo: TestClient, bo_wins: Bool) -> (Text, BrowserTab) {
@@ -29,7 +21,7 @@ fn watching_race_two(ann: TestClient, bo: TestClient, bo_wins: Bool) -> (Text, B
   play_races([copy ann, copy bo], code, [[14, 16]])
   get_ready([copy ann, copy bo], code)
   (winner, loser) = if bo_wins { (bo, ann) } else { (ann, bo) }
-  play_all_but_the_end(winner, loser, code)
+  race_to_the_last_choice([winner, loser], code, [16, 14])
   tab = bo.open_tab("/races/{code}")
   choose_today(loser, code, :sleep(1))
   expect becomes_true(1s, () => tab.is_visible("The days go by…"))
@@ -99,7 +91,7 @@ fn seen_before_the_result(
   meanwhile: Meanwhile,
 ) -> List<Text> {
   (ann, bo) = (people[0], people[1])
-  round = bo.send(Server.races.look(code)).round
+  round = look(bo, code).round
   for choice in [Choice.sleep(2), :sleep(4)] {
     for racer in people { choose_today(racer, code, choice) }
   }

@@ -1,11 +1,11 @@
 import test_tabs { BrowserTab, css }
-import server/scenarios { TestClient, becomes_true, wait }
+import server/scenarios { TestClient, becomes_true }
 import ../share/courses { Pace }
 import ./account { joined }
-import ./cup_play { get_ready, play_races, race_to }
 import ./lobby
 import ./main { play }
-import ./turns { choose_today, outlook_of, play_to_the_finish, started }
+import ./scenes { choose_today, get_ready, outlook_of, play_races, race_to, started }
+import ./turns
 
 with scenarios
 
@@ -18,7 +18,7 @@ test "races that need you come first, and then the rest, and then results" with 
     choose_today(ann, asleep, :sleep(3))
     choose_today(bo, asleep, :walk)
     _ = ann.send(Server.lobby.host(:old_wall, :brisk))
-    play_to_the_finish(cy, ann, started([cy, ann]))
+    race_to([cy, ann], started([cy, ann]), [16, 9])
     _ = started([bo, cy])
 
     tab = ann.open_tab("/")
@@ -34,8 +34,8 @@ test "races that need you come first, and then the rest, and then results" with 
 test "a record counts wins and head-to-heads, but not a win after leaving" with test_tabs {
   play(() => {
     (ann, bo, cy) = (joined("ann"), joined("bo"), joined("cy"))
-    for _ in 0..2 { play_to_the_finish(ann, bo, started([ann, bo])) }
-    play_to_the_finish(bo, ann, started([ann, bo]))
+    for _ in 0..2 { race_to([ann, bo], started([ann, bo]), [16, 9]) }
+    race_to([bo, ann], started([ann, bo]), [16, 9])
     _ = started([ann, bo])
 
     // Instinct wins this one for Ann, while Cy walks.
@@ -158,7 +158,7 @@ fn gaps_between_numbers(tab: BrowserTab) -> List<F64> {
 test "on a wide screen, Behind is beside Races and Ahead" with test_tabs {
   play(() => {
     (ann, bo) = (joined("ann"), joined("bo"))
-    play_to_the_finish(ann, bo, started([ann, bo]))
+    race_to([ann, bo], started([ann, bo]), [16, 9])
     tab = ann.open_tab("/")
     tab.resize(1280, 800)
     expect gaps_between_numbers(tab)[1] <= 80.0
@@ -171,7 +171,7 @@ test "the three numbers stay together, and a name has room, whatever the screen 
   name = each("bo", "W".repeat(100))
   play(() => {
     (ann, bo) = (joined("ann"), joined("bo", called: name))
-    play_to_the_finish(ann, bo, started([ann, bo]))
+    race_to([ann, bo], started([ann, bo]), [16, 9])
     tab = ann.open_tab("/")
     for width in [320, 375, 390, 700, 950, 1000, 1920] {
       tab.resize(width, 800)

@@ -1,18 +1,14 @@
 import tasks
 import test_tabs { css, open_tab }
-import server/scenarios { TestClient, anonymous, becomes_true, kill, start, wait }
+import server/scenarios { anonymous, becomes_true, kill, start, wait }
 import ./account { join_by_form, joined }
 import ./main { play }
-import ./turns { line_up, play_to_the_finish, started }
 import ./home
-import ./races
 import ./chatter
+import ./scenes { finished, id_in, line_up, names_in, race_to, started }
+import ./turns
 
 with scenarios
-
-fn names_in(client: TestClient, code: Str) -> List<Text> {
-  client.send(Server.races.look(code)).racers.map(it => it.name)
-}
 
 test "a race is opened once, even if the call is sent again after the server is killed" {
   play(() => {
@@ -46,7 +42,7 @@ test "people join and leave, and the host adds and removes racers" {
 
     bo.send(Server.lobby.leave(code))
     ann.send(Server.lobby.remove(code, "Sphagnum"))
-    ann.send(Server.lobby.remove(code, cy.send(Server.races.look(code)).racers[1].id))
+    ann.send(Server.lobby.remove(code, id_in(cy, code)))
     expect names_in(ann, code) == ["ann", "Lichen"]
     expect bo.send(Server.home.list()).is_empty() and cy.send(Server.home.list()).is_empty()
 
@@ -60,7 +56,7 @@ test "only the host arranges a race, and the host can't leave it" {
     (ann, bo, outsider) = (joined("ann"), joined("bo"), joined("cy"))
     code = ann.send(Server.lobby.host(:log, :brisk))
     bo.send(Server.lobby.join(code))
-    host_id = copy bo.send(Server.races.look(code)).racers[0].id
+    host_id = id_in(ann, code)
     for other in [bo, outsider] {
       for call in [
         Server.lobby.add_wild(code),
@@ -180,8 +176,7 @@ test "a friend who is waiting is told when the host calls the race off" with tes
 test "a rematch keeps the course and the clock, and is offered to the others" with test_tabs {
   play(() => {
     people = [joined("ann"), joined("bo")]
-    code = started(people, pace: :by_post)
-    for racer in people { racer.send(Server.turns.give_up(code)) }
+    code = finished(people, pace: :by_post)
     (ann, bo) = (people[0].open_tab("/races/{code}"), people[1].open_tab("/races/{code}"))
     bo.click("Race again")
     wait(2s)
@@ -218,10 +213,6 @@ test "How to play opens at its top on a phone" with test_tabs {
 
 const removed = "The host has removed you from this race."
 
-fn remove_seat(host: TestClient, code: Str, seat: Int) {
-  host.send(Server.lobby.remove(code, host.send(Server.races.look(code)).racers[seat].id))
-}
-
 test "someone who is removed stays out of that race, and only that one" with test_tabs {
   play(() => {
     (ann, bo, cy) = (joined("ann"), joined("bo"), joined("cy"))
@@ -246,7 +237,7 @@ test "someone who is removed stays out of that race, and only that one" with tes
     expect bo.send(Server.chatter.say(code, "I'm back.")) fails e and e.kind is :forbidden
 
     ann.send(Server.turns.start(code, line_up(ann, code)))
-    play_to_the_finish(ann, cy, code)
+    race_to([ann, cy], code, [16, 9])
     rematch = ann.send(Server.lobby.rematch(code))
     bo.send(Server.lobby.join(rematch))
     expect names_in(ann, rematch) == ["ann", "bo"]
@@ -256,11 +247,10 @@ test "someone who is removed stays out of that race, and only that one" with tes
 test "the rematch button doesn't let someone back into a rematch" with test_tabs {
   play(() => {
     people = ["ann", "bo", "cy"].map(name => joined(name))
-    code = started(people)
-    for racer in people { racer.send(Server.turns.give_up(code)) }
+    code = finished(people)
     rematch = people[0].send(Server.lobby.rematch(code))
     people[1].send(Server.lobby.join(rematch))
-    remove_seat(people[0], rematch, 1)
+    people[0].send(Server.lobby.remove(rematch, id_in(people[1], code)))
 
     (bo, cy) = (people[1].open_tab("/races/{code}"), people[2].open_tab("/races/{code}"))
     bo.click("Race again")
@@ -287,7 +277,7 @@ test "someone who is removed isn't promised a seat in a full race" with test_tab
     (ann, bo) = (joined("ann"), joined("bo"))
     code = ann.send(Server.lobby.host(:log, :brisk))
     bo.send(Server.lobby.join(code))
-    remove_seat(ann, code, 1)
+    ann.send(Server.lobby.remove(code, id_in(bo, code)))
     for _ in 0..5 { ann.send(Server.lobby.add_wild(code)) }
     expect bo.open_tab("/races/{code}").is_visible(removed)
     expect bo.send(Server.lobby.join(code)) fails e and e.message == removed
@@ -299,7 +289,7 @@ test "someone who leaves before the host's removal arrives may come back" {
     (ann, bo) = (joined("ann"), joined("bo"))
     code = ann.send(Server.lobby.host(:log, :brisk))
     bo.send(Server.lobby.join(code))
-    removing = Server.lobby.remove(code, ann.send(Server.races.look(code)).racers[1].id)
+    removing = Server.lobby.remove(code, id_in(bo, code))
     bo.send(Server.lobby.leave(code))
     ann.send(removing)
     bo.send(Server.lobby.join(code))
@@ -312,7 +302,7 @@ test "joining again just as the host removes you doesn't keep your seat" {
     (ann, bo) = (joined("ann"), joined("bo"))
     code = ann.send(Server.lobby.host(:log, :brisk))
     bo.send(Server.lobby.join(code))
-    removing = Server.lobby.remove(code, ann.send(Server.races.look(code)).racers[1].id)
+    removing = Server.lobby.remove(code, id_in(bo, code))
     host_turn = each(0..3)
     _ = tasks.map_index(3, i => {
       if i == host_turn { ann.post_call(removing) } else { bo.post_call(Server.lobby.join(code)) }

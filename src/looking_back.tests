@@ -4,16 +4,14 @@ import test_tabs { BrowserTab, css, role }
 import server/scenarios { TestClient, becomes_true, wait }
 import ../share/moves { Choice }
 import ./account { joined }
-import ./cup_play { get_ready, race_to }
 import ./home
 import ./main { play }
-import ./turns { choose_today, outlook_of, started }
+import ./scenes { choose_today, get_ready, is_in_view, outlook_of, race_to, started, timers }
+import ./turns
 
 with scenarios, test_tabs
 
 const your_move = "It's your move in race 2."
-
-fn timers(tab: BrowserTab) -> List<Text> { tab.texts(css("[role=timer]")) }
 
 // Returns Ann, Bo and Cy on day 1 of a cup's second race, and its code.
 fn in_race_two() -> (List<TestClient>, Text) {
@@ -41,13 +39,6 @@ test "a racer who is looking back is told that it's their move, and goes back to
     tab.click("Take the step")
     expect outlook_of(people[0], code).plan == [:walk]
   })
-}
-
-// Whether all of it shows in a window that's 740 pixels high.
-pub fn is_in_view(tab: BrowserTab, target: Str) -> Bool {
-  box = tab.bounding_box(target)
-  header = tab.bounding_box(css(".shell > header"))
-  box.y >= header.y + header.height and box.y + box.height <= 740.0
 }
 
 test "on a phone, the call to move stays in view, and its button brings the choices into view" {

@@ -3,7 +3,7 @@ import server/scenarios
 import ./account { joined }
 import ./known_luck
 import ./races
-import ./turns { outlook_of, started }
+import ./scenes { look, outlook_of, started }
 
 // Starts the server and runs a scene.
 pub fn play(scene: fn()) {
@@ -40,7 +40,7 @@ test "the real server deals each of a cup's races its own weather and glimpses" 
     ann = joined("ann")
     code = started([ann], wild_count: 1, format: :cup_of_5)
     ann.send(Server.turns.give_up(code))
-    count = ann.send(Server.races.look(code)).results.size
+    count = look(ann, code).results.size
     seasons = List.filled_by(count, round => ann.send(Server.races.look_back(code, round)).days)
     expect count >= 3
     expect Set.of(seasons.map(days => days.map(it => it.weather))).size == count

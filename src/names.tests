@@ -5,12 +5,12 @@ import unicode
 import server/scenarios { Checkpoint, anonymous, checkpoint, wait }
 import ../share/moves { Choice }
 import ./account { UserName, joined, mailed_code, signed_in }
-import ./cup_play { get_ready, race_to }
 import ./main { play }
-import ./turns { choose_today, line_up, outlook_of, started }
 import ./lobby
 import ./chatter
 import ./people { invited }
+import ./scenes { choose_today, get_ready, line_up, outlook_of, race_to, started }
+import ./turns
 
 with scenarios, test_tabs
 

@@ -7,21 +7,10 @@ import ./lobby { Offer }
 import ./main { play }
 import ./people
 import ./races
-import ./turns { line_up, started }
+import ./scenes { finished, id_in, line_up, look }
+import ./turns
 
 with scenarios, test_tabs
-
-// Returns the code of a race that these people have finished.
-fn finished(racers: [TestClient], wild_count: Int = 0) -> Text {
-  code = started(racers, wild_count: wild_count)
-  for racer in racers { racer.send(Server.turns.give_up(code)) }
-  code
-}
-
-fn id_in(client: TestClient, code: Str) -> Text {
-  me = client.send(Server.races.look(code)).racers.first_where(it => it.is_me)
-  copy me?.id else panic("they're in that race")
-}
 
 // This also waits until a button that has moved can be pressed.
 fn expect_button(tab: BrowserTab, label: Str) {
@@ -127,7 +116,7 @@ test "a stranger isn't told of a rematch, but its link works as any other does" 
     expect mal.send(Server.lobby.rematch_offer(code)) is :race_again
     signed_in("admin").send(Server.people.set_disabled(id_in(ann, code), true))
     mal.send(Server.lobby.join(anns_rematch))
-    expect mal.send(Server.races.look(anns_rematch)).standing is :racer
+    expect look(mal, anns_rematch).standing is :racer
   })
 }
 

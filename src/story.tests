@@ -3,9 +3,9 @@ import test_tabs { BrowserTab, css }
 import server/scenarios { TestClient, becomes_true, wait }
 import ../share/moves { Choice }
 import ./account { joined }
-import ./cup_play { get_ready, race_to }
 import ./main { play }
-import ./turns { choose_today, outlook_of, play_to_the_finish, started }
+import ./scenes { choose_today, get_ready, outlook_of, race_to, race_to_the_last_choice, started }
+import ./turns
 
 with scenarios, test_tabs
 
@@ -55,10 +55,7 @@ test "the bets appear with the result, and a replay has them a day at a time" {
   play(() => {
     people = ann_and_bo()
     code = started(people)
-    for (seat, choice) in [(0, Choice.sleep(2)), (1, :sleep(4)), (0, :sleep(4)), (1, :sleep(4))] {
-      choose_today(people[seat], code, choice)
-    }
-
+    race_to_the_last_choice(people, code, usual_steps)
     tab = people[0].open_tab("/races/{code}")
     expect tab.is_visible("Day 9 of 21") and lines_on(tab, 1) == ["You curled up.", "Bo curled up."]
     tab.click("Sleep 1 day")
@@ -119,7 +116,7 @@ test "a sleep that never ended gives its bet only to its sleeper, even in a repl
   play(() => {
     people = ann_and_bo()
     code = started(people)
-    play_to_the_finish(people[0], people[1], code)
+    race_to(people, code, [16, 9])
     endings: List<List<Text>> = [
       ["6: You curled up for 4 days, betting on day 10 (glimpsed).", "9: Bo curled up."],
       [

@@ -1,68 +1,26 @@
 // known_luck.tests has the weather that these scenes are played in.
 import tasks
 import server/scenarios { TestClient, anonymous, kill, move_clock, start, wait }
-import ../share/courses { Course, Format, Pace }
-import ../share/outlook { Outlook }
+import ../share/courses { Format }
 import ./account { joined, signed_in }
-import ./cup_play { get_ready, race_to }
 import ./lobby
 import ./main { play }
 import ./people
 import ./races
+import ./scenes {
+  choose_today, get_ready, id_in, line_up, look, outlook_of, race_to, started, wait_until,
+}
 
 with scenarios
-
-pub fn line_up(client: TestClient, code: Str) -> Seen<List<Text>> {
-  Seen.of(client.send(Server.races.look(code)).racers.map(it => it.id))
-}
-
-// Starts a race over the Pebble, which the first of these people hosts, and returns its code.
-pub fn started(
-  people: [TestClient],
-  wild_count: Int = 0,
-  pace: Pace = :unhurried,
-  format: Format = :one_race,
-) -> Text {
-  host = people[0]
-  code = host.send(Server.lobby.host(:pebble, pace, format))
-  for guest in people[1..] { guest.send(Server.lobby.join(code)) }
-  for _ in 0..wild_count { host.send(Server.lobby.add_wild(code)) }
-  host.send(Server.turns.start(code, line_up(host, code)))
-  code
-}
-
-pub fn outlook_of(client: TestClient, code: Str) -> Outlook {
-  client.send(Server.races.look(code)).outlook else panic("the race hasn't started")
-}
-
-pub fn choose_today(client: TestClient, code: Str, choice: Choice) {
-  race = client.send(Server.races.look(code))
-  today = race.outlook?.today else panic("the race hasn't started")
-  client.send(Server.turns.choose(code, today, choice, race.round))
-}
-
-// Ann sleeps to the wet days 5 and 10, and wins with 16. Bo has 4 after day 3, 3 after day 4 and 9
-// after day 8, and is asleep again at the end.
-pub fn play_to_the_finish(ann: TestClient, bo: TestClient, code: Str) {
-  play_to_the_last_choice(ann, bo, code)
-  choose_today(bo, code, :sleep(3))
-}
-
-// This stops on day 9, with only Bo left to choose.
-pub fn play_to_the_last_choice(ann: TestClient, bo: TestClient, code: Str) {
-  choose_today(ann, code, :sleep(4))
-  for choice in [Choice.sleep(2), :walk, :sleep(3)] { choose_today(bo, code, choice) }
-  choose_today(ann, code, :sleep(4))
-}
 
 test "two friends race to the finish, after which nobody can choose" {
   play(() => {
     (ann, bo) = (joined("ann"), joined("bo"))
     code = started([ann, bo])
-    play_to_the_finish(ann, bo, code)
+    race_to([ann, bo], code, [16, 9])
     seen = outlook_of(bo, code)
     expect seen.is_over and seen.today == 10 and seen.position(0) == 16 and seen.position(1) == 9
-    expect bo.send(Server.races.look(code)).stage is :finished(_, [1, 2])
+    expect look(bo, code).stage is :finished(_, [1, 2])
     expect choose_today(ann, code, :walk) fails e and e.message == "That race is over."
   })
 }
@@ -84,7 +42,7 @@ test "only the host starts a race, once, with the rivals that they saw" {
     for call in [
       together,
       Server.lobby.add_wild(code),
-      Server.lobby.remove(code, racer_id(ann, code, 1)),
+      Server.lobby.remove(code, id_in(bo, code)),
       Server.lobby.call_off(code),
       Server.lobby.leave(code),
     ] {
@@ -93,15 +51,11 @@ test "only the host starts a race, once, with the rivals that they saw" {
   })
 }
 
-fn racer_id(client: TestClient, code: Str, seat: Int) -> Text {
-  copy client.send(Server.races.look(code)).racers[seat].id
-}
-
 test "a stranger can't see, join or play a race that has started" {
   play(() => {
     (ann, stranger) = (joined("ann"), joined("mal"))
     code = started([ann], wild_count: 1)
-    expect stranger.send(Server.races.look(code)) fails e and e.kind is :not_found
+    expect look(stranger, code) fails e and e.kind is :not_found
     expect stranger.send(Server.lobby.join(code)) fails e and e.kind is :not_found
     expect stranger.send(Server.turns.choose(code, 0, :walk)) fails e and e.kind is :not_found
     expect stranger.send(Server.turns.give_up(code)) fails e and e.kind is :not_found
@@ -248,7 +202,7 @@ test "a race waits out a disabled racer's clock, as it does anyone's" {
   play(() => {
     (ann, bo, admin) = (joined("ann"), joined("bo"), signed_in("admin"))
     code = started([ann, copy bo], pace: :brisk)
-    admin.send(Server.people.set_disabled(racer_id(bo, code, 0), true))
+    admin.send(Server.people.set_disabled(id_in(ann, code), true))
     choose_today(bo, code, :walk)
     wait(58s)
     expect outlook_of(bo, code).today == 0
@@ -293,13 +247,13 @@ test "a host starts at most 200 races in any 24 hours" {
     play_alone(ann, 199)
 
     (code, next) = (lobby_with_a_wild_one(ann), lobby_with_a_wild_one(ann))
-    lobby_before = ann.send(Server.races.look(code))
+    lobby_before = look(ann, code)
     expect refusal_to_start(ann, code) == over_the_limit
     kill()
     start([])
     expect refusal_to_start(ann, code) == over_the_limit
-    expect ann.send(Server.races.look(code)) == lobby_before
-    play_to_the_finish(bo, ann, started([copy bo, copy ann]))
+    expect look(ann, code) == lobby_before
+    race_to([bo, ann], started([copy bo, copy ann]), [16, 9])
 
     wait_until(ann, nine + 23h + 59m)
     expect refusal_to_start(ann, code) == over_the_limit
@@ -311,10 +265,6 @@ test "a host starts at most 200 races in any 24 hours" {
     wait_until(ann, nine + 25h + 1s)
     expect refusal_to_start(ann, next) is none
   })
-}
-
-pub fn wait_until(client: TestClient, time: Moment) {
-  wait(time - client.send(Server.races.time()))
 }
 
 test "a start stops counting at the moment that it's 24 hours old" {
@@ -347,9 +297,9 @@ test "a cup counts as all of its races when it starts, and never again" {
     ann = joined("ann")
     play_alone(ann, 196)
     (long, short) = (lobby_with_a_wild_one(ann, :cup_of_5), lobby_with_a_wild_one(ann, :cup_of_3))
-    lobby_before = ann.send(Server.races.look(long))
+    lobby_before = look(ann, long)
     expect refusal_to_start(ann, long) == cup_over_the_limit
-    expect ann.send(Server.races.look(long)) == lobby_before
+    expect look(ann, long) == lobby_before
 
     expect refusal_to_start(ann, short) is none
     expect refusal_to_start(ann, lobby_with_a_wild_one(ann)) is none
@@ -358,7 +308,7 @@ test "a cup counts as all of its races when it starts, and never again" {
 
     // The wild one gets 16 each time, so the cup runs to its last race.
     for round in 0..3 {
-      expect ann.send(Server.races.look(short)).round == round
+      expect look(ann, short).round == round
       race_to([copy ann], short, [16])
       if round < 2 { get_ready([copy ann], short) }
     }
