@@ -1,15 +1,12 @@
 // These read back what a cup's screen shows. known_luck.tests has the weather.
-import test_tabs { BrowserTab, css, role }
-import server/scenarios { TestClient, becomes_true, kill, start, wait }
+import test_tabs { css, role }
+import server/scenarios { becomes_true, kill, start, wait }
 import ../share/courses { Format }
 import ./account { joined }
 import ./chatter
 import ./lobby
 import ./main { play }
-import ./scenes {
-  choose_today, get_ready, line_up, outlook_of, play_races, race_to, race_to_the_last_choice,
-  standings, started, timers,
-}
+import ./scenes { get_ready, line_up, outlook_of, play_races, race_to, standings, started, timers }
 import ./turns
 
 with scenarios, test_tabs
@@ -142,72 +139,6 @@ test "a racer reads the lobby's chatter and replays race 1, until race 3 calls t
     get_ready(people, code)
     expect becomes_true(2s, () => tab.is_visible("Race 3 of 3"))
     expect tab.is_visible("Your move")
-  })
-}
-
-// Plays a race that Bo wins by 16 steps to 14, and returns his screen as its last days go by.
-fn watching_the_last_days(people: [TestClient], code: Str) -> BrowserTab {
-  race_to_the_last_choice(people, code, [14, 16])
-  tab = people[1].open_tab("/races/{code}")
-  choose_today(people[0], code, :sleep(1))
-  expect becomes_true(1s, () => tab.is_visible("The days go by…"))
-  tab
-}
-
-test "the standings leave a race out until its result appears, and keep it through a replay" {
-  skips = each(false, true)
-  play(() => {
-    people = [joined("ann"), joined("bo")]
-    tab = watching_the_last_days(people, started(people, format: :cup_of_3))
-    while tab.is_visible("The days go by…") {
-      expect standings(tab) == ["1st ann – – – 0 0", "1st bo – – – 0 0"]
-      if skips { tab.click("Skip ahead") } else { wait(200ms) }
-    }
-
-    after: List<Text> = ["1st bo 2 – – 2 16", "2nd ann 0 – – 0 14"]
-    expect tab.is_visible("You win race 1!") and standings(tab) == after
-    tab.click("Watch it again")
-    for _ in 0..10 {
-      expect tab.is_visible("The days go by…") and standings(tab) == after
-      wait(810ms)
-    }
-
-    expect tab.is_visible("You win race 1!") and standings(tab) == after
-  })
-}
-
-test "going back to an earlier race as the last days go by doesn't give the cup away" {
-  play(() => {
-    people = [joined("ann"), joined("bo")]
-    code = started(people, format: :cup_of_3)
-    play_races(people, code, [[16, 14], [16, 16]])
-    get_ready(people, code)
-    tab = watching_the_last_days(people, code)
-    before: List<Text> = ["1st ann 2 1 – 3 32", "2nd bo 0 1 – 1 30"]
-    expect standings(tab) == before and tab.count(css(".champions")) == 0
-    tab.click("Race 1")
-    wait(5s)
-    expect tab.is_visible("ann wins race 1!")
-    expect standings(tab) == before and tab.count(css(".champions")) == 0
-
-    for (race, headline) in [("Race 3", "You win race 3!"), ("Race 1", "ann wins race 1!")] {
-      tab.click(race)
-      expect tab.is_visible(headline) and tab.is_visible("ann and bo win the cup!")
-      expect standings(tab) == ["1st ann 2 1 0 3 46", "1st bo 0 1 2 3 46"]
-    }
-  })
-}
-
-test "a screen that's already looking back has no days to play, so its standings don't wait" {
-  play(() => {
-    people = [joined("ann"), joined("bo")]
-    code = started(people, format: :cup_of_3)
-    race_to(people, code, [16, 14])
-    get_ready(people, code)
-    tab = people[0].open_tab("/races/{code}")
-    tab.click("Race 1")
-    race_to(people, code, [9, 16])
-    expect becomes_true(1s, () => standings(tab) == ["1st bo 0 2 – 2 30", "2nd ann 2 0 – 2 25"])
   })
 }
 

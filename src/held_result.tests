@@ -1,5 +1,4 @@
-// Nothing on a cup's screen gives a race's result away before it appears. known_luck.tests has the
-// weather.
+// Nothing on a screen gives a result away before it appears. known_luck.tests has the weather.
 import test_tabs { BrowserTab, css, role }
 import server/scenarios { TestClient, becomes_true, wait }
 import ../share/courses { Format }
@@ -8,32 +7,78 @@ import ./account { joined }
 import ./lobby
 import ./main { play }
 import ./scenes {
-  choose_today, get_ready, is_in_view, look, play_races, race_to_the_last_choice, standings,
-  started,
+  choose_today, get_ready, is_in_view, look, play_races, race_to, race_to_the_last_choice,
+  standings, started,
 }
 import ./turns
 
 with scenarios, test_tabs
 
-// Bo wins race 1 of 3. This returns the cup's code, and his screen as race 2's last days go by.
-fn watching_race_two(ann: TestClient, bo: TestClient, bo_wins: Bool) -> (Text, BrowserTab) {
-  code = started([copy ann, copy bo], format: :cup_of_3)
-  play_races([copy ann, copy bo], code, [[14, 16]])
-  get_ready([copy ann, copy bo], code)
-  (winner, loser) = if bo_wins { (bo, ann) } else { (ann, bo) }
-  race_to_the_last_choice([winner, loser], code, [16, 14])
-  tab = bo.open_tab("/races/{code}")
-  choose_today(loser, code, :sleep(1))
-  expect becomes_true(1s, () => tab.is_visible("The days go by…"))
-  (code, tab)
+// Starts a cup, plays these races and begins the next. Returns the cup's code.
+fn cup_after(people: [TestClient], earlier: [List<Int>], format: Format = :cup_of_3) -> Text {
+  code = started(people, format: format)
+  play_races(people, code, earlier)
+  if not earlier.is_empty() { get_ready(people, code) }
+  code
 }
+
+// Plays a race that Ann or Bo wins by 16 to 14, and returns his screen as its last days go by.
+fn watching_the_last_days(people: [TestClient], code: Str, bo_wins: Bool = true) -> BrowserTab {
+  (steps, loser) = if bo_wins { ([14, 16], 0) } else { ([16, 14], 1) }
+  race_to_the_last_choice(people, code, steps)
+  tab = people[1].open_tab("/races/{code}")
+  choose_today(people[loser], code, :sleep(1))
+  expect becomes_true(1s, () => tab.is_visible("The days go by…"))
+  tab
+}
+
+// ## As the last days go by
+
+test "the standings leave a race out until its result appears, and keep it through a replay" {
+  skips = each(false, true)
+  play(() => {
+    people = [joined("ann"), joined("bo")]
+    tab = watching_the_last_days(people, started(people, format: :cup_of_3))
+    while tab.is_visible("The days go by…") {
+      expect standings(tab) == ["1st ann – – – 0 0", "1st bo – – – 0 0"]
+      if skips { tab.click("Skip ahead") } else { wait(200ms) }
+    }
+
+    after: List<Text> = ["1st bo 2 – – 2 16", "2nd ann 0 – – 0 14"]
+    expect tab.is_visible("You win race 1!") and standings(tab) == after
+    tab.click("Watch it again")
+    for _ in 0..10 {
+      expect tab.is_visible("The days go by…") and standings(tab) == after
+      wait(810ms)
+    }
+
+    expect tab.is_visible("You win race 1!") and standings(tab) == after
+  })
+}
+
+test "the break and the title's call appear by themselves, with the result" {
+  play(() => {
+    people = [joined("ann"), joined("bo")]
+    tab = watching_the_last_days(people, cup_after(people, [[14, 16]]), bo_wins: false)
+    while tab.is_visible("The days go by…") {
+      expect tab.title() == "Wake Me When It Rains"
+      wait(200ms)
+    }
+
+    expect tab.is_visible("ann wins race 2!") and tab.is_visible(role(:button, "Ready"))
+    expect tab.title().starts_with("Your move!") and tab.is_visible("Leave the cup")
+  })
+}
+
+// ## On an earlier race's tab
 
 test "a cup's screen doesn't say who won race 2 until its racer goes back to it" {
   set_time_limit(2m)
   (bo_wins, ann_goes_on) = (each(true, false), each(true, false))
   play(() => {
     (ann, bo) = (joined("ann"), joined("bo"))
-    (code, tab) = watching_race_two(ann, bo, bo_wins)
+    code = cup_after([ann, bo], [[14, 16]])
+    tab = watching_the_last_days([ann, bo], code, bo_wins: bo_wins)
     expect tab.title() == "Wake Me When It Rains" and not tab.is_visible("Leave the cup")
 
     tab.click("Race 1")
@@ -58,22 +103,61 @@ test "a cup's screen doesn't say who won race 2 until its racer goes back to it"
   })
 }
 
-test "a screen that was already looking back offers the break or the rematch at once" {
-  bo_wins = each(true, false)
+test "going back to an earlier race as the last days go by doesn't give the cup away" {
   play(() => {
     people = [joined("ann"), joined("bo")]
-    code = started(people, format: :cup_of_3)
-    play_races(people, code, [[14, 16]])
-    get_ready(people, code)
-    tab = people[1].open_tab("/races/{code}")
+    tab = watching_the_last_days(people, cup_after(people, [[16, 14], [16, 16]]))
+    before: List<Text> = ["1st ann 2 1 – 3 32", "2nd bo 0 1 – 1 30"]
+    expect standings(tab) == before and tab.count(css(".champions")) == 0
     tab.click("Race 1")
-    play_races(people, code, [if bo_wins { [14, 16] } else { [16, 14] }])
-    button = role(:button, if bo_wins { "Race again" } else { "Ready" })
-    expect becomes_true(1s, () => tab.is_visible(button))
-    expect tab.is_visible("You win the cup!") == bo_wins and not tab.is_visible("Back to race 2")
-    expect tab.title().starts_with("Your move!") == not bo_wins
+    wait(5s)
+    expect tab.is_visible("ann wins race 1!")
+    expect standings(tab) == before and tab.count(css(".champions")) == 0
+
+    for (race, headline) in [("Race 3", "You win race 3!"), ("Race 1", "ann wins race 1!")] {
+      tab.click(race)
+      expect tab.is_visible(headline) and tab.is_visible("ann and bo win the cup!")
+      expect standings(tab) == ["1st ann 2 1 0 3 46", "1st bo 0 1 2 3 46"]
+    }
   })
 }
+
+test "on a phone, going back from the page's end brings the cup's winner into view" {
+  play(() => {
+    people = [joined("ann"), joined("bo")]
+    tab = watching_the_last_days(people, cup_after(people, [[14, 16]]))
+    tab.click("Race 1")
+    tab.resize(390, 740)
+    tab.scroll_by(css(".shell > header"), 0.0, 5000.0)
+    expect is_in_view(tab, css("strong", text: "Race 2 has finished."))
+    tab.click("Back to race 2")
+    expect is_in_view(tab, css(".champions")) and is_in_view(tab, "Race again")
+  })
+}
+
+test "a screen that's already looking back has no days to play, so it holds nothing back" {
+  (viewer, first, second, after) = each<(Int, List<Int>, List<Int>, List<Text>)>(
+    (0, [16, 14], [9, 16], ["1st bo 0 2 – 2 30", "2nd ann 2 0 – 2 25"]),
+    (1, [14, 16], [16, 14], ["1st ann 0 2 – 2 30", "1st bo 2 0 – 2 30"]),
+    (1, [14, 16], [14, 16], ["1st bo 2 2 – 4 32", "2nd ann 0 0 – 0 28"]),
+  )
+
+  wins_the_cup = first == second
+  play(() => {
+    people = [joined("ann"), joined("bo")]
+    code = cup_after(people, [first])
+    tab = people[viewer].open_tab("/races/{code}")
+    tab.click("Race 1")
+    race_to(people, code, second)
+    button = role(:button, if wins_the_cup { "Race again" } else { "Ready" })
+    expect becomes_true(1s, () => standings(tab) == after and tab.is_visible(button))
+    expect tab.is_visible("You win the cup!") == wins_the_cup
+    expect tab.title().starts_with("Your move!") == not wins_the_cup
+    expect not tab.is_visible("Back to race 2")
+  })
+}
+
+// ## However the race turns out
 
 type Meanwhile =
   | nothing
@@ -152,38 +236,10 @@ test "until a result appears, a cup's screen is the same however the race turns 
   play(() => {
     people = [joined("ann"), joined("bo")]
     screens = [true, false].map(bo_wins => {
-      code = started(people, format: format)
-      play_races(people, code, earlier)
-      if not earlier.is_empty() { get_ready(people, code) }
-      seen_before_the_result(people, code, bo_wins, meanwhile)
+      seen_before_the_result(people, cup_after(people, earlier, format), bo_wins, meanwhile)
     })
 
     expect screens[0] == screens[1]
     expect not screens[0].any(it => it.contains("Your move!"))
-  })
-}
-
-test "on a phone, going back from the page's end brings the cup's winner into view" {
-  play(() => {
-    (_, tab) = watching_race_two(joined("ann"), joined("bo"), true)
-    tab.click("Race 1")
-    tab.resize(390, 740)
-    tab.scroll_by(css(".shell > header"), 0.0, 5000.0)
-    expect is_in_view(tab, css("strong", text: "Race 2 has finished."))
-    tab.click("Back to race 2")
-    expect is_in_view(tab, css(".champions")) and is_in_view(tab, "Race again")
-  })
-}
-
-test "the break and the title's call appear by themselves, with the result" {
-  play(() => {
-    (_, tab) = watching_race_two(joined("ann"), joined("bo"), false)
-    while tab.is_visible("The days go by…") {
-      expect tab.title() == "Wake Me When It Rains"
-      wait(200ms)
-    }
-
-    expect tab.is_visible("ann wins race 2!") and tab.is_visible(role(:button, "Ready"))
-    expect tab.title().starts_with("Your move!") and tab.is_visible("Leave the cup")
   })
 }
