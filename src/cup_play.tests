@@ -301,20 +301,3 @@ test "a race is one of its host's ten just while they could call it off or play 
     if is_refused { expect cy.send(opening) succeeds }
   })
 }
-
-test "a rematch waits for the cup's end, and is a cup of the same length" {
-  play(() => {
-    people = ["ann", "bo", "cy"].map(name => joined(name))
-    (bo, code) = (copy people[1], started(people, format: :cup_of_3))
-    race_to(people, code, [16, 14, 9])
-    expect bo.send(Server.lobby.rematch(code)) fails e and e.message == "That cup isn't over yet."
-    get_ready(people, code)
-    race_to(people, code, [16, 9, 14])
-
-    next = look(bo, bo.send(Server.lobby.rematch(code)))
-    expect next.format is :cup_of_3 and next.stage is :gathering and next.results.is_empty()
-    expect next.racers.map(it => it.name) == ["bo"]
-    for seat in [0, 2] { people[seat].send(Server.lobby.join(next.code)) }
-    expect look(bo, next.code).racers.size == 3
-  })
-}

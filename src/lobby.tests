@@ -5,7 +5,7 @@ import ./account { join_by_form, joined }
 import ./main { play }
 import ./home
 import ./chatter
-import ./scenes { finished, id_in, line_up, names_in, race_to, started }
+import ./scenes { id_in, line_up, names_in, race_to }
 import ./turns
 
 with scenarios
@@ -86,21 +86,6 @@ test "of three people who reach for the last seat at once, one gets it" {
   })
 }
 
-test "two racers who ask for a rematch at once end up in the same one" {
-  play(() => {
-    people = [joined("ann"), joined("bo")]
-    code = started(people, wild_count: 1)
-    expect people[0].send(Server.lobby.rematch(code)) fails e
-      and e.message == "That race isn't over yet."
-    for racer in people { racer.send(Server.turns.give_up(code)) }
-    expect joined("mal").send(Server.lobby.rematch(code)) fails e and e.kind is :not_found
-
-    codes = tasks.map_index(2, i => people[i].send(Server.lobby.rematch(code)))
-    expect codes[0] == codes[1]
-    expect names_in(people[0], codes[0]).sorted() == ["Sphagnum", "ann", "bo"]
-  })
-}
-
 // ## Through the page
 
 test "a host opens a race, and a friend finds it by its code and joins" with test_tabs {
@@ -173,19 +158,6 @@ test "a friend who is waiting is told when the host calls the race off" with tes
   })
 }
 
-test "a rematch keeps the course and the clock, and is offered to the others" with test_tabs {
-  play(() => {
-    people = [joined("ann"), joined("bo")]
-    code = finished(people, pace: :by_post)
-    (ann, bo) = (people[0].open_tab("/races/{code}"), people[1].open_tab("/races/{code}"))
-    bo.click("Race again")
-    wait(2s)
-    ann.click("Join bo's rematch")
-    expect ann.is_visible("14 steps in a 3-week season, with 24 hours for each choice")
-    expect ann.texts(css(".seats small")) == ["Host", "You"]
-  })
-}
-
 test "a visitor who follows a link reads the rules, signs up and lands in that race"
     with test_tabs {
   play(() => {
@@ -241,22 +213,6 @@ test "someone who is removed stays out of that race, and only that one" with tes
     rematch = ann.send(Server.lobby.rematch(code))
     bo.send(Server.lobby.join(rematch))
     expect names_in(ann, rematch) == ["ann", "bo"]
-  })
-}
-
-test "the rematch button doesn't let someone back into a rematch" with test_tabs {
-  play(() => {
-    people = ["ann", "bo", "cy"].map(name => joined(name))
-    code = finished(people)
-    rematch = people[0].send(Server.lobby.rematch(code))
-    people[1].send(Server.lobby.join(rematch))
-    people[0].send(Server.lobby.remove(rematch, id_in(people[1], code)))
-
-    (bo, cy) = (people[1].open_tab("/races/{code}"), people[2].open_tab("/races/{code}"))
-    bo.click("Race again")
-    cy.click("Join ann's rematch")
-    expect bo.is_visible("You, the host") and cy.is_visible("You're in")
-    expect names_in(people[0], rematch) == ["ann", "cy"]
   })
 }
 

@@ -1,4 +1,4 @@
-// Which rematch a racer is offered, and where its button leads.
+// Rematches: what one keeps of its race, which one a racer is offered, and where the button leads.
 import tasks
 import test_tabs { BrowserTab, css }
 import server/scenarios { TestClient, becomes_true, wait }
@@ -7,10 +7,57 @@ import ./lobby { Offer }
 import ./main { play }
 import ./people
 import ./races
-import ./scenes { finished, id_in, line_up, look }
+import ./scenes { finished, get_ready, id_in, line_up, look, names_in, race_to, started }
 import ./turns
 
 with scenarios, test_tabs
+
+test "a rematch keeps the course and the clock, and is offered to the others" {
+  play(() => {
+    people = [joined("ann"), joined("bo")]
+    code = finished(people, pace: :by_post)
+    (ann, bo) = (people[0].open_tab("/races/{code}"), people[1].open_tab("/races/{code}"))
+    bo.click("Race again")
+    wait(2s)
+    ann.click("Join bo's rematch")
+    expect ann.is_visible("14 steps in a 3-week season, with 24 hours for each choice")
+    expect ann.texts(css(".seats small")) == ["Host", "You"]
+  })
+}
+
+test "a rematch waits for the cup's end, and is a cup of the same length" {
+  play(() => {
+    people = ["ann", "bo", "cy"].map(name => joined(name))
+    (bo, code) = (copy people[1], started(people, format: :cup_of_3))
+    race_to(people, code, [16, 14, 9])
+    expect bo.send(Server.lobby.rematch(code)) fails e and e.message == "That cup isn't over yet."
+    get_ready(people, code)
+    race_to(people, code, [16, 9, 14])
+
+    next = look(bo, bo.send(Server.lobby.rematch(code)))
+    expect next.format is :cup_of_3 and next.stage is :gathering and next.results.is_empty()
+    expect next.racers.map(it => it.name) == ["bo"]
+    for seat in [0, 2] { people[seat].send(Server.lobby.join(next.code)) }
+    expect look(bo, next.code).racers.size == 3
+  })
+}
+
+test "two racers who ask for a rematch at once end up in the same one" {
+  play(() => {
+    people = [joined("ann"), joined("bo")]
+    code = started(people, wild_count: 1)
+    expect people[0].send(Server.lobby.rematch(code)) fails e
+      and e.message == "That race isn't over yet."
+    for racer in people { racer.send(Server.turns.give_up(code)) }
+    expect joined("mal").send(Server.lobby.rematch(code)) fails e and e.kind is :not_found
+
+    codes = tasks.map_index(2, i => people[i].send(Server.lobby.rematch(code)))
+    expect codes[0] == codes[1]
+    expect names_in(people[0], codes[0]).sorted() == ["Sphagnum", "ann", "bo"]
+  })
+}
+
+// ## Which one is offered
 
 // This also waits until a button that has moved can be pressed.
 fn expect_button(tab: BrowserTab, label: Str) {
@@ -46,18 +93,25 @@ test "a racer who is left out of a full rematch opens another, and the earlier i
 }
 
 test "a racer who is removed from a rematch opens their own, and stays out of the first" {
+  joins_by_link = each(false, true)
   play(() => {
-    (ann, bo) = (joined("ann"), joined("bo"))
-    code = finished([copy ann, copy bo])
+    (ann, bo, cy) = (joined("ann"), joined("bo"), joined("cy"))
+    code = finished([ann, bo, cy])
     anns_rematch = ann.send(Server.lobby.rematch(code))
-    expect bo.send(Server.lobby.rematch(code)) == anns_rematch
-    ann.send(Server.lobby.remove(anns_rematch, id_in(bo, code)))
+    if joins_by_link {
+      bo.send(Server.lobby.join(anns_rematch))
+    } else {
+      expect bo.send(Server.lobby.rematch(code)) == anns_rematch
+    }
 
-    tab = bo.open_tab("/races/{code}")
-    tab.click("Race again")
-    expect tab.texts(css(".seats small")) == ["You, the host"]
-    tab.visit("/races/{anns_rematch}")
-    expect tab.is_visible("The host has removed you from this race.")
+    ann.send(Server.lobby.remove(anns_rematch, id_in(bo, code)))
+    (bos, cys) = (bo.open_tab("/races/{code}"), cy.open_tab("/races/{code}"))
+    bos.click("Race again")
+    expect bos.texts(css(".seats small")) == ["You, the host"]
+    cys.click("Join ann's rematch")
+    expect cys.is_visible("You're in") and names_in(ann, anns_rematch) == ["ann", "cy"]
+    bos.visit("/races/{anns_rematch}")
+    expect bos.is_visible("The host has removed you from this race.")
   })
 }
 
