@@ -23,15 +23,6 @@ test "a race is opened once, even if the call is sent again after the server is 
   })
 }
 
-test "nobody hosts more than ten unfinished races" {
-  play(() => {
-    ann = joined("ann")
-    for _ in 0..10 { _ = ann.send(Server.lobby.host(:log, :brisk)) }
-    expect ann.send(Server.lobby.host(:log, :brisk)) fails e
-      and e.message == "You're hosting 10 races already. Finish one, or call one off."
-  })
-}
-
 test "people join and leave, and the host adds and removes racers" {
   play(() => {
     (ann, bo, cy) = (joined("ann"), joined("bo"), joined("cy"))

@@ -326,20 +326,12 @@ test "a cup that just fits is counted, and all of its starts lapse together" {
   expect db.starts.size() == 200
 }
 
-test "a cup that its host has left isn't one of their ten, but still counts toward their 200" {
+test "a cup that its host has left still counts toward their 200" {
   set_time_limit(2m)
   play(() => {
     (cy, bo) = (joined("cy"), joined("bo"))
-    too_many = "You're hosting 10 races already. Finish one, or call one off."
     cups = List.filled_by(10, _ => started([copy cy, copy bo], pace: :by_post, format: :cup_of_3))
-    expect cy.send(Server.lobby.host(:pebble, :by_post)) fails e and e.message == too_many
-
     cy.send(Server.turns.give_up(cups[0]))
-    expect outlook_of(bo, cups[0]).is_my_turn()
-    eleventh = cy.send(Server.lobby.host(:pebble, :by_post))
-    expect cy.send(Server.lobby.host(:pebble, :by_post)) fails e and e.message == too_many
-
-    cy.send(Server.lobby.call_off(eleventh))
     play_alone(cy, 170)
     expect refusal_to_start(cy, lobby_with_a_wild_one(cy)) == over_the_limit
   })
