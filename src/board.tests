@@ -128,6 +128,20 @@ test "a racer weighs their choices, commits to one, and waits" {
   })
 }
 
+test "a choice that could reach the finish says so" {
+  play(() => {
+    people = [joined("ann"), joined("bo")]
+    code = started(people)
+    for racer in people { choose_today(racer, code, :sleep(4)) }
+    tab = people[0].open_tab("/races/{code}")
+    expect tab.is_visible("Day 6 of 21") and scores(tab)[0] == "8"
+    tab.click("Sleep 4 days")
+    expect tab.is_visible("It will rain on day 10, so you'll be at the finish.")
+    tab.click("Sleep 3 days")
+    expect tab.is_visible("If it rains on day 9 you'll be at the finish, and if not, at step 7.")
+  })
+}
+
 test "a choice counts once, whatever the network does" {
   play(() => {
     (ann, bo) = (joined("ann"), joined("bo"))

@@ -8,7 +8,7 @@ import ./lobby
 import ./main { play }
 import ./scenes {
   choose_today, get_ready, is_in_view, look, play_races, race_to, race_to_the_last_choice,
-  standings, started,
+  standings, started, timers,
 }
 import ./turns
 
@@ -33,6 +33,42 @@ fn watching_the_last_days(people: [TestClient], code: Str, bo_wins: Bool = true)
 }
 
 // ## As the last days go by
+
+test "a single race holds back its result and its rematch, and has no button to leave meanwhile" {
+  play(() => {
+    people = [joined("ann"), joined("bo")]
+    code = started(people)
+    race_to_the_last_choice(people, code, [14, 16])
+    tab = people[1].open_tab("/races/{code}")
+    expect tab.is_visible("Leave the race")
+
+    choose_today(people[0], code, :sleep(1))
+    expect becomes_true(1s, () => tab.is_visible("The days go by…"))
+    while tab.is_visible("The days go by…") {
+      expect not ["Leave the race", "Race again", "You win!"].any(it => tab.is_visible(it))
+      expect timers(tab).is_empty() and tab.count(css(".standings, [role=tab]")) == 0
+      wait(200ms)
+    }
+
+    expect tab.is_visible("You win!") and tab.is_visible("Race again")
+    expect tab.count(css(".standings, [role=tab]")) == 0
+  })
+}
+
+test "someone who leaves a single race just too late is told so, as they wouldn't be in a cup" {
+  play(() => {
+    people = [joined("ann"), joined("bo")]
+    code = started(people)
+    race_to_the_last_choice(people, code, [14, 16])
+    tab = people[1].open_tab("/races/{code}")
+    tab.click("Leave the race")
+    tab.set_network(:late_request(300ms))
+    tab.click("Leave")
+    choose_today(people[0], code, :sleep(1))
+    expect becomes_true(1s, () => tab.has_text(css("body"), "That race is over."))
+    expect becomes_true(5s, () => tab.is_visible("You win!"))
+  })
+}
 
 test "the standings leave a race out until its result appears, and keep it through a replay" {
   skips = each(false, true)
@@ -132,6 +168,38 @@ test "on a phone, going back from the page's end brings the cup's winner into vi
     expect is_in_view(tab, css("strong", text: "Race 2 has finished."))
     tab.click("Back to race 2")
     expect is_in_view(tab, css(".champions")) and is_in_view(tab, "Race again")
+  })
+}
+
+test "a screen that's reloaded has no days to play, so it holds nothing back" {
+  play(() => {
+    people = [joined("ann"), joined("bo")]
+    tab = watching_the_last_days(people, cup_after(people, [[14, 16]]))
+    tab.click("Race 1")
+    expect tab.is_visible("Race 2 has finished.")
+    tab.reload()
+    expect tab.is_visible("Race 2 of 3") and tab.is_visible("You win the cup!")
+    expect standings(tab)[0] == "1st bo 2 2 – 4 32"
+    expect not tab.is_visible("The days go by…") and not tab.is_visible("Race 2 has finished.")
+    expect not tab.is_visible("Back to race 2")
+  })
+}
+
+test "a screen holds a result back for the whole break, and moves on when the next race starts" {
+  set_time_limit(2m)
+  play(() => {
+    people = [joined("ann"), joined("bo")]
+    tab = watching_the_last_days(people, cup_after(people, [[14, 16]]), bo_wins: false)
+    tab.click("Race 1")
+    tab.type("Say something", "One mom")
+    wait(9m + 50s)
+    expect tab.is_visible("Race 2 has finished.")
+
+    expect becomes_true(12s, () => tab.is_visible("Race 3 of 3"))
+    expect not tab.is_visible("Race 2 has finished.") and tab.title().starts_with("Your move!")
+    expect tab.is_visible("Walk") and tab.is_visible("Leave the cup")
+    expect standings(tab) == ["1st ann 0 2 – 2 30", "1st bo 2 0 – 2 30"]
+    expect tab.value("Say something") == "One mom"
   })
 }
 

@@ -135,6 +135,21 @@ test "a host opens a cup, and a friend is told so before joining" with test_tabs
   })
 }
 
+test "a friend is told that a race is full, and can join once a seat is free" with test_tabs {
+  play(() => {
+    host = joined("ann")
+    code = host.send(Server.lobby.host(:pebble, :unhurried))
+    for _ in 0..5 { host.send(Server.lobby.add_wild(code)) }
+    (ann, bo) = (host.open_tab("/races/{code}"), joined("bo").open_tab("/races/{code}"))
+    expect bo.is_visible("This race is full") and not bo.is_visible("Join the race")
+    ann.click("Remove Lichen")
+    expect becomes_true(2s, () => bo.is_visible("Join the race"))
+    wait(1s)
+    bo.click("Join the race")
+    expect bo.is_visible("You're in")
+  })
+}
+
 test "a friend who is waiting is told when the host calls the race off" with test_tabs {
   play(() => {
     host = joined("ann")

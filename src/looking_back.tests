@@ -6,7 +6,9 @@ import ../share/moves { Choice }
 import ./account { joined }
 import ./home
 import ./main { play }
-import ./scenes { choose_today, get_ready, is_in_view, outlook_of, race_to, started, timers }
+import ./scenes {
+  choose_today, get_ready, is_in_view, outlook_of, play_races, race_to, started, timers,
+}
 import ./turns
 
 with scenarios, test_tabs
@@ -78,6 +80,27 @@ test "the call to move comes by itself when a sleeper wakes, with a fresh clock"
     for rival in people[1..] { choose_today(rival, code, :sleep(4)) }
     expect outlook_of(people[0], code).today == 3
     expect becomes_true(1s, () => tab.is_visible(your_move) and timers(tab) == ["1:00"])
+  })
+}
+
+test "a racer gets ready from an earlier race's tab, and each earlier tab then calls them back" {
+  play(() => {
+    people = [joined("ann"), joined("bo")]
+    code = started(people, format: :cup_of_3)
+    play_races(people, code, [[14, 16], [16, 14]])
+    get_ready(people[1..], code)
+    tab = people[0].open_tab("/races/{code}")
+    tab.click("Race 1")
+    expect tab.is_visible("bo wins race 1!") and tab.is_visible("Race 3 starts in")
+    tab.click(role(:button, "Ready"))
+    expect tab.is_visible("Race 3 of 3") and tab.is_visible("Walk")
+
+    for earlier in ["Race 1", "Race 2"] {
+      tab.click(earlier)
+      expect tab.is_visible("It's your move in race 3.") and not tab.is_visible("Walk")
+      tab.click("Back to race 3")
+      expect tab.is_visible("Race 3 of 3") and tab.is_visible("Walk")
+    }
   })
 }
 
