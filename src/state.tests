@@ -73,7 +73,7 @@ test "older accounts keep names that are alike, and each admin from the settings
 test "a race's host is whoever opened it" {
   expect is_allowed(State {}, "ann", db => db.races.put("R", race_of([:person("ann")])))
   expect not is_allowed(State {}, "bo", db => db.races.put("R", race_of([:person("bo")])))
-  expect not is_allowed(gathering(), "bo", db => _ = db.races.update("R", it => it.host_id = "bo"))
+  expect not is_allowed(gathering(), "bo", db => edit_race(edit db, it => it.host_id = "bo"))
 }
 
 test "only its host calls a race off, or changes its course, its clock or its length" {
@@ -151,13 +151,24 @@ test "nobody is in a race twice" {
 
 const forecast = "w.w.w..w.w.w..w.w.w.."
 
+// Every change is made at the epoch, and the race's clock is 1 minute.
+const new_day = Stage.running(Moment.epoch() + 1m)
+const new_break = Stage.in_break(Moment.epoch() + 1m, [])
+const ann_has_won = Stage.finished(Moment.epoch(), [1, 2])
+
+fn set_stage(edit db: State, stage: Stage) { edit_race(edit db, it => it.stage = stage) }
+
 // A new game counts as one of Ann's starts.
-fn put_game(edit db: State, take played: Game) {
-  if not db.games.has(("R", 0)) { db.starts.put(("ann", "R", 0), Moment.epoch()) }
-  db.games.put(("R", 0), Private("R", played))
+fn put_game(edit db: State, take played: Game, round: Int = 0) {
+  if not db.games.has(("R", round)) { db.starts.put(("ann", "R", round), Moment.epoch()) }
+  db.games.put(("R", round), Private("R", played))
 }
 
-fn set_stage(edit db: State, stage: Stage) { _ = db.races.update("R", it => it.stage = stage) }
+// Saves a game, and gives its day a full clock.
+fn begin_day(edit db: State, take played: Game) {
+  set_stage(edit db, new_day)
+  put_game(edit db, played)
+}
 
 fn game_after(choices: [(Int, Choice)], weather: Str = forecast) -> Game {
   var played = game_of(weather, finish: 14)
@@ -171,8 +182,7 @@ fn game_after(choices: [(Int, Choice)], weather: Str = forecast) -> Game {
 // Ann has chosen to sleep for three days, and Bo has a minute left to choose.
 fn running() -> State {
   var sample = gathering()
-  set_stage(edit sample, :running(Moment.epoch() + 1m))
-  put_game(edit sample, game_after([(0, :sleep(3))]))
+  begin_day(edit sample, game_after([(0, :sleep(3))]))
   sample
 }
 
@@ -188,14 +198,15 @@ fn nearly_finished() -> State {
   sample
 }
 
-fn finish_race(edit db: State, take places: List<Int>) {
-  put_game(edit db, game_after(to_the_finish + [(1, :sleep(4))]))
-  set_stage(edit db, :finished(Moment.epoch(), places))
+// Saves that game with Bo's last sleep, and gives the race this stage and these results.
+fn end_game(edit db: State, stage: Stage, results: List<List<Finish>> = [], round: Int = 0) {
+  put_game(edit db, game_after(to_the_finish + [(1, :sleep(4))]), round: round)
+  edit_race(edit db, it => it = Race { ..it, results, stage })
 }
 
 test "only its host starts a race" {
-  expect is_allowed(gathering(), "ann", db => play_on(edit db, game_after([])))
-  expect broken_by(gathering(), "bo", db => play_on(edit db, game_after([])))
+  expect is_allowed(gathering(), "ann", db => begin_day(edit db, game_after([])))
+  expect broken_by(gathering(), "bo", db => begin_day(edit db, game_after([])))
     == "only its host starts a race"
 }
 
@@ -220,7 +231,7 @@ test "nobody starts more than 200 races in 24 hours" {
     expect broken_by(
       after_starts(host_id, count, 1h),
       "ann",
-      db => play_on(edit db, game_after([])),
+      db => begin_day(edit db, game_after([])),
     ) == broken
   }
 }
@@ -228,7 +239,7 @@ test "nobody starts more than 200 races in 24 hours" {
 test "each start is counted, at its true time, and nothing else is" {
   for (key, time) in [(("ann", "R", 0), Moment.epoch() - 1ms), (("bo", "R", 0), Moment.epoch())] {
     miscounted = broken_by(gathering(), "ann", db => {
-      play_on(edit db, game_after([]))
+      begin_day(edit db, game_after([]))
       db.starts.remove(("ann", "R", 0))
       db.starts.put(key, time)
     })
@@ -255,42 +266,27 @@ test "a game has its race's course and racers" {
     game_of(forecast, racer_count: 3, finish: 14),
   )
 
-  expect broken_by(gathering(), "ann", db => play_on(edit db, other))
+  expect broken_by(gathering(), "ann", db => begin_day(edit db, other))
     == "a game has its race's course and racers"
 }
 
 test "a race is finished just when its game is over, with that game's places" {
   rule = "a race is finished just when its game is over, with that game's places"
-  expect is_allowed(nearly_finished(), "bo", db => finish_race(edit db, [1, 2]))
-  expect broken_by(nearly_finished(), "bo", db => finish_race(edit db, each([2, 1], [1, 1], [1])))
-    == rule
+  expect is_allowed(nearly_finished(), "bo", db => end_game(edit db, ann_has_won))
+  wrong = Stage.finished(Moment.epoch(), each([2, 1], [1, 1], [1]))
+  expect broken_by(nearly_finished(), "bo", db => end_game(edit db, wrong)) == rule
 
   // The places are right for the days so far, but the game is still on.
   early = Stage.finished(Moment.epoch(), [1, 1])
   expect broken_by(running(), each("ann", "cy", ""), db => set_stage(edit db, early)) == rule
 
   // The game is over, and the race isn't.
-  left_running = broken_by(nearly_finished(), "bo", db => {
-    finish_race(edit db, [1, 2])
-    set_stage(edit db, :running(Moment.epoch() + 1m))
-  })
-
-  expect left_running == rule
+  expect broken_by(nearly_finished(), "bo", db => end_game(edit db, new_day)) == rule
 }
 
 test "a race and its game start together" {
   expect not is_allowed(gathering(), "ann", db => put_game(edit db, game_after([])))
-  expect not is_allowed(
-    gathering(),
-    each("ann", "bo"),
-    db => set_stage(edit db, :running(Moment.epoch() + 1m)),
-  )
-}
-
-// Saves a game, and gives its day a full clock.
-fn play_on(edit db: State, take played: Game) {
-  set_stage(edit db, :running(Moment.epoch() + 1m))
-  put_game(edit db, played)
+  expect not is_allowed(gathering(), each("ann", "bo"), db => set_stage(edit db, new_day))
 }
 
 test "a race starts with two to six racers" {
@@ -299,17 +295,17 @@ test "a race starts with two to six racers" {
   expect broken_by(
     alone,
     "ann",
-    db => play_on(edit db, game_of(forecast, racer_count: 1, finish: 14)),
+    db => begin_day(edit db, game_of(forecast, racer_count: 1, finish: 14)),
   ) == "a race starts with two to six racers"
 
   // Nor can the host remove their last rival as they start it.
   broken = broken_by(gathering(), "ann", db => {
     edit_race(edit db, it => it.players.truncate(1))
-    play_on(edit db, game_of(forecast, racer_count: 1, finish: 14))
+    begin_day(edit db, game_of(forecast, racer_count: 1, finish: 14))
   })
 
   expect broken == "a race starts with two to six racers"
-  expect is_allowed(gathering(), "ann", db => play_on(edit db, game_after([])))
+  expect is_allowed(gathering(), "ann", db => begin_day(edit db, game_after([])))
 }
 
 test "someone who has left can't come back, and nobody else takes over a seat" {
@@ -333,7 +329,7 @@ test "a race that has started keeps its racers and its result" {
   expect not is_allowed(running(), "ann", db => edit_race(edit db, it => it.format = :cup_of_3))
 
   var finished = nearly_finished()
-  finish_race(edit finished, [1, 2])
+  end_game(edit finished, ann_has_won)
   other_result =
     each(Stage.finished(Moment.epoch(), [2, 1]), :finished(Moment.epoch() + 1m, [1, 2]))
   expect not is_allowed(finished, "ann", db => set_stage(edit db, other_result))
@@ -397,10 +393,10 @@ fn game_after_bo(choices: [Choice]) -> Game {
 
 test "nobody chooses for a person who has time left" {
   bo_chose = game_after_bo([each(Choice.walk, :sleep(4))])
-  expect is_allowed(running(), "bo", db => play_on(edit db, bo_chose))
-  expect broken_by(running(), each("ann", "cy", ""), db => play_on(edit db, bo_chose))
+  expect is_allowed(running(), "bo", db => begin_day(edit db, bo_chose))
+  expect broken_by(running(), each("ann", "cy", ""), db => begin_day(edit db, bo_chose))
     == own_choice_rule
-  expect broken_by(gathering(), "ann", db => play_on(edit db, bo_chose)) == own_choice_rule
+  expect broken_by(gathering(), "ann", db => begin_day(edit db, bo_chose)) == own_choice_rule
 }
 
 fn overdue(take played: Game) -> State {
@@ -412,10 +408,11 @@ fn overdue(take played: Game) -> State {
 
 test "once a person's time has run out, only instinct chooses for them" {
   before = overdue(game_after_bo([]))
-  expect is_allowed(before, "", db => play_on(edit db, game_after_bo([:sleep(4)])))
+  expect is_allowed(before, "", db => begin_day(edit db, game_after_bo([:sleep(4)])))
 
   other = game_after_bo([each(Choice.walk, :sleep(1), :sleep(3))])
-  expect broken_by(before, each("ann", "cy", ""), db => play_on(edit db, other)) == own_choice_rule
+  expect broken_by(before, each("ann", "cy", ""), db => begin_day(edit db, other))
+    == own_choice_rule
 }
 
 test "a deadline costs one choice, and only to those who had one to make" {
@@ -423,18 +420,18 @@ test "a deadline costs one choice, and only to those who had one to make" {
   before = game_after([(0, :sleep(4)), (1, :walk)])
   var played = copy before
   instinct.choose_for(edit played, 1)
-  expect is_allowed(overdue(before), "", db => play_on(edit db, played))
+  expect is_allowed(overdue(before), "", db => begin_day(edit db, played))
   for seat in each([0], [0, 1]) { instinct.choose_for(edit played, seat) }
-  expect broken_by(overdue(before), "", db => play_on(edit db, played)) == own_choice_rule
+  expect broken_by(overdue(before), "", db => begin_day(edit db, played)) == own_choice_rule
 }
 
 test "only instinct plays for a wild racer, or for someone who has left" {
   var before = running()
   edit_race(edit before, it => it.players[1] = each(Player.left("bo"), :wild("Lichen")))
-  expect is_allowed(before, "ann", db => play_on(edit db, game_after_bo([:sleep(4)])))
+  expect is_allowed(before, "ann", db => begin_day(edit db, game_after_bo([:sleep(4)])))
 
   other = game_after_bo(each([Choice.walk], [:sleep(3)]))
-  expect broken_by(before, each("ann", "bo", ""), db => play_on(edit db, other))
+  expect broken_by(before, each("ann", "bo", ""), db => begin_day(edit db, other))
     == "only instinct plays for a wild racer, or for someone who has left"
 }
 
@@ -442,57 +439,41 @@ test "a game isn't saved waiting for a wild racer, or for someone who has left" 
   var before = running()
   put_game(edit before, game_after([]))
   edit_race(edit before, it => it.players[1] = each(Player.left("bo"), :wild("Lichen")))
-  expect broken_by(before, "ann", db => play_on(edit db, game_after_bo([])))
+  expect broken_by(before, "ann", db => begin_day(edit db, game_after_bo([])))
     == "a game isn't saved waiting for a wild racer, or for someone who has left"
 }
 
 // ## Cups
 
-fn put_round(edit db: State, round: Int, take played: Game) {
-  db.games.put(("R", round), Private("R", played))
-}
-
 // The first race of a cup of 3 is waiting for Bo's last choice.
 fn cup_in_first_race() -> State {
   var sample = nearly_finished()
   edit_race(edit sample, it => it.format = :cup_of_3)
-  for round in 1..3 { put_round(edit sample, round, game_after([])) }
+  for round in 1..3 { put_game(edit sample, game_after([]), round: round) }
   sample
 }
 
 const anns_win: List<Finish> = [Finish { place: 1, steps: 16 }, Finish { place: 2, steps: 9 }]
-const new_break = Stage.in_break(Moment.epoch() + 1m, [])
-const new_day = Stage.running(Moment.epoch() + 1m)
-const cups_end = Stage.finished(Moment.epoch(), [1, 2])
-
-fn set_results(edit db: State, results: List<List<Finish>>, stage: Stage) {
-  edit_race(edit db, it => it = Race { ..it, results, stage })
-}
-
-fn end_round(edit db: State, round: Int, results: List<List<Finish>>, stage: Stage) {
-  put_round(edit db, round, game_after(to_the_finish + [(1, :sleep(4))]))
-  set_results(edit db, results, stage)
-}
 
 fn cup_in_break(ready_seats: List<Int>, time_left: Duration = 10s) -> State {
   var sample = cup_in_first_race()
-  end_round(edit sample, 0, [anns_win], :in_break(Moment.epoch() + time_left, ready_seats))
+  end_game(edit sample, :in_break(Moment.epoch() + time_left, ready_seats), [anns_win])
   sample
 }
 
 fn cup_in_second_race() -> State {
   var sample = cup_in_break([])
   set_stage(edit sample, new_day)
-  put_round(edit sample, 1, game_after(to_the_finish))
+  put_game(edit sample, game_after(to_the_finish), round: 1)
   sample
 }
 
 test "a cup's races run one at a time, and none starts after it has ended" {
   rule = "a cup's races run one at a time"
   var ended = cup_in_second_race()
-  end_round(edit ended, 1, [anns_win, anns_win], cups_end)
+  end_game(edit ended, ann_has_won, [anns_win, anns_win], round: 1)
   for (before, round) in [(cup_in_first_race(), 1), (cup_in_break([]), 1), (copy ended, 2)] {
-    expect broken_by(before, "bo", db => put_round(edit db, round, game_after([(1, :walk)])))
+    expect broken_by(before, "bo", db => put_game(edit db, game_after([(1, :walk)]), round: round))
       == rule
   }
 
@@ -508,7 +489,7 @@ test "a cup keeps its racers in a break" {
 
 test "a cup's results are those of its finished races" {
   rule = "a cup's results are those of its finished races"
-  expect is_allowed(cup_in_first_race(), "bo", db => end_round(edit db, 0, [anns_win], new_break))
+  expect is_allowed(cup_in_first_race(), "bo", db => end_game(edit db, new_break, [anns_win]))
   wrong = each<List<List<Finish>>>(
     [anns_win, anns_win],
     [[anns_win[0], Finish { place: 1, steps: 9 }]],
@@ -516,18 +497,23 @@ test "a cup's results are those of its finished races" {
     [[anns_win[0], Finish { place: 2, steps: 9, had_left: true }]],
   )
 
-  expect broken_by(cup_in_first_race(), "bo", db => end_round(edit db, 0, wrong, new_break)) == rule
-  expect broken_by(cup_in_second_race(), "bo", db => set_results(edit db, wrong, new_day)) == rule
+  expect broken_by(cup_in_first_race(), "bo", db => end_game(edit db, new_break, wrong)) == rule
+  expect broken_by(cup_in_second_race(), "bo", db => edit_race(edit db, it => it.results = wrong))
+    == rule
 }
 
 test "a cup ends just when it's decided, and no race ends without a result" {
   rule = "a cup ends just when it's decided"
   (first, second) = (cup_in_first_race(), cup_in_second_race())
-  expect is_allowed(second, "bo", db => end_round(edit db, 1, [anns_win, anns_win], cups_end))
-  expect broken_by(second, "bo", db => end_round(edit db, 1, [anns_win, anns_win], new_break))
+  expect is_allowed(
+    second,
+    "bo",
+    db => end_game(edit db, ann_has_won, [anns_win, anns_win], round: 1),
+  )
+  expect broken_by(second, "bo", db => end_game(edit db, new_break, [anns_win, anns_win], round: 1))
     == rule
-  expect broken_by(first, "bo", db => end_round(edit db, 0, [anns_win], cups_end)) == rule
-  expect broken_by(first, "bo", db => end_round(edit db, 0, [], cups_end)) == rule
+  expect broken_by(first, "bo", db => end_game(edit db, ann_has_won, [anns_win])) == rule
+  expect broken_by(first, "bo", db => end_game(edit db, ann_has_won)) == rule
   expect broken_by(second, "bo", db => set_stage(edit db, new_break)) == rule
 }
 
@@ -543,16 +529,14 @@ test "no break ends before everyone still racing is ready or its time is up" {
     expect broken_by(before, user_id, db => set_stage(edit db, new_day)) == rule
   }
 
-  expect broken_by(cup_in_first_race(), "bo", db => end_round(edit db, 0, [anns_win], new_day))
-    == rule
+  expect broken_by(cup_in_first_race(), "bo", db => end_game(edit db, new_day, [anns_win])) == rule
 }
 
 test "a break gets a full clock, and each Ready is its racer's own and final" {
   rule = "a break gets a full clock, and each Ready is its racer's own and final"
   soon = Moment.epoch() + 10s
   for stage in [Stage.in_break(soon, []), :in_break(Moment.epoch() + 1m, [1])] {
-    expect broken_by(cup_in_first_race(), "bo", db => end_round(edit db, 0, [anns_win], stage))
-      == rule
+    expect broken_by(cup_in_first_race(), "bo", db => end_game(edit db, stage, [anns_win])) == rule
   }
 
   expect is_allowed(cup_in_break([]), "bo", db => set_stage(edit db, :in_break(soon, [1])))
