@@ -33,8 +33,9 @@ fn is_allowed(before: State, user_id: Str, role: Int = 0, make_edit: fn(edit Sta
 fn edit_race(edit db: State, make_edit: fn(edit Race)) { _ = db.races.update("R", make_edit) }
 
 test "only staff can set someone else's name" {
+  rule = "only staff can set someone else's name"
   expect is_allowed(State {}, "ann", db => db.names.put("ann", "Ann"))
-  expect not is_allowed(State {}, "bo", db => db.names.put("ann", "Ann"))
+  expect broken_by(State {}, "bo", db => db.names.put("ann", "Ann")) == rule
   expect is_allowed(State {}, "bo", Role.staff.rank(), db => db.names.put("ann", "Ann"))
 }
 
@@ -71,14 +72,21 @@ test "older accounts keep names that are alike, and each admin from the settings
 }
 
 test "a race's host is whoever opened it" {
+  rule = "a race's host is whoever opened it"
   expect is_allowed(State {}, "ann", db => db.races.put("R", race_of([:person("ann")])))
-  expect not is_allowed(State {}, "bo", db => db.races.put("R", race_of([:person("bo")])))
-  expect not is_allowed(gathering(), "bo", db => edit_race(edit db, it => it.host_id = "bo"))
+  expect broken_by(State {}, "bo", db => db.races.put("R", race_of([:person("bo")]))) == rule
+  expect broken_by(gathering(), "bo", db => edit_race(edit db, it => it.host_id = "bo")) == rule
 }
 
+const arranging_rule =
+  "only its host calls a race off, or changes its course, its clock or its length"
+
 test "only its host calls a race off, or changes its course, its clock or its length" {
-  rule = "only its host calls a race off, or changes its course, its clock or its length"
-  for (user_id, broken) in [("ann", none), ("bo", some(rule)), ("cy", some(rule))] {
+  for (user_id, broken) in [
+    ("ann", none),
+    ("bo", some(arranging_rule)),
+    ("cy", some(arranging_rule)),
+  ] {
     expect broken_by(gathering(), user_id, db => db.races.remove("R")) == broken
     expect broken_by(gathering(), user_id, db => edit_race(edit db, it => it.course = :log))
       == broken
@@ -90,26 +98,28 @@ test "only its host calls a race off, or changes its course, its clock or its le
 }
 
 // If someone else takes Bo's seat away, this lists him as removed, so that isn't what's refused.
-fn may_seat(before: State, user_id: Str, players: List<Player>) -> Bool {
-  is_allowed(before, user_id, db => edit_race(edit db, it => {
+fn broken_by_seating(before: State, user_id: Str, players: List<Player>) -> Text? {
+  broken_by(before, user_id, db => edit_race(edit db, it => {
     it.players = players
     if user_id != "bo" and it.seat_of("bo") is none { it.removed_ids.push("bo") }
   }))
 }
 
+const seat_rule = "people join by themselves, and only the host removes others"
+
 test "people join by themselves, and only the host removes others" {
   (ann, bo, cy) = (Player.person("ann"), Player.person("bo"), Player.person("cy"))
-  expect may_seat(gathering(), "cy", [ann, bo, cy])
-  expect not may_seat(gathering(), each("ann", "bo"), [ann, bo, cy])
+  expect broken_by_seating(gathering(), "cy", [ann, bo, cy]) is none
+  expect broken_by_seating(gathering(), each("ann", "bo"), [ann, bo, cy]) == seat_rule
 
-  expect may_seat(gathering(), each("ann", "bo"), [ann])
-  expect not may_seat(gathering(), "cy", [ann])
+  expect broken_by_seating(gathering(), each("ann", "bo"), [ann]) is none
+  expect broken_by_seating(gathering(), "cy", [ann]) == seat_rule
 
-  expect may_seat(gathering(), "ann", [ann, bo, :wild("Lichen")])
-  expect not may_seat(gathering(), "bo", [ann, bo, :wild("Lichen")])
+  expect broken_by_seating(gathering(), "ann", [ann, bo, :wild("Lichen")]) is none
+  expect broken_by_seating(gathering(), "bo", [ann, bo, :wild("Lichen")]) == seat_rule
 
   expect is_allowed(gathering(), "ann", db => db.races.remove("R"))
-  expect not is_allowed(gathering(), "bo", db => db.races.remove("R"))
+  expect broken_by(gathering(), "bo", db => db.races.remove("R")) == arranging_rule
 }
 
 fn unseat_bo(edit db: State, removed_ids: List<Text>) {
@@ -144,7 +154,8 @@ test "someone whom the host has removed isn't in that race" {
 }
 
 test "nobody is in a race twice" {
-  expect not may_seat(gathering(), "bo", [:person("ann"), :person("bo"), :person("bo")])
+  expect broken_by_seating(gathering(), "bo", [:person("ann"), :person("bo"), :person("bo")])
+    == "nobody is in a race twice"
 }
 
 // ## Races that have started
@@ -270,23 +281,27 @@ test "a game has its race's course and racers" {
     == "a game has its race's course and racers"
 }
 
+const stage_rule = "a race is finished just when its game is over, with that game's places"
+
 test "a race is finished just when its game is over, with that game's places" {
-  rule = "a race is finished just when its game is over, with that game's places"
   expect is_allowed(nearly_finished(), "bo", db => end_game(edit db, ann_has_won))
   wrong = Stage.finished(Moment.epoch(), each([2, 1], [1, 1], [1]))
-  expect broken_by(nearly_finished(), "bo", db => end_game(edit db, wrong)) == rule
+  expect broken_by(nearly_finished(), "bo", db => end_game(edit db, wrong)) == stage_rule
 
   // The places are right for the days so far, but the game is still on.
   early = Stage.finished(Moment.epoch(), [1, 1])
-  expect broken_by(running(), each("ann", "cy", ""), db => set_stage(edit db, early)) == rule
+  expect broken_by(running(), each("ann", "cy", ""), db => set_stage(edit db, early)) == stage_rule
 
   // The game is over, and the race isn't.
-  expect broken_by(nearly_finished(), "bo", db => end_game(edit db, new_day)) == rule
+  expect broken_by(nearly_finished(), "bo", db => end_game(edit db, new_day)) == stage_rule
 }
 
+const order_rule = "a cup's races run one at a time"
+
 test "a race and its game start together" {
-  expect not is_allowed(gathering(), "ann", db => put_game(edit db, game_after([])))
-  expect not is_allowed(gathering(), each("ann", "bo"), db => set_stage(edit db, new_day))
+  // A race that's gathering has no round whose turn has come, even if it isn't a cup.
+  expect broken_by(gathering(), "ann", db => put_game(edit db, game_after([]))) == order_rule
+  expect broken_by(gathering(), each("ann", "bo"), db => set_stage(edit db, new_day)) == stage_rule
 }
 
 test "a race starts with two to six racers" {
@@ -308,34 +323,43 @@ test "a race starts with two to six racers" {
   expect is_allowed(gathering(), "ann", db => begin_day(edit db, game_after([])))
 }
 
+const started_rule = "a race that has started keeps its racers and its result"
+
 test "someone who has left can't come back, and nobody else takes over a seat" {
   (ann, bo) = (Player.person("ann"), Player.person("bo"))
   var without_bo = running()
   edit_race(edit without_bo, it => it.players[1] = :left("bo"))
-  expect not may_seat(without_bo, each("ann", "bo", ""), [ann, bo])
-  expect not may_seat(running(), "ann", [ann, each(:left("bo"), :wild("bo"))])
+  expect broken_by_seating(without_bo, "bo", [ann, bo]) == started_rule
+  expect broken_by_seating(running(), "ann", [ann, :wild("bo")]) == started_rule
+
+  // Nobody else could do these for him even in a lobby.
+  expect broken_by_seating(without_bo, each("ann", ""), [ann, bo]) == seat_rule
+  expect broken_by_seating(running(), "ann", [ann, :left("bo")]) == seat_rule
 }
 
 test "a race that has started keeps its racers and its result" {
   (ann, bo) = (Player.person("ann"), Player.person("bo"))
-  expect may_seat(running(), "bo", [ann, :left("bo")])
-  expect not may_seat(running(), "ann", [ann])
-  expect not may_seat(running(), "ann", [bo, ann])
-  expect not may_seat(running(), "cy", [ann, bo, :person("cy")])
-  expect not is_allowed(running(), "ann", db => db.races.remove("R"))
-  expect not is_allowed(running(), "ann", db => set_stage(edit db, :gathering))
-  expect not is_allowed(running(), "ann", db => edit_race(edit db, it => it.course = :log))
-  expect not is_allowed(running(), "ann", db => edit_race(edit db, it => it.pace = :by_post))
-  expect not is_allowed(running(), "ann", db => edit_race(edit db, it => it.format = :cup_of_3))
+  expect broken_by_seating(running(), "bo", [ann, :left("bo")]) is none
+  expect broken_by_seating(running(), "ann", [ann]) == started_rule
+  expect broken_by_seating(running(), "ann", [bo, ann]) == started_rule
+  expect broken_by_seating(running(), "cy", [ann, bo, :person("cy")]) == started_rule
+  expect broken_by(running(), "ann", db => db.races.remove("R")) == started_rule
+  expect broken_by(running(), "ann", db => set_stage(edit db, :gathering)) == started_rule
+  expect broken_by(running(), "ann", db => edit_race(edit db, it => it.course = :log))
+    == started_rule
+  expect broken_by(running(), "ann", db => edit_race(edit db, it => it.pace = :by_post))
+    == started_rule
+  expect broken_by(running(), "ann", db => edit_race(edit db, it => it.format = :cup_of_3))
+    == started_rule
 
   var finished = nearly_finished()
   end_game(edit finished, ann_has_won)
   other_result =
     each(Stage.finished(Moment.epoch(), [2, 1]), :finished(Moment.epoch() + 1m, [1, 2]))
-  expect not is_allowed(finished, "ann", db => set_stage(edit db, other_result))
+  expect broken_by(finished, "ann", db => set_stage(edit db, other_result)) == started_rule
 
   // Leaving afterwards would change the record.
-  expect not may_seat(finished, "bo", [ann, :left("bo")])
+  expect broken_by_seating(finished, "bo", [ann, :left("bo")]) == started_rule
 }
 
 test "the weather never changes, and no choice is taken back" {
@@ -349,7 +373,7 @@ test "the weather never changes, and no choice is taken back" {
     expect broken_by(running(), "ann", db => put_game(edit db, other)) == rule
   }
 
-  expect not is_allowed(running(), "ann", db => db.games.remove(("R", 0)))
+  expect broken_by(running(), "ann", db => db.games.remove(("R", 0))) == rule
 }
 
 // Ann has chosen, and Bo has ten seconds left.
@@ -469,22 +493,21 @@ fn cup_in_second_race() -> State {
 }
 
 test "a cup's races run one at a time, and none starts after it has ended" {
-  rule = "a cup's races run one at a time"
   var ended = cup_in_second_race()
   end_game(edit ended, ann_has_won, [anns_win, anns_win], round: 1)
   for (before, round) in [(cup_in_first_race(), 1), (cup_in_break([]), 1), (copy ended, 2)] {
     expect broken_by(before, "bo", db => put_game(edit db, game_after([(1, :walk)]), round: round))
-      == rule
+      == order_rule
   }
 
-  expect not is_allowed(ended, "ann", db => set_stage(edit db, new_day))
+  expect broken_by(ended, "ann", db => set_stage(edit db, new_day)) == started_rule
 }
 
 test "a cup keeps its racers in a break" {
   (ann, bo, before) = (Player.person("ann"), Player.person("bo"), cup_in_break([]))
-  expect may_seat(before, "bo", [ann, :left("bo")])
-  expect not may_seat(before, "ann", [bo, ann])
-  expect not may_seat(before, "cy", [ann, bo, :person("cy")])
+  expect broken_by_seating(before, "bo", [ann, :left("bo")]) is none
+  expect broken_by_seating(before, "ann", [bo, ann]) == started_rule
+  expect broken_by_seating(before, "cy", [ann, bo, :person("cy")]) == started_rule
 }
 
 test "a cup's results are those of its finished races" {
@@ -557,14 +580,15 @@ test "a cup isn't saved waiting for a wild racer, or for someone who has left" {
 
 // ## Remarks
 
-fn may_say(user_id: Str, author_id: Str) -> Bool {
-  is_allowed(running(), user_id, db => db.remarks.put(("R", 0), Remark { author_id, text: "Hi" }))
+fn broken_by_remark(user_id: Str, author_id: Str) -> Text? {
+  broken_by(running(), user_id, db => db.remarks.put(("R", 0), Remark { author_id, text: "Hi" }))
 }
 
 test "only a racer speaks in a race, and only as themselves" {
-  expect may_say("bo", "bo")
-  expect not may_say("bo", "ann")
-  expect not may_say("cy", "cy")
+  rule = "only a racer speaks in a race, and only as themselves"
+  expect broken_by_remark("bo", "bo") is none
+  expect broken_by_remark("bo", "ann") == rule
+  expect broken_by_remark("cy", "cy") == rule
 }
 
 test "nobody replaces a remark, or removes one of the latest 100" {
