@@ -2,11 +2,11 @@
 import calls { CallError, Seen }
 import server/backend { After, Tx, User }
 import server/private_rows { Private }
-import server/store
-import ../share/courses { Format, min_racers }
+import ../share/courses { min_racers }
 import ../share/moves { Choice }
 import ./access { Place }
 import ./cup { Finish, Result }
+import ./daily_limit
 import ./game { Game, Refusal }
 import ./instinct
 import ./race { Race, Stage }
@@ -14,8 +14,6 @@ import ./rounds_spec
 import ./rules
 import ./season { Lot }
 import ./state { State }
-
-const max_daily_starts = 200
 
 // `line_up` has the ids of the racers that the host was looking at.
 export mutation start(_user: User, code: Text, line_up: Seen<List<Text>>) -> After<Start, ()> {
@@ -38,7 +36,7 @@ Start is backend.Change {
     }
 
     if db.games.has((@code, 0)) { panic("a race that's gathering has no game") }
-    count_starts(edit db.starts, user.id, @code, gathered.format, tx.now)
+    daily_limit.count_starts(edit db.starts, user.id, @code, gathered.format, tx.now)
     begin(edit db, user.id, tx.now, @code, gathered, deal_games(@seasons, gathered))
   }
 }
@@ -96,44 +94,6 @@ fn begin(edit db: State, user_id: Str, now: Moment, code: Str, gathered: Race, g
         identical(later, games[round])
       }
   }
-}
-
-// A race that has started is kept for good, so this limits how fast one account can fill the disk.
-fn count_starts(
-  edit starts: store.Table<(Text, Text, Int), Moment>,
-  host_id: Str,
-  code: Str,
-  format: Format,
-  now: Moment,
-) {
-  claim if succeeds {
-    starts.count_under(host_id) <= 200
-      and every round in 0..format.race_count { starts.row((host_id, code, round)) == now }
-  }
-
-  // Nothing else is added, and only what's 24 hours old goes.
-  claim every key: (Text, Text, Int) {
-    if (old starts).row(key) is some(started_at) and now < started_at + 24h {
-      starts.row(key) == started_at
-    } else {
-      is_new = key.0 == host_id and key.1 == code and 0 <= key.2 < format.race_count
-      is_new or starts.row(key) is none or starts.row(key) == (old starts).row(key)
-    }
-  }
-
-  for key in starts.all().under(host_id).keys() {
-    if starts.get(key) is some(started_at) and now >= started_at + 24h { starts.remove(key) }
-  }
-
-  if starts.count_under(host_id) + format.race_count > max_daily_starts {
-    if format.is_cup() {
-      fail calls.invalid("That cup would take you over {max_daily_starts} races in 24 hours.")
-    }
-
-    fail calls.invalid("You've started {max_daily_starts} races in 24 hours. Try again later.")
-  }
-
-  for round in 0..format.race_count { starts.insert((host_id, code, round), now) }
 }
 
 // `day` and `round` are those that the racer was looking at, so a late call can't choose for a
