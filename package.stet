@@ -14,6 +14,8 @@ limits src/main.stet
   // Playing a turn on a copy of the State would show the coming weather.
   only src/privacy may use src/turns.choose, src/turns.give_up, src/turns.ready
   only src/routes may use src/turns.run_out_of_time
+  only src/turns may use src/starting.stet, src/daily_limit.stet
+  only src/turns, src/starting may use src/rounds.stet
 
 // The sites that the page may load from or send to. It checks each address against this as it runs (stet doc NEEDS, Pages).
 limits site

@@ -1,4 +1,4 @@
-// What playing a race's rounds does to it. turns.stet claims these, and `State.rules` is proved
+// What playing a race's rounds does to it. rounds.stet claims these, and `State.rules` is proved
 // from them. `was` is the race beforehand, and `saved` is the race afterwards.
 import ./cup
 import ./game { Game }
@@ -13,6 +13,37 @@ pub spec fn are_new_games(games: [Game], gathered: Race) -> Bool {
       and dealt.racer_count() == gathered.players.size
       and every seat: Int { dealt.diary(seat).size == 0 }
   }
+}
+
+// Either this is a new game, or it's the saved one with only such choices as people are allowed.
+// In a break, only the user can have become ready.
+pub spec fn is_fair_change(
+  db: State,
+  user_id: Str,
+  now: Moment,
+  code: Str,
+  saved: Race,
+  played: Game,
+  clock_day: Int?,
+) -> Bool {
+  row = db.races.row(code) else return false
+  if not identical(row.results, saved.results) { return false }
+  if saved.stage is :in_break(_, _) { return rules.is_same_break(row.stage, saved, user_id) }
+  if row.stage != saved.stage { return false }
+  if db.games.row((code, saved.round())) is none {
+    return saved.stage is :gathering
+      and clock_day is none
+      and every seat: Int { played.diary(seat).size == 0 }
+  }
+
+  earlier = rules.game_in(db, code, saved.round()) else return false
+  :running(deadline) = saved.stage else return false
+  clock_day == earlier.today
+    and played.follows(earlier)
+    and rules.are_own_choices(saved.players, earlier, played, user_id, now >= deadline)
+    and every seat, player in saved.players {
+      player is :person(_) or played.diary(seat) == earlier.diary(seat)
+    }
 }
 
 // Instinct has chosen for everyone but the people, for as long as it could.

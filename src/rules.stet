@@ -145,7 +145,7 @@ pub fn keeps_line_up(earlier: Race, later: Race, user_id: Str) -> Bool {
 }
 
 // ## Games
-// Most of these test one game or one race, so that `turns.play_on` can claim them too.
+// Most of these test one game or one race, so that rounds.stet can claim them too.
 
 // Tests each game that has changed, by its code and round.
 pub inline fn all_changed_games(before: State, after: State, rule: fn(Str, Int) -> Bool) -> Bool {
