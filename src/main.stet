@@ -41,7 +41,7 @@ claim never uses private_rows.Private.read_for_index
 claim never uses access.place_in except [access.own_outlook, access.place_to_play]
 claim never uses access.place_to_play except [turns.choose, turns.give_up, turns.ready]
 claim never uses access.overdue_game except [turns.run_out_of_time]
-claim never uses access.next_game except [rounds.play_on]
+claim never uses access.next_game except [rounds.save_break, rounds.play_until_waiting]
 
 // A made-up game could be compared with a saved one, to test a guess at its secrets.
 claim never uses game.Game.new except [turns.Start.save]

@@ -10,11 +10,11 @@ import ./rounds_spec
 import ./rules
 import ./state { State }
 
-// Plays until it has to wait for a person, or the race or its cup is over, and saves the result.
-// The clock starts again unless it's still `clock_day`, which is the day that it was running for.
+// Saves a race that's starting or running, and its game with whatever people have just chosen. The
+// clock starts again unless it's still `clock_day`, which is the day that it was running for.
 //
-// `user_id` is who made the change, and is only for the proof.
-pub fn play_on(
+// Here and below, `user_id` is who made the change, and is only for the proof.
+pub fn save_game(
   edit db: State,
   user_id: Str,
   now: Moment,
@@ -23,51 +23,28 @@ pub fn play_on(
   take played: Game,
   clock_day: Int?,
 ) {
-  proved require rounds_spec.is_fair_change(db, user_id, now, code, saved, played, clock_day)
-  claim db.races.differs_only_at(old db.races, code)
-  claim identical(db.starts, old db.starts)
-  claim db.races.row(code) is some(row)
-    and row.stage is not :gathering
-    and identical(row, Race { ..old saved, stage: row.stage, results: row.results })
-  claim every key: (Text, Int) {
-    round = key.1
-    identical(db.games.row(key), (old db).games.row(key))
-      or (key.0 == code
-        and (round == (old saved).round() or (old db).games.row(key) is not none)
-        and rules.only_goes_on(old db, db, code, round)
-        and rules.has_only_own_choices(old db, db, code, round, user_id, now)
-        and rules.leaves_others_to_instinct(old db, db, code, round)
-        and rules.waits_only_for_people(db, code, round)
-        and rules.is_played_in_turn(old db, db, code, round))
-  }
-
-  claim if (old db).races.row(code) is some(was) and rules.keeps_line_up(was, old saved, user_id) {
-    db.races.row(code) is some(row) and rules.keeps_line_up(was, row, user_id)
-  }
-
-  claim rules.has_fair_clock(old db, db, code, now)
-  claim rules.has_true_stage(old db, db, code)
-  claim rules.keeps_true_results(old db, db, code)
-  claim if rules.ends_when_decided(old db, db, code) returns holds { holds }
-  claim rules.waits_out_breaks(old db, db, code, user_id, now)
-  claim rules.has_fair_break(old db, db, code, user_id, now)
-  claim rules.cup_waits_only_for_people(old db, db, code)
-
+  proved require rounds_spec.is_fair_play(db, user_id, now, code, saved, played, clock_day)
+  claim rounds_spec.keeps_the_rules(old db, db, user_id, now, code, old saved)
   claim if (old saved).stage is :gathering and db.races.row(code) is some(row) {
     rounds_spec.has_games(old db, db, code, old saved, row, old played)
   }
 
   // It saves the game that it was given, with what people chose.
-  claim if (old saved).stage is not :in_break(_, _) {
-    rules.game_in(db, code, (old saved).round()) is some(later)
-      and every seat, player in (old saved).players {
-        player is not :person(_) or later.diary(seat) == (old played).diary(seat)
-      }
-  }
+  claim rules.game_in(db, code, (old saved).round()) is some(later)
+    and every seat, player in (old saved).players {
+      player is not :person(_) or later.diary(seat) == (old played).diary(seat)
+    }
 
-  if saved.stage is not :in_break(_, _) {
-    play_until_waiting(edit db, now, code, edit saved, played, clock_day)
-  } else if saved.is_everyone_ready() or saved.is_overdue(now) {
+  play_until_waiting(edit db, now, code, edit saved, played, clock_day)
+  db.races.put(code, saved)
+}
+
+// Saves a cup that's in a break, and starts its next round if the break is over.
+pub fn save_break(edit db: State, user_id: Str, now: Moment, code: Str, take saved: Race) {
+  proved require rounds_spec.is_fair_break(db, user_id, code, saved)
+  claim rounds_spec.keeps_the_rules(old db, db, user_id, now, code, old saved)
+
+  if saved.is_everyone_ready() or saved.is_overdue(now) {
     next = access.next_game(db, code, saved)
     play_until_waiting(edit db, now, code, edit saved, next, none)
   }

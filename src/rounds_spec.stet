@@ -7,6 +7,8 @@ import ./race { Player, Race }
 import ./rules
 import ./state { State }
 
+// ## What may be played on
+
 pub spec fn are_new_games(games: [Game], gathered: Race) -> Bool {
   games.size == gathered.format.race_count and every dealt in games {
     dealt.fits(gathered.course)
@@ -16,8 +18,7 @@ pub spec fn are_new_games(games: [Game], gathered: Race) -> Bool {
 }
 
 // Either this is a new game, or it's the saved one with only such choices as people are allowed.
-// In a break, only the user can have become ready.
-pub spec fn is_fair_change(
+pub spec fn is_fair_play(
   db: State,
   user_id: Str,
   now: Moment,
@@ -28,7 +29,6 @@ pub spec fn is_fair_change(
 ) -> Bool {
   row = db.races.row(code) else return false
   if not identical(row.results, saved.results) { return false }
-  if saved.stage is :in_break(_, _) { return rules.is_same_break(row.stage, saved, user_id) }
   if row.stage != saved.stage { return false }
   if db.games.row((code, saved.round())) is none {
     return saved.stage is :gathering
@@ -44,6 +44,51 @@ pub spec fn is_fair_change(
     and every seat, player in saved.players {
       player is :person(_) or played.diary(seat) == earlier.diary(seat)
     }
+}
+
+// It's the saved break, in which only the user can have become ready.
+pub spec fn is_fair_break(db: State, user_id: Str, code: Str, saved: Race) -> Bool {
+  row = db.races.row(code) else return false
+  identical(row.results, saved.results) and rules.is_same_break(row.stage, saved, user_id)
+}
+
+// ## What comes of it
+
+// Only this race has changed, only by going on from `was`, and each rule about it is kept.
+pub spec fn keeps_the_rules(
+  before: State,
+  after: State,
+  user_id: Str,
+  now: Moment,
+  code: Str,
+  was: Race,
+) -> Bool {
+  saved = after.races.row(code) else return false
+  after.races.differs_only_at(before.races, code)
+    and identical(after.starts, before.starts)
+    and saved.stage is not :gathering
+    and identical(saved, Race { ..was, stage: saved.stage, results: saved.results })
+    and every key: (Text, Int) {
+      round = key.1
+      identical(after.games.row(key), before.games.row(key))
+        or (key.0 == code
+          and (round == was.round() or before.games.row(key) is not none)
+          and rules.only_goes_on(before, after, code, round)
+          and rules.has_only_own_choices(before, after, code, round, user_id, now)
+          and rules.leaves_others_to_instinct(before, after, code, round)
+          and rules.waits_only_for_people(after, code, round)
+          and rules.is_played_in_turn(before, after, code, round))
+    }
+    and (if before.races.row(code) is some(row) and rules.keeps_line_up(row, was, user_id) {
+      rules.keeps_line_up(row, saved, user_id)
+    })
+    and rules.has_fair_clock(before, after, code, now)
+    and rules.has_true_stage(before, after, code)
+    and rules.keeps_true_results(before, after, code)
+    and (if rules.ends_when_decided(before, after, code) returns holds { holds })
+    and rules.waits_out_breaks(before, after, code, user_id, now)
+    and rules.has_fair_break(before, after, code, user_id, now)
+    and rules.cup_waits_only_for_people(before, after, code)
 }
 
 // Instinct has chosen for everyone but the people, for as long as it could.

@@ -51,7 +51,7 @@ pub fn begin(edit db: State, user_id: Str, now: Moment, code: Str, gathered: Rac
     db.games.insert((code, round), Private(code, games[round]))
   }
 
-  rounds.play_on(edit db, user_id, now, code, gathered, games[0], none)
+  rounds.save_game(edit db, user_id, now, code, gathered, games[0], none)
   prove every round in 0..games.size {
     (old db).games.row((code, round)) is none
       and db.races.row(code) is some(row)

@@ -75,7 +75,7 @@ export mutation choose(
 
   var played = copy place.game
   played.choose(place.seat, choice) catch refusal { fail calls.invalid(explain(refusal)) }
-  rounds.play_on(edit db, user.id, tx.now, code, place.race, played, day)
+  rounds.save_game(edit db, user.id, tx.now, code, place.race, played, day)
 }
 
 // Whether the user is awake in this race on this day, with time left, and the choice fits the
@@ -117,7 +117,12 @@ export mutation give_up(user: User, edit db: State, edit tx: Tx, code: Text) {
   // For `State.rules`: their seat keeps its id, so nobody is seated twice, or after a removal.
   prove if rules.has_nobody_twice(saved.players) { rules.has_nobody_twice(without_them.players) }
   prove if rules.has_nobody_removed(saved) { rules.has_nobody_removed(without_them) }
-  rounds.play_on(edit db, user.id, tx.now, code, without_them, played, played.today)
+  if saved.stage is :in_break(_, _) {
+    rounds.save_break(edit db, user.id, tx.now, code, without_them)
+  } else {
+    rounds.save_game(edit db, user.id, tx.now, code, without_them, played, played.today)
+  }
+
   prove rules.seats_nobody_removed(old db, db)
 }
 
@@ -127,14 +132,14 @@ export mutation ready(user: User, edit db: State, edit tx: Tx, code: Text, round
     (old db).races.row(code) is some(row) and row.stage is :in_break(_, _) and row.round() == round
   }
 
-  Place { race: saved, seat, game: played } = access.place_to_play(db, user, code)
+  Place { race: saved, seat, game: _ } = access.place_to_play(db, user, code)
   :in_break(deadline, ready_seats) = saved.stage else fail break_is_over()
   if round != saved.round() { fail break_is_over() }
   if ready_seats.has(seat) { return }
   var with_them = copy saved
   with_them.stage = :in_break(deadline, ready_seats + [seat])
   prove rules.keeps_line_up(saved, with_them, user.id)
-  rounds.play_on(edit db, user.id, tx.now, code, with_them, played, played.today)
+  rounds.save_break(edit db, user.id, tx.now, code, with_them)
   prove rules.keeps_started_races(old db, db, user.id)
 }
 
@@ -145,9 +150,14 @@ fn break_is_over() -> CallError { calls.invalid("That break is over.") }
 // one choice.
 pub fn run_out_of_time(edit db: State, edit tx: Tx, code: Str) {
   (saved, overdue) = access.overdue_game(db, code, tx.now) else return
-  var played = copy overdue
-  if saved.stage is :running(_) { instinct.choose_for_people(edit played, saved) }
   prove rules.keeps_line_up(saved, saved, tx.user_id)
-  rounds.play_on(edit db, tx.user_id, tx.now, code, saved, played, overdue.today)
+  if saved.stage is :in_break(_, _) {
+    rounds.save_break(edit db, tx.user_id, tx.now, code, saved)
+  } else {
+    var played = copy overdue
+    instinct.choose_for_people(edit played, saved)
+    rounds.save_game(edit db, tx.user_id, tx.now, code, saved, played, overdue.today)
+  }
+
   prove rules.keeps_started_races(old db, db, tx.user_id)
 }
