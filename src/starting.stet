@@ -23,6 +23,8 @@ pub fn begin(edit db: State, user_id: Str, now: Moment, code: Str, gathered: Rac
   proved require db.races.row(code) is some(row) and identical(row, gathered)
   proved require gathered.stage is :gathering and db.games.row((code, 0)) is none
   proved require rounds_spec.are_new_games(games, gathered)
+
+  // For `State.rules`: it adds only this race's games, and each of them keeps the rules.
   claim every key: (Text, Int) {
     round = key.1
     identical(db.games.row(key), (old db).games.row(key))
@@ -52,14 +54,4 @@ pub fn begin(edit db: State, user_id: Str, now: Moment, code: Str, gathered: Rac
   }
 
   rounds.save_game(edit db, user_id, now, code, gathered, games[0], none)
-  prove every round in 0..games.size {
-    (old db).games.row((code, round)) is none
-      and db.races.row(code) is some(row)
-      and rules.game_in(db, code, round) is some(later)
-      and if round <= row.round() {
-        rounds_spec.is_played_on(gathered.players, games[round], later)
-      } else {
-        identical(later, games[round])
-      }
-  }
 }

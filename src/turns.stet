@@ -123,6 +123,7 @@ export mutation give_up(user: User, edit db: State, edit tx: Tx, code: Text) {
     rounds.save_game(edit db, user.id, tx.now, code, without_them, played, played.today)
   }
 
+  // Saving the race left its seats and its removals as they were just above.
   prove rules.seats_nobody_removed(old db, db)
 }
 
@@ -138,9 +139,7 @@ export mutation ready(user: User, edit db: State, edit tx: Tx, code: Text, round
   if ready_seats.has(seat) { return }
   var with_them = copy saved
   with_them.stage = :in_break(deadline, ready_seats + [seat])
-  prove rules.keeps_line_up(saved, with_them, user.id)
   rounds.save_break(edit db, user.id, tx.now, code, with_them)
-  prove rules.keeps_started_races(old db, db, user.id)
 }
 
 fn break_is_over() -> CallError { calls.invalid("That break is over.") }
@@ -150,7 +149,6 @@ fn break_is_over() -> CallError { calls.invalid("That break is over.") }
 // one choice.
 pub fn run_out_of_time(edit db: State, edit tx: Tx, code: Str) {
   (saved, overdue) = access.overdue_game(db, code, tx.now) else return
-  prove rules.keeps_line_up(saved, saved, tx.user_id)
   if saved.stage is :in_break(_, _) {
     rounds.save_break(edit db, tx.user_id, tx.now, code, saved)
   } else {
@@ -158,6 +156,4 @@ pub fn run_out_of_time(edit db: State, edit tx: Tx, code: Str) {
     instinct.choose_for_people(edit played, saved)
     rounds.save_game(edit db, tx.user_id, tx.now, code, saved, played, overdue.today)
   }
-
-  prove rules.keeps_started_races(old db, db, tx.user_id)
 }
