@@ -10,9 +10,10 @@ import ./game { Game }
 import ./race { Race }
 import ./state { Remark, State }
 
-pub type Standing = host | racer | outsider
+// What someone has to do with a race.
+pub type Involvement = host | racer | outsider
 
-pub fn standing_in(saved: Race, user: User) -> Standing {
+pub fn involvement_in(saved: Race, user: User) -> Involvement {
   if saved.seat_of(user.id) is none { return :outsider }
   if saved.host_id == user.id { :host } else { :racer }
 }
@@ -43,7 +44,7 @@ pub fn race_to_see(db: State, user: User, code: Str) -> Race {
       and (row.stage is :gathering or row.seat_of(user.id) is not none))
 
   if db.races.get(code) is some(saved) {
-    if saved.stage is :gathering or standing_in(saved, user) is not :outsider { return saved }
+    if saved.stage is :gathering or involvement_in(saved, user) is not :outsider { return saved }
   }
 
   fail calls.not_found("That race has started without you, was called off, or never existed.")
@@ -61,7 +62,7 @@ pub fn race_to_arrange(db: State, user: User, code: Str) -> Race {
   claim if succeeds { db.races.row(code) is some(row) and identical(row, result) }
 
   saved = race_to_join(db, user, code)
-  if standing_in(saved, user) is not :host { fail calls.forbidden("Only the host can do that.") }
+  if involvement_in(saved, user) is not :host { fail calls.forbidden("Only the host can do that.") }
   saved
 }
 
@@ -73,42 +74,42 @@ pub fn offered_rematch(db: State, accounts: Members, user: User, code: Str) -> (
     .all_with_key(it => it.open_rematch, code)
     .to_list()
     .filter(((_, it)) => could_play_in(it, accounts, user))
-    .min_by(((_, it)) => (standing_in(it, user) is :outsider, it.opened_at.ms()))
+    .min_by(((_, it)) => (involvement_in(it, user) is :outsider, it.opened_at.ms()))
 }
 
 // Only its host can start a race, so one whose host is disabled would never begin.
 fn could_play_in(gathering: Race, accounts: Members, user: User) -> Bool {
   if accounts.get(gathering.host_id)?.disabled != false { return false }
-  standing_in(gathering, user) is not :outsider
+  involvement_in(gathering, user) is not :outsider
     or (gathering.players.size < max_racers and not is_removed_from(gathering, user))
 }
 
 // ## Games
 
-// Someone's place in a race that has started.
-pub data Place { race: Race, seat: Int, game: Game }
+// A game that someone is in, with its race and their seat.
+pub data OwnGame { race: Race, seat: Int, game: Game }
 
 // Returns none unless this round of the race has started, with this user in it.
-pub fn place_in(db: State, user: User, code: Str, round: Int) -> Place? {
-  claim if result is some(place) {
-    db.races.row(code) is some(row) and row.players[place.seat].user_id() == user.id
+pub fn own_game(db: State, user: User, code: Str, round: Int) -> OwnGame? {
+  claim if result is some(own) {
+    db.races.row(code) is some(row) and row.players[own.seat].user_id() == user.id
   }
 
   saved = try db.races.get(code)
   seat = try saved.seat_of(user.id)
   if round > saved.round() { return none }
   stored = try db.games.get((code, round))
-  Place { race: saved, seat, game: try stored.read(private_rows.read_as(code)) }
+  OwnGame { race: saved, seat, game: try stored.read(private_rows.read_as(code)) }
 }
 
 // What the user knows of a race that they're in.
 pub fn own_outlook(db: State, user: User, code: Str, round: Int) -> Outlook? {
-  place = try place_in(db, user, code, round)
-  place.game.outlook(place.seat)
+  own = try own_game(db, user, code, round)
+  own.game.outlook(own.seat)
 }
 
-// Returns the user's place in the latest round, if they still have a tardigrade to play there.
-pub fn place_to_play(db: State, user: User, code: Str) -> Place {
+// Returns the user's game in the latest round, if they still have a tardigrade to play there.
+pub fn game_to_play(db: State, user: User, code: Str) -> OwnGame {
   claim if succeeds {
     db.races.row(code) is some(row)
       and identical(row, result.race)
@@ -116,13 +117,13 @@ pub fn place_to_play(db: State, user: User, code: Str) -> Place {
   }
 
   round = race_to_see(db, user, code).round()
-  place = place_in(db, user, code, round) else fail calls.invalid("That race hasn't started yet.")
-  if place.race.stage is not :running(_) | :in_break(_, _) {
+  own = own_game(db, user, code, round) else fail calls.invalid("That race hasn't started yet.")
+  if own.race.stage is not :running(_) | :in_break(_, _) {
     fail calls.invalid("That race is over.")
   }
 
-  if place.race.players[place.seat] is :left(_) { fail calls.forbidden("You've left that race.") }
-  place
+  if own.race.players[own.seat] is :left(_) { fail calls.forbidden("You've left that race.") }
+  own
 }
 
 // Opens a game for the clock, which has no user.
@@ -150,7 +151,7 @@ pub fn remarks(db: State, user: User, code: Str) -> List<(Int, Remark)> {
     every found in result { db.remarks.row((code, found.0)) == found.1 }
   }
 
-  if standing_in(race_to_see(db, user, code), user) is :outsider {
+  if involvement_in(race_to_see(db, user, code), user) is :outsider {
     fail calls.forbidden("Only its racers can join a race's chatter.")
   }
 

@@ -9,8 +9,8 @@ import ./race { wild_names }
 import ./roles { Role }
 import ./state { database, State }
 
-// A name for a new account. One that's saved may be older, and have nothing to show.
-pub type UserName = Text
+// A name for a new account. A saved `state.UserName` may be older, and have nothing to show.
+pub type NewName = Text
   where not it.is_blank() and it.char_count() <= 100 and not name_key.of(it).is_empty(),
     "Enter a name of up to 100 characters."
 
@@ -66,7 +66,7 @@ export query is_admin(user: User) -> Bool { user.role >= Role.admin.rank() }
 // save rows.
 export mutation join(
   edit session: Session,
-  name: UserName,
+  name: NewName,
   email: Text,
   password: Password,
   code: Text?,

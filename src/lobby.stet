@@ -143,7 +143,7 @@ fn take_seat(edit db: State, user: User, code: Str) {
     fail calls.forbidden("The host has removed you from this race.")
   }
 
-  if access.standing_in(gathering, user) is not :outsider { return }
+  if access.involvement_in(gathering, user) is not :outsider { return }
   add_player(edit gathering, :person(user.id))
   db.races.put(code, gathering)
 }

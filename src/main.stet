@@ -26,7 +26,7 @@ import ./turns
 // A saved game is opened only for one of its racers, when its clock runs out, when its turn comes
 // in a cup, or by the rules.
 claim never uses private_rows.read_as except [
-  access.place_in,
+  access.own_game,
   access.overdue_game,
   access.next_game,
   state.State.rules,
@@ -38,8 +38,8 @@ claim never uses private_rows.Private.read_for_index
 
 // Whoever holds a Game can try choices on a copy, and so learn the coming weather. So only these
 // get one, and privacy.stet proves that their replies give nothing away.
-claim never uses access.place_in except [access.own_outlook, access.place_to_play]
-claim never uses access.place_to_play except [turns.choose, turns.give_up, turns.ready]
+claim never uses access.own_game except [access.own_outlook, access.game_to_play]
+claim never uses access.game_to_play except [turns.choose, turns.give_up, turns.ready]
 claim never uses access.overdue_game except [turns.run_out_of_time]
 claim never uses access.next_game except [rounds.save_break, rounds.play_until_waiting]
 

@@ -4,7 +4,7 @@ import test_tabs { BrowserTab, css, open_tab }
 import unicode
 import server/scenarios { Checkpoint, anonymous, checkpoint, wait }
 import ../share/moves { Choice }
-import ./account { UserName, joined, mailed_code, signed_in }
+import ./account { NewName, joined, mailed_code, signed_in }
 import ./main { play }
 import ./lobby
 import ./chatter
@@ -149,7 +149,7 @@ test "no name changes the order of the words around it, on any screen" {
 
 const taken = "That name is taken. Try adding an initial."
 
-fn joining(address: Str, name: UserName, code: Text? = none) -> Text? {
+fn joining(address: Str, name: NewName, code: Text? = none) -> Text? {
   anonymous()
       .send(Server.account.join(name, "{address}@example.com", "a-password", code)) catch refusal {
     return refusal.message

@@ -148,8 +148,8 @@ fn worlds(db: State, user: User, twins: Twins) -> (State, State) {
   proved require look_alike(db, user, twins)
   claim have_same_outlooks(result.0, result.1, user)
   claim every asked: Text, round: Int, choice: Choice {
-    if access.place_in(result.0, user, asked, round) returns some(mine)
-        and access.place_in(result.1, user, asked, round) returns some(twin) {
+    if access.own_game(result.0, user, asked, round) returns some(mine)
+        and access.own_game(result.1, user, asked, round) returns some(twin) {
       mine.game.today == twin.game.today
         and mine.game.refusal_for(mine.seat, choice) == twin.game.refusal_for(twin.seat, choice)
     }

@@ -18,7 +18,7 @@ pub data RaceView {
   pace: Pace,
   format: Format,
   stage: Stage,
-  standing: access.Standing,
+  standing: access.Involvement,  // Replies have always called it this. It isn't about `standings`.
   is_removed: Bool,
   racers: List<Racer>,
   outlook: Outlook?,      // This is none until the race starts.
@@ -64,7 +64,7 @@ export query look(user: User, db: State, code: Text) -> RaceView {
     pace: saved.pace,
     format: saved.format,
     stage: saved.stage,
-    standing: access.standing_in(saved, user),
+    standing: access.involvement_in(saved, user),
     is_removed: access.is_removed_from(saved, user),
     racers: racers_of(db, user, saved),
     outlook: access.own_outlook(db, user, code, saved.round()),

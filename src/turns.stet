@@ -4,7 +4,7 @@ import calls { CallError, Seen }
 import server/backend { After, Tx, User }
 import ../share/courses { min_racers }
 import ../share/moves { Choice }
-import ./access { Place }
+import ./access { OwnGame }
 import ./daily_limit
 import ./game { Refusal }
 import ./instinct
@@ -55,27 +55,27 @@ export mutation choose(
   // A choice that's due is accepted, and it's the one that's saved.
   claim if is_due(old db, user, tx.now, code, round, day, choice) { succeeds }
   claim if succeeds { (old db).races.row(code)?.round() == round }
-  claim if succeeds and access.place_in(old db, user, code, round) returns some(place) {
+  claim if succeeds and access.own_game(old db, user, code, round) returns some(own) {
     rules.game_in(db, code, round) is some(later)
-      and later.diary(place.seat) == place.game.diary(place.seat) + choice.deeds()
+      and later.diary(own.seat) == own.game.diary(own.seat) + choice.deeds()
   }
 
-  place = access.place_to_play(db, user, code)
-  if round != place.race.round() or place.race.stage is :in_break(_, _) {
+  own = access.game_to_play(db, user, code)
+  if round != own.race.round() or own.race.stage is :in_break(_, _) {
     fail calls.invalid(explain(:race_is_over))
   }
 
-  if day != place.game.today {
+  if day != own.game.today {
     fail calls.invalid("The race has moved on since you chose, so that wasn't counted.")
   }
 
-  if place.race.is_overdue(tx.now) {
+  if own.race.is_overdue(tx.now) {
     fail calls.invalid("Your time ran out, so instinct is choosing for you.")
   }
 
-  var played = copy place.game
-  played.choose(place.seat, choice) catch refusal { fail calls.invalid(explain(refusal)) }
-  rounds.save_game(edit db, user.id, tx.now, code, place.race, played, day)
+  var played = copy own.game
+  played.choose(own.seat, choice) catch refusal { fail calls.invalid(explain(refusal)) }
+  rounds.save_game(edit db, user.id, tx.now, code, own.race, played, day)
 }
 
 // Whether the user is awake in this race on this day, with time left, and the choice fits the
@@ -110,7 +110,7 @@ table explain(refusal: Refusal) -> Str {
 // Hands the user's tardigrade over to instinct, so that the others don't have to wait for them.
 // In a cup, that's for all the rest of it.
 export mutation give_up(user: User, edit db: State, edit tx: Tx, code: Text) {
-  Place { race: saved, seat, game: played } = access.place_to_play(db, user, code)
+  OwnGame { race: saved, seat, game: played } = access.game_to_play(db, user, code)
   var without_them = copy saved
   without_them.players[seat] = :left(user.id)
 
@@ -133,7 +133,7 @@ export mutation ready(user: User, edit db: State, edit tx: Tx, code: Text, round
     (old db).races.row(code) is some(row) and row.stage is :in_break(_, _) and row.round() == round
   }
 
-  Place { race: saved, seat, game: _ } = access.place_to_play(db, user, code)
+  OwnGame { race: saved, seat, game: _ } = access.game_to_play(db, user, code)
   :in_break(deadline, ready_seats) = saved.stage else fail break_is_over()
   if round != saved.round() { fail break_is_over() }
   if ready_seats.has(seat) { return }
