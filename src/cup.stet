@@ -1,10 +1,5 @@
 // Scoring a cup. Its standings aren't saved, but follow from the results of its finished races.
-
-// How one racer ended one race. `had_left` says that instinct had taken over from a person by then.
-pub data Finish { place: Int, steps: Int, had_left: Bool = false }
-
-// A finished race, which has one for each seat.
-pub type Result = List<Finish>
+import ../share/stage { Finish, Result }
 
 // One racer's line in the standings. `race_points` has one for each finished race.
 pub data Score { place: Int, race_points: List<Int>, points: Int, steps: Int }

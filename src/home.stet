@@ -70,10 +70,7 @@ fn progress_of(db: State, user: User, code: Str, saved: Race) -> Progress {
         :waiting_in_break
       }
     }
-    :finished(at, places) => {
-      own = own_seat(saved, user)
-      :finished(at, if saved.format.is_cup() { saved.standings()[own].place } else { places[own] })
-    }
+    :finished(at, _) => :finished(at, saved.final_place(own_seat(saved, user)))
   }
 }
 
@@ -100,36 +97,26 @@ export query record(user: User, db: State) -> Record {
   var total = Record {}, rivals = Map<Text, Rival>()
   for (_, saved) in access.own_races(db, user) {
     own = own_seat(saved, user)
-    for (places, had_left) in finished_races(saved, own) {
+    for placings in saved.placings() {
+      mine = placings[own]
       total.races += 1
-      if places[own] == 1 and not had_left { total.wins += 1 }
+      if mine.place == 1 and not mine.had_left { total.wins += 1 }
       for seat, player in saved.players {
         id = player.user_id() else continue
         if seat == own { continue }
         edit rival = rivals.get_or_insert(id, Rival { id, name: account.name_of(db, id) })
         rival.races += 1
-        if places[own] < places[seat] { rival.ahead += 1 }
-        if places[own] > places[seat] { rival.behind += 1 }
+        if mine.place < placings[seat].place { rival.ahead += 1 }
+        if mine.place > placings[seat].place { rival.behind += 1 }
       }
     }
 
     if saved.format.is_cup() and saved.stage is :finished(_, _) {
       total.cups += 1
-      if saved.standings()[own].place == 1 and saved.players[own] is :person(_) {
-        total.cups_won += 1
-      }
+      if saved.final_place(own) == 1 and saved.players[own] is :person(_) { total.cups_won += 1 }
     }
   }
 
   total.rivals = rivals.values().sorted_by(it => (-it.races, it.name[..]))
   total
-}
-
-// Each one's places, and whether this racer had left by its end.
-fn finished_races(saved: Race, seat: Int) -> List<(List<Int>, Bool)> {
-  if not saved.format.is_cup() and saved.stage is :finished(_, places) {
-    return [(places, saved.players[seat] is :left(_))]
-  }
-
-  saved.results.map(finishes => (finishes.map(it => it.place), finishes[seat].had_left))
 }

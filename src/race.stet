@@ -4,7 +4,8 @@
 // A cup is saved as one Race too, so its races share a code, racers and chatter. The code calls
 // each of them a round, counting from 0, and a single race has just round 0.
 import ../share/courses { Course, Format, Pace, max_racers }
-import ./cup { Result, Score }
+import ../share/stage { Placing, Result, Stage }
+import ./cup { Score }
 
 // `left` is a person who has handed their tardigrade over to instinct, partway through a race.
 pub type Player = person(id: Text) | left(id: Text) | wild(name: Text)
@@ -24,12 +25,6 @@ pub fn Player.id(self) -> Str {
     :person(id) | :left(id) | :wild(id) => id
   }
 }
-
-pub type Stage =
-  | gathering
-  | running(deadline: Moment)                           // when today's choices are due
-  | finished(at: Moment, places: List<Int>)             // each seat's place in the last round
-  | in_break(deadline: Moment, ready_seats: List<Int>)  // between two of a cup's rounds
 
 // A racer's seat is their position in `players`.
 pub data Race {
@@ -63,6 +58,16 @@ pub fn Race.standings_before(self) -> List<Score> {
   if @format.is_cup() { cup.standings(@results[..@round()], @players.size) } else { [] }
 }
 
+// Each finished round's placings, by seat, whether this is a cup or a single race.
+pub fn Race.placings(self) -> List<List<Placing>> {
+  stage.placings(@stage, @results, seat => @players[seat] is :left(_))
+}
+
+// Where a racer came in the whole of a race or cup that's over.
+pub fn Race.final_place(self, seat: Int) -> Int {
+  if @format.is_cup() { @standings()[seat].place } else { @placings()[0][seat].place }
+}
+
 pub fn Race.seat_of(self, user_id: Str) -> Int? {
   // Access and the rules both call this, so only this claim would notice a mistake in it.
   claim if result is some(seat) {
@@ -79,9 +84,8 @@ pub fn Race.is_overdue(self, now: Moment) -> Bool {
   @stage is :running(deadline) | :in_break(deadline, _) and now >= deadline
 }
 
-// A break doesn't wait for a wild racer, or for someone who has left.
 pub fn Race.is_break_waiting_for(self, seat: Int) -> Bool {
-  @stage is :in_break(_, ready_seats) and @players[seat] is :person(_) and not ready_seats.has(seat)
+  @stage.is_break_waiting_for(seat, @players[seat] is :person(_))
 }
 
 pub fn Race.is_everyone_ready(self) -> Bool {

@@ -3,10 +3,11 @@ import calls
 import server/backend { Now, User }
 import ../share/courses { Course, Format, Pace }
 import ../share/outlook { Outlook }
+import ../share/stage { Result, Stage }
 import ./access
 import ./account
-import ./cup { Result, Score }
-import ./race { Player, Race, Stage }
+import ./cup { Score }
+import ./race { Player, Race }
 import ./state { State }
 
 pub type Kind = person | left | wild

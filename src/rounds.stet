@@ -1,11 +1,12 @@
 // Playing a race on after something has happened in it, and saving where it gets to. Every game is
 // played here, so this is where most of `State.rules` is proved.
 import server/private_rows { Private }
+import ../share/stage { Finish, Result, Stage }
 import ./access
-import ./cup { Finish, Result }
+import ./cup
 import ./game { Game }
 import ./instinct
-import ./race { Race, Stage }
+import ./race { Race }
 import ./rounds_spec
 import ./rules
 import ./state { State }

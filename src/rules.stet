@@ -2,10 +2,11 @@
 // the State after it. `user_id` is who made the change, and is "" for the clock.
 import server/private_rows
 import ../share/name_key
-import ./cup { Finish }
+import ../share/stage { Finish, Stage }
+import ./cup
 import ./game { Game }
 import ./instinct
-import ./race { Player, Race, Stage }
+import ./race { Player, Race }
 import ./roles { Role }
 import ./state { State }
 

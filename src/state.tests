@@ -1,10 +1,10 @@
 // These tests break each rule in `State.rules` on purpose. The mutations never do, so nothing else
 // would notice if a rule were weakened or removed.
 import ../share/moves { Choice }
-import ./cup { Finish }
+import ../share/stage { Finish, Stage }
 import ./game { game_of }
 import ./instinct
-import ./race { Player, Stage }
+import ./race { Player }
 
 fn race_of(take players: List<Player>) -> Race {
   Race { host_id: "ann", course: :pebble, pace: :brisk, opened_at: Moment.epoch(), players }

@@ -5,6 +5,7 @@ import widgets/dialog
 import widgets/tabs
 import ../../share/moves { Choice }
 import ../../share/outlook { Outlook }
+import ../../share/stage { Placing }
 import ../../src/lobby
 import ../../src/races { RaceView, Racer }
 import ../../src/turns
@@ -183,11 +184,11 @@ view Round(race: RaceView, round: Int, latest: Outlook, hides_result: Bool, on.r
   <div class="card stack" id="move" tabindex="-1">
     if @is_behind {
       <DaysPassing on.skip={@shown_day = latest.today}/>
-    } else if places_in(race, round) is some(places) {
+    } else if placings_in(race, round) is some(placings) {
       <Results
         racers={@racers}
         seen={@seen}
-        places={places}
+        places={placings.map(it => it.place)}
         round={if race.format.is_cup() { round } else { none }}
       />
       if @stage is some(:in_break(deadline, ready_seats)) {
@@ -231,20 +232,18 @@ view Round(race: RaceView, round: Int, latest: Outlook, hides_result: Bool, on.r
   </div>
 }
 
-// Leaving a cup doesn't change the story of a race that was over by then.
-fn racers_in(race: RaceView, round: Int) -> List<Racer> {
-  race.racers.map(racer => {
-    left_later = racer.kind is :left
-      and race.results.get(round) is some(finishes)
-      and not finishes[racer.seat].had_left
-    Racer { ..racer, kind: if left_later { :person } else { racer.kind } }
-  })
+// This is none until the round is over.
+fn placings_in(race: RaceView, round: Int) -> List<Placing>? {
+  stage.placings(race.stage, race.results, seat => race.racers[seat].kind is :left).get(round)
 }
 
-// This is none until the round is over.
-fn places_in(race: RaceView, round: Int) -> List<Int>? {
-  if race.results.get(round) is some(finishes) { return finishes.map(it => it.place) }
-  if race.stage is :finished(_, places) { places } else { none }
+// Leaving a cup doesn't change the story of a race that was over by then.
+fn racers_in(race: RaceView, round: Int) -> List<Racer> {
+  placings = placings_in(race, round) else return race.racers
+  race.racers.map(racer => {
+    left_later = racer.kind is :left and not placings[racer.seat].had_left
+    Racer { ..racer, kind: if left_later { :person } else { racer.kind } }
+  })
 }
 
 fn bet_day(seen: Outlook, picked: Choice?) -> Int? {

@@ -7,8 +7,7 @@ import ./countdown { Countdown }
 
 // The people whom a break is waiting for.
 pub fn awaited(race: RaceView) -> List<Racer> {
-  :in_break(_, ready_seats) = race.stage else return []
-  race.racers.filter(it => it.kind is :person and not ready_seats.has(it.seat))
+  race.racers.filter(it => race.stage.is_break_waiting_for(it.seat, it.kind is :person))
 }
 
 pub view ReadyButton(race: RaceView) {
