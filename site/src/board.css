@@ -9,9 +9,6 @@
   padding: 1rem 1.5rem 3rem;
 }
 
-.scene { grid-column: 1 / -1; overflow: hidden; border-radius: 1.25rem; scroll-margin-top: 4rem }
-.scene .row { flex-wrap: nowrap; align-items: start }
-.scene p { color: inherit }
 .card { --gap: 0.75rem; display: flex; flex-direction: column; padding: 1rem 1.15rem }
 
 .cup > header, .cup > :global(.chatter) { grid-column: 1 / -1 }
@@ -25,9 +22,6 @@
 /* This leaves room to scroll the last of the page clear of it. */
 .board:has(:global(.call-back)) { padding-bottom: 8rem }
 
-.passing { display: grid; justify-items: center; gap: 0.5rem; margin-block: auto; padding-block: 2.5rem }
-.passing > :global(svg) { width: 3rem; height: 3rem; color: var(--raindrop) }
-.rematch { height: auto; max-width: 100%; padding-block: 0.3rem; white-space: normal; overflow-wrap: anywhere }
 footer p { margin: 0 }
 footer { grid-column: 1 / -1; display: flex; flex-wrap: wrap; align-items: center; justify-content: center; gap: 0 0.5rem }
 

@@ -1,6 +1,5 @@
 // A race that has started.
 import icons { Icon }
-import router
 import widgets/dialog
 import widgets/tabs
 import ../../share/moves { Choice }
@@ -15,14 +14,13 @@ import ./call_back { CallBack }
 import ./chatter_view { Chatter }
 import ./chooser { Chooser, Waiting }
 import ./countdown { Countdown }
+import ./playback { DaysPassing, playback }
+import ./rematch_button { RematchButton }
 import ./results { Results }
-import ./scenery { Sky }
+import ./scene_view { Scene }
 import ./standings { Champions, Standings }
 import ./story { Story }
-import ./track { Track }
 import ./words
-
-const time_per_day = 800ms
 
 // A cup's next race replaces just the Rounds, so a remark that's half typed stays.
 pub view Board(race: RaceView, latest: Outlook) {
@@ -139,16 +137,13 @@ view EarlierRound(race: RaceView, round: Int, hides_result: Bool) {
   }
 }
 
-// The server passes several days at once when everyone is asleep. The board plays those one at a
-// time, so `@seen` may be a few days behind `latest`. `hides_result` is about the cup's latest
-// race, even if this is an earlier one.
+// `hides_result` is about the cup's latest race, even if this is an earlier one.
 view Round(race: RaceView, round: Int, latest: Outlook, hides_result: Bool, on.result) {
   live racers = racers_in(race, round)
-
-  var shown_day = latest.today
-  live is_behind = @shown_day < latest.today
-  live seen = if @is_behind { latest.as_of(@shown_day) } else { latest }
-  var is_replay = false
+  live days = playback(latest)
+  live seen = @days.seen
+  live has_clock = not @days.is_behind and not latest.is_over
+  live deadline = if @has_clock and race.stage is :running(due) { some(due) } else { none }
 
   // Whether the cup is in a break or over would give its latest result away.
   live stage = if hides_result { none } else { some(race.stage) }
@@ -157,33 +152,19 @@ view Round(race: RaceView, round: Int, latest: Outlook, hides_result: Bool, on.r
   var pick: (Int, Choice)? = none
   live picked = if @pick is some((day, choice)) and day == @seen.today { choice } else { none }
 
-  task catch_up {
-    run while @is_behind
-
-    loop {
-      await sleep(time_per_day)
-      @shown_day += 1
-    }
-  }
-
   task report_result {
     run while @seen.is_over
 
     on.result()
   }
 
-  <Scene
-    race={race}
-    racers={@racers}
-    seen={@seen}
-    shows_clock={not @is_behind and not latest.is_over}
-  />
-  if race.format.is_cup() and @stage is some(:finished(_, _)) and not @is_behind {
+  <Scene racers={@racers} seen={@seen} deadline={@deadline}/>
+  if race.format.is_cup() and @stage is some(:finished(_, _)) and not @days.is_behind {
     <Champions race={race}/>
   }
   <div class="card stack" id="move" tabindex="-1">
-    if @is_behind {
-      <DaysPassing on.skip={@shown_day = latest.today}/>
+    if @days.is_behind {
+      <DaysPassing on.skip={@days.skip_ahead()}/>
     } else if placings_in(race, round) is some(placings) {
       <Results
         racers={@racers}
@@ -191,18 +172,13 @@ view Round(race: RaceView, round: Int, latest: Outlook, hides_result: Bool, on.r
         places={placings.map(it => it.place)}
         round={if race.format.is_cup() { round } else { none }}
       />
-      if @stage is some(:in_break(deadline, ready_seats)) {
-        <BreakStatus race={race} deadline={deadline} ready_seats={ready_seats}/>
+      if @stage is some(:in_break(due, ready_seats)) {
+        <BreakStatus race={race} deadline={due} ready_seats={ready_seats}/>
       }
       <div class="row">
         if @stage is some(:in_break(_, _)) { <ReadyButton race={race}/> }
-        if @stage is some(:finished(_, _)) { <RematchButton race={race}/> }
-        <button
-          on.click={
-            @shown_day = 0
-            @is_replay = true
-          }
-        >
+        if @stage is some(:finished(_, _)) { <RematchButton code={race.code}/> }
+        <button on.click={@days.replay()}>
           <Icon name={icons.play}/>"Watch it again"
         </button>
       </div>
@@ -228,7 +204,7 @@ view Round(race: RaceView, round: Int, latest: Outlook, hides_result: Bool, on.r
     />
   }
   <div class="card stack">
-    <Story racers={@racers} seen={if @is_replay { latest } else { @seen }} day_count={@seen.today}/>
+    <Story racers={@racers} seen={@days.known_to_story} day_count={@seen.today}/>
   </div>
 }
 
@@ -249,61 +225,6 @@ fn racers_in(race: RaceView, round: Int) -> List<Racer> {
 fn bet_day(seen: Outlook, picked: Choice?) -> Int? {
   if seen.is_over { return none }
   seen.settling_day() else seen.day_of(try picked)
-}
-
-view Scene(race: RaceView, racers: List<Racer>, seen: Outlook, shows_clock: Bool) {
-  <div class="scene" id="scene">
-    <Sky weather={if seen.today > 0 { seen.weather_on(seen.today - 1) } else { none }}>
-      <div class="row">
-        <hgroup aria-live="polite">
-          <h1>{heading(seen)}</h1>
-          <p>{last_weather(seen)}</p>
-        </hgroup>
-        if shows_clock and race.stage is :running(deadline) {
-          <div class="end"><Countdown deadline={deadline} label="Time left to choose"/></div>
-        }
-      </div>
-    </Sky>
-    <Track racers={racers} seen={seen}/>
-  </div>
-}
-
-fn heading(seen: Outlook) -> Text {
-  if seen.is_over { return "Finished on {words.day_name(seen.today - 1)}" }
-  "Day {seen.today + 1} of {seen.days.size}"
-}
-
-fn last_weather(seen: Outlook) -> Text {
-  if seen.today == 0 {
-    return "The race is on. It's {words.steps(seen.finish)} to the dewdrop."
-  }
-
-  when = if seen.is_over { "The last day" } else { "Yesterday" }
-  "{when} was {seen.weather_on(seen.today - 1).name}."
-}
-
-view DaysPassing(on.skip) {
-  <div class="passing">
-    <Icon name={icons.cloud_sun_rain}/>
-    <h2>"The days go by…"</h2>
-    <button on.click={on.skip()}>"Skip ahead"</button>
-  </div>
-}
-
-view RematchButton(race: RaceView) {
-  live offer = Server.lobby.rematch_offer(race.code)
-
-  if @offer is some(offer) {
-    <button
-      class="primary rematch"
-      on.click={
-        code = await Server.lobby.rematch(race.code)
-        router.push("/races/{code}")
-      }
-    >
-      if offer is :join(name) { "Join {name}'s rematch" } else { "Race again" }
-    </button>
-  }
 }
 
 view GiveUp(race: RaceView, hides_result: Bool) {
