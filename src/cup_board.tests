@@ -125,7 +125,8 @@ test "a racer reads the lobby's chatter and replays race 1, until race 3 calls t
     tab.click("Race 1")
     expect tab.is_visible("Race 1 of 3") and tab.is_visible("You win race 1!")
     expect tab.count(css(".day.wet")) == 9 and tab.count(css(".day.dry")) == 12
-    expect tab.count(css("[role=timer]")) == 1 and tab.count(css(".call-back [role=timer]")) == 1
+    expect tab.count(css("[role=timer]")) == 1
+      and tab.count(css(".return-notice [role=timer]")) == 1
     expect not tab.is_visible("Race again")
     tab.click("Watch it again")
     expect tab.texts(css(".score b")) == ["0", "0", "0"]

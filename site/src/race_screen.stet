@@ -8,7 +8,7 @@ view RaceScreen(code: Text) at "/races/{code}" in Shell {
   live race = await Server.races.look(code)
 
   if @race.outlook is some(seen) {
-    <Board race={@race} latest={seen}/>
+    <Board sent={@race} outlook={seen}/>
   } else {
     <Lobby race={@race}/>
   }

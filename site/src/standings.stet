@@ -4,7 +4,8 @@ import icons { Icon }
 import locale
 import extra/data_table
 import ../../src/cup { Score }
-import ../../src/races { RaceView, Racer }
+import ../../src/races { Racer }
+import ./held_result { ShownRace }
 import ./words
 
 data Line { seat: Int, place: Text, name: Text, points: Int, steps: Int }
@@ -37,9 +38,10 @@ fn columns_for(race_count: Int) -> List<data_table.Column> {
   columns
 }
 
-pub view Standings(race: RaceView, scores: List<Score>) {
+pub view Standings(race: ShownRace) {
+  live scores = race.standings
   live lines =
-    race.racers.sorted_by(it => scores[it.seat].place).map(it => line_of(it, scores[it.seat]))
+    race.racers.sorted_by(it => @scores[it.seat].place).map(it => line_of(it, @scores[it.seat]))
   live columns = columns_for(race.format.race_count)
   live table = data_table.table(@lines, line => "{line.seat}", @columns)
 
@@ -49,7 +51,7 @@ pub view Standings(race: RaceView, scores: List<Score>) {
       view cell(line, field) {
         if field.to_int() is some(number) {
           <span class="points">
-            if scores[line.seat].race_points.get(number - 1) is some(points) {
+            if @scores[line.seat].race_points.get(number - 1) is some(points) {
               "{points}"
             } else {
               "–"
@@ -66,15 +68,16 @@ pub view Standings(race: RaceView, scores: List<Score>) {
   </div>
 }
 
-pub view Champions(race: RaceView) {
+pub view Champions(race: ShownRace) {
+  live races_run = race.latest_round + 1
   live winners = race.racers.filter(it => race.standings[it.seat].place == 1)
 
   <div class="champions" role="status">
     <Icon name={icons.trophy}/>
     <div>
       <h2>{announcement(@winners)}</h2>
-      if race.results.size < race.format.race_count {
-        <p>"Nobody could catch up, so the cup ended after race {race.results.size}."</p>
+      if @races_run < race.format.race_count {
+        <p>"Nobody could catch up, so the cup ended after race {@races_run}."</p>
       }
     </div>
   </div>

@@ -1,5 +1,5 @@
 /* It floats, so it stays in view, and nothing moves under a finger as it comes and goes. */
-.call-back {
+.return-notice {
   position: fixed;
   z-index: 5;
   inset: auto 0.5rem 0.75rem;
