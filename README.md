@@ -23,69 +23,81 @@ Each race has a hidden season of wet and dry days. Every week has exactly three 
 NOTES.md has the finer rules.
 
 ## Running it
-    stet run --watch    # serves it at http://127.0.0.1:8081
-    stet test           # needs Node 22.15 or later and Chromium, and Python 3 for --scripts
-    stet prove
+You need the Stet toolchain. The server starts with no settings and no data, and saves in the folder data/. To play a first race:
 
-It starts with no settings and no data. Create an account, and `stet run` prints the code that would be mailed to you. A built server also starts without settings, but nobody can join it until SMTP is set, as below, or to `log` to print the mail.
+1. Run `stet run --watch` in this folder. When it prints "Open http://127.0.0.1:8081", open that address.
+2. Press **Create an account**. Enter the email `ann@example.com`, the name `Ann` and the password `moss-and-rain`, and press **Join**.
+3. No mail is sent, so look in the terminal for "Your code to join". The line below it has a code like `sk6m-44df-8px7`. Enter yours under **Code**, and press **Join** again.
+4. Under "Host a race", choose **The Pebble** and press **Open the race**.
+5. Press **Add a wild one**, which seats Sphagnum, and then **Start the race**. It's now "Day 1 of 21".
+6. Press **Sleep 2 days** to see what's at stake, and then **Curl up for 2 days**. The days go by until you choose again, on day 4. You're at step 4 if it rained on day 3, and still at the start if it didn't.
+
+To check the program, run `stet test` and `stet prove`. The tests need Node 22.15 or later and Chromium, and `stet test --scripts` needs Python 3 too.
 
 ## What's proved
-These hold for every call that returns. They take Stet's store, the server's clock and who is signed in on trust. They also take the lengths of courses, clocks and cups from share/courses.stet, so they wouldn't catch a wrong number there.
+A proof covers every input, where a test tries only some. These are proved for every call that returns.
 
-Some words that they use: *instinct* is the program that plays for wild racers, and for people who have left or run out of time. A racer's *outlook* is what the server tells them of a race. A *break* is the pause between two of a cup's races.
+**The game**
+- Steps are counted as above, and every racer is sent the same positions. A race ends and is placed as above, even in the middle of skipped days.
+- A racer who is awake and has time left can make any choice that fits in the season, and that's the one that's saved. A racer who has chosen or is asleep can't choose.
+- No day passes until everyone who is awake has chosen, and days on which everyone is asleep are skipped.
+- A cup's points and places are as above, and its screen is sent those standings.
+- A bet has its sleep's true length and waking day, and is marked as glimpsed just if its racer had glimpsed that day. None is given during the race. Afterwards every sleep has one, except a rival's that the race's end cut short.
 
-The game:
+**Secrets**
+- A racer is told the true weather of past days and of their own glimpses, and of no others until the race is over.
+- What you're sent doesn't depend on weather that's secret from you, on a rival's choice before it happens, or on the length of a rival's sleep that never ended. You do see whether they've chosen. Everything is secret in a race that you aren't in, or that your cup hasn't reached. This covers a race's screen, a look back at an earlier race, your list of races, and any reply to choosing, being ready or leaving.
+- No other call can open a race's secrets, except through one of those, the start of a race, the clock's job or what its caller is told anyway.
+- Instinct's choice doesn't depend on anything that's secret from the racer that it plays for.
 
-- **Every step is counted right.** A wet walk gains one step, a wet waking gains twice the days slept, and a dry walk or waking loses one, but never goes behind the start. Everyone's outlook gives the same positions.
-- **A race ends on the first day that someone reaches the finish,** even in the middle of a skip, or else with the season. Whoever is further is placed higher, and racers who are level share a place.
-- **A racer who is awake, and has time left, can make any choice that fits in the season,** and that's the choice that's saved. A racer who has chosen or is asleep can't. No day passes until everyone who is awake has chosen, and the race skips any day on which everyone is asleep.
-- **A bet is just the one that its racer made.** It has that sleep's length and waking day, and is marked as glimpsed just if that racer had glimpsed that day. No bet is given while the race is running. Afterwards every sleep has one, except a rival's that the race's end cut short. Putting it into the story's words, on the right line, is only tested.
-- **A cup is scored right.** In each race, a racer gets 2 points for each rival behind them and 1 for each who is level. Places go by points and then steps. A cup's screen is sent those standings. Holding the latest race back until its result appears, and with it whether the cup goes on, is only tested.
+**Every change to what's saved,** even by code that's added later
 
-For every change to what's saved, even by code that's added later:
+| About | What's proved |
+|-|-|
+| The past | The weather never changes, and no sleep is shortened or choice taken back. A race is marked as over just when it has ended, with the right places, and then only its chatter changes. |
+| Your choices | Only instinct chooses for you, and only if you've left or your time has run out, which costs you just that choice. |
+| Clocks | Each day and each break gets a full clock, which nobody can move. No day begins by waiting for a wild racer or someone who has left, and no break waits for one. |
+| Starting | Only its host starts a race or calls it off. It starts with two to six racers, on its lobby's course. Nobody starts more than 200 races in 24 hours, and each race that a cup plays is counted once. |
+| Racers | People join by themselves. Only the host removes others, who are then never in that race again, and nobody else is listed as removed from it. Once it starts its racers are fixed, except that one can leave their own seat to instinct for good. |
+| Cups | Races run one at a time, with the same racers, seats, course and clock, and nobody chooses in one before it begins. Each finished race has one result, with its places and steps, which never changes. A cup ends just when the rules above say, and no race starts after that. |
+| Breaks | None ends before everyone still racing is ready or its time is up. A Ready is its racer's own, is final, and counts only for the break that it was pressed in. |
+| Names | Nobody is given one that shows as nothing, or that's alike to another account's, "You", "Admin" or a wild tardigrade's. "Accounts" below has the limits. |
+| Chatter | Nobody speaks from someone else's account, or in a race that they aren't in. No remark is replaced, and a race keeps its latest 100 unless it's called off. |
 
-- **The weather never changes, and no sleep is shortened or choice taken back.** Nothing changes in a race that's over, apart from its chatter.
-- **A race is marked as over just when it has ended, and with the right places.** A new release also tests this on the data that it starts with.
-- **Nobody chooses for you but instinct,** and only if you've left or your time has run out. Running out of time costs you just that one choice. Each day gets a full clock, which nobody can move. No day begins by waiting for a wild racer or someone who has left. That a day also stops waiting for someone who leaves during it is only tested.
-- **Only its host starts a race or calls it off.** It starts with two to six racers, on the course that its lobby shows. People join by themselves, and only the host removes others.
-- **Nobody starts more than 200 races in 24 hours.** Each race that a cup plays is counted, once.
-- **Someone whom the host has removed is never in that race again.** Nobody is listed as removed for leaving by themselves, or for being removed from another race.
-- **Once a race has started, its racers are fixed.** They can hand their own seat over to instinct by leaving, and then can't come back.
-- **A cup has one result for each of its finished races,** with that race's places and steps. A result never changes.
-- **A cup's races run one at a time,** with the same racers, seats, course and clock, and nobody chooses in one before it begins. The cup ends with its last race, or as soon as its leader can't be caught, and no race starts after that.
-- **No break ends before everyone still racing is ready or its time is up.** A break gets a full clock, which nobody can move, and never waits for a wild racer or someone who has left. Nobody is made ready by someone else, or stops being ready, and a Ready counts only for the break that it was pressed in.
-- **Nobody is given a name that's alike to another account's,** or to "You", "Admin" or a wild tardigrade's, or that shows as nothing. "Accounts" below has the limits. Which names count as alike, or as nothing, is only tested, and so is that every account keeps a saved name.
-- **Nobody speaks from someone else's account, or in a race that they aren't in.** No remark is replaced, and a race keeps its latest 100 unless its host calls it off.
+### Where the proofs stop
+- They trust Stet's store, the server's clock and who is signed in. They take the lengths of courses, clocks and cups from share/courses.stet, so they wouldn't catch a wrong number there.
+- The rules about changes go by who made a call, and not by which button they pressed. They stop anyone else from acting for you, but wouldn't stop new code from taking any call of yours as joining, choosing, leaving or being ready.
+- The proofs about secrets compare one call at a time, and say nothing of how long it takes. They don't cover the reply to starting a race. Nor would they stop new code that saved a secret somewhere else, or that played on or edited a copy of the saved data to see what's coming.
+- What rivals do still hints at what they've glimpsed, which is the game. Whoever runs the server can read its secrets from the disk, including the weather of a cup's later races, which is dealt when the cup starts.
 
-These rules go by who made a call, and not by which button they pressed. So they stop anyone else from acting for you, but wouldn't stop new code from taking any call of yours as joining, choosing, leaving or being ready.
+## What's only tested
+Two rules are checked on every change, which isn't saved if it breaks one: nobody is in a race twice, and only staff can set someone else's name. A new release also checks, on the data that it starts with, that each race is marked as over just when it has ended, and with the right places.
 
-Secrets:
-
-- **A racer's outlook has the true weather** of the days that have passed and the days that they glimpsed, and of no others until the race is over.
-- **What you're sent doesn't depend on what's secret from you:** the coming weather that you haven't glimpsed, what your rivals have chosen until it happens, and the length of a rival's sleep that the race's end cut short. You do see whether they've chosen. This covers a race's screen, a look back at a cup's earlier race, your list of races, and the reply when you choose, press Ready or leave, even if it's a refusal. For a race that you aren't in, or a cup's race that hasn't begun, all of its weather and choices count as secret.
-- **Instinct can't cheat.** Its choice doesn't depend on anything that's secret from the racer that it plays for.
-- **No other call can open a race's secrets,** unless it goes through one of those calls, the start of a race, the clock's job or the caller's own outlook.
-
-The proofs about secrets compare one call at a time, and say nothing of how long it takes. They don't cover the reply to starting a race. Nor would they stop new code that saved a secret somewhere else, or that played on or edited a copy of the saved data to see what's coming. Leaks like those are only tested for, by playing a few scenes twice with different secrets and comparing the replies. What rivals do still hints at what they've glimpsed, which is the game. Whoever runs the server can read its secrets from the disk, including the weather of a cup's later races, which is dealt when the cup starts.
-
-Two rules are checked on every change, which isn't saved if it breaks one: nobody is in a race twice, and only staff can set someone else's name.
-
-Everything else is only tested. That includes:
-
-- the fairness of the deal, the odds, and how well instinct plays
-- that a race or a break moves on when its time is up, and that a choice is refused after its day or its deadline
-- that any request other than a choice is accepted, such as a start below the limit of 200
-- that a race's screen is sent the right race's outlook and result, and all that the page shows
-- which rematch is offered, the limit of ten hosted races, and reading a typed code or link
-- the home screen's places, the record, and whose name is shown beside what
-- what strangers are refused, and who can read chatter
-- that a name which is taken gets no mail, and gives nothing else away
+Everything else is only tested, including the following.
+- **The page** is only tested. That includes holding a result back, and with it whether a cup goes on, and putting each bet into words on the story's right line.
+- **Luck and skill** are only tested: the fairness of the deal, the odds, and how well instinct plays.
+- **Moving on** is only tested: that a race or a break goes on when its time is up, and that a day stops waiting for someone who leaves during it.
+- **Most answers to requests** are only tested: that any request other than a choice is accepted, such as a start below the limit of 200, and that a choice is refused after its day or its deadline. So are what strangers are refused, and who can read chatter.
+- **What a screen is sent** is only tested, beyond what's listed above: that it's about the right race, the home screen's places, the record, and whose name is shown beside what.
+- **Finding a race** is only tested: which rematch is offered, the limit of ten hosted races, and reading a typed code or link.
+- **Most rules for names** are only tested: which ones count as alike or as nothing, that every account keeps a saved name, and that a name which is taken gets no mail and gives nothing else away.
+- **Leaks that the proofs would miss** are only tested for, by playing a few scenes twice with different secrets and comparing the replies.
 
 ## Reading the code
-- share/ has what both sides use: how a tardigrade moves, the courses, what one racer knows, the odds, and which names are alike.
-- src/game.stet is the game, and is the place to start. src/race.stet is a race or a whole cup, and src/cup.stet scores a cup. src/state.stet has what's saved and its rules, src/access.stet says who may see and do what, and src/privacy.stet proves that replies keep the secrets. lobby, turns, races, chatter and home.stet export what the page calls.
-- site/src/ is the page. A race's screen is board.stet.
-- The .tests files are the tests. Their scenes are played in the weather of src/known_luck.tests. test/older_data.py starts the built server on data that earlier builds saved.
+Start with src/game.stet, which is one race with all of its secrets. What a racer is told of it is called their *outlook*. The code calls each of a cup's races a *round*, and a single race has just one.
+
+| Where | What's there |
+|-|-|
+| share/ | What both sides use: moves, courses, outlooks, the odds, a race's stage and places, codes and names |
+| src/race.stet, cup.stet | A race or a whole cup as it's saved, and a cup's scoring |
+| src/lobby.stet, turns.stet, races.stet, chatter.stet, home.stet | The calls that the page makes about races |
+| src/starting.stet, daily_limit.stet, rounds.stet | What turns.stet hands over to: dealing a race, the 200 starts, and playing on and saving |
+| src/state.stet, access.stet | What's saved and its rules, and who may see and do what |
+| src/rules.stet, rounds_spec.stet, privacy.stet | What the proofs check. The first two repeat the code on purpose, so that one slip can't change both |
+| site/src/board.stet | A race's screen. It draws cup_tabs.stet and round_view.stet, whose days go by in playback.stet |
+| site/src/held_result.stet | What that screen hides while it holds a result back |
+
+Tests are in the .tests file of the module or the rule that they're about, such as src/rematch.tests. Most are *scenes*, which run the real server, and often the page, on a simulated network and clock. src/known_luck.tests has their weather, and src/scenes.tests has their helpers. test/older_data.py starts the built server on data that earlier builds saved.
 
 The page uses Stet's look, icons, avatar, dialog, tabs, toasts, relative_time and data_table. The almanac is a calendar and the result is a short ranked list, with no columns to head or sort, so neither is a data_table. The clock counts seconds down to a deadline, which relative_time's words don't. The notice that calls a racer back from a cup's earlier race isn't a toast, since it holds that clock, and has to stay for just as long as they're wanted.
 
@@ -100,6 +112,8 @@ Nobody can join or be invited under a name that's alike to another account's, as
 - Lookalike letters from other alphabets aren't caught, such as a Cyrillic "а" in "Sam". Nor is an accented letter that's typed as a letter and a separate accent.
 
 ## Putting it online
+A built server starts without settings too, but nobody can join it until SMTP is set, as below, or to `log` to print the mail.
+
 For a hosting service, run `stet release --verify --target x86_64-linux-gnu` and then `stet deploy docker`, which adds a Dockerfile and out/backup. Ship everything in out/, and give it these settings. `stet doc DEPLOY BACKUPS` has the rest.
 - HOST=0.0.0.0 serves other machines, and PORT is 8080 by default. HOSTS lists the names that people call it by, separated by commas, such as notes.example.com or a router's nas.lan or nas.fritz.box. The server refuses any other, apart from an address or a local name such as localhost.
 - STET_BEHIND_PROXY=https says that a proxy in front of it handles TLS. With no proxy, as on a local network, set it to `none`. Passwords and cookies then travel unencrypted.

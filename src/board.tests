@@ -1,8 +1,8 @@
 // These read back what the race's screen shows. known_luck.tests has the weather.
-import test_tabs { BrowserTab, css }
+import test_tabs { BrowserTab, css, open_tab }
 import server/scenarios { becomes_true, start, wait }
 import ../share/moves { Choice }
-import ./account { joined }
+import ./account { join_by_form, joined }
 import ./lobby
 import ./main { play }
 import ./scenes { choose_today, outlook_of, race_to, started, timers }
@@ -25,6 +25,23 @@ test "the race begins on everyone's screen when the host starts it" {
     expect scores(bo) == ["0", "0"] and statuses(bo) == ["Choosing…", "Choosing…"]
     wait(20500ms)
     expect timers(bo) == ["0:40"]
+  })
+}
+
+test "README.md's first race goes as it says" {
+  play(() => {
+    tab = open_tab("/")
+    join_by_form(tab, "Ann")
+    for button in ["The Pebble", "Open the race", "Add a wild one", "Start the race"] {
+      tab.click(button)
+      wait(1s)
+    }
+
+    expect tab.is_visible("Day 1 of 21") and tab.texts(css(".lane strong")) == ["Ann", "Sphagnum"]
+    tab.click("Sleep 2 days")
+    tab.click("Curl up for 2 days")
+    expect becomes_true(5s, () => tab.is_visible("Your move"))
+    expect tab.is_visible("Day 4 of 21") and scores(tab)[0] == "4"
   })
 }
 
